@@ -1,0 +1,101 @@
+// A branch, and its three shapes: at rest, as the pink promises, and as it bends under the chick.
+import ./point { Point }
+
+// The water in the chick's down runs from 0, which is dry, up to this.
+pub const sodden = 2000
+pub type Water = Int where 0 <= it <= sodden
+
+// A place on a branch runs from 0 at its base up to this at its tip.
+pub const whole = 10_000
+pub type Along = Int where 0 <= it <= whole
+
+// A dry chick still weighs something, so the two prints never quite line up.
+const dry_weight = 160
+
+// Roots and boughs are stout, and only a root can be climbed from the river. A cane bows a long
+// way, and a twig can't bear a wet chick to its tip.
+pub table Wood | bears: Water {
+  root         | sodden
+  bough        | sodden
+  cane         | sodden
+  twig         | 500
+}
+
+// How far a sodden chick moves a branch's tip.
+pub data Bow { across: Int = 0, down: Size = 0 }
+
+pub data Branch {
+  wood: Wood,
+  base: Point,
+  middle: Point,
+  tip: Point,
+  bow: Bow = Bow {},
+  // Where a rain-filled leaf hangs over the branch, if one does.
+  leaf: Along? = none,
+}
+
+// Where a place on the branch is at rest, on the parabola through its base, middle and tip.
+pub fn Branch.teal(self, along: Along) -> Point {
+  Point {
+    x: on_parabola(@base.x, @middle.x, @tip.x, along),
+    y: on_parabola(@base.y, @middle.y, @tip.y, along),
+  }
+}
+
+// Where a place on the branch would be if a chick this wet stood there.
+pub fn Branch.pink(self, along: Along, water: Water) -> Point {
+  @teal(along).plus(@sag(along, water))
+}
+
+// Where a place on the branch is while the chick stands at `feet`. The wood beyond its feet
+// carries nothing, so that only comes along for the ride.
+pub fn Branch.bent(self, along: Along, feet: Along, water: Water) -> Point {
+  claim if along <= feet { result == @pink(along, water) }
+
+  @teal(along).plus(@sag(min(along, feet), water))
+}
+
+// The furthest place that bears a chick this wet. The solid pink stops here.
+pub fn Branch.limit(self, water: Water) -> Along {
+  claim (result == whole) == (water <= @wood.bears)
+  claim if water == 0 { result == whole }
+
+  if water <= @wood.bears { return whole }
+  whole * weight(@wood.bears) / weight(water)
+}
+
+pub fn Branch.length(self) -> Int { @base.distance(@middle) + @middle.distance(@tip) }
+
+// This is 1 for a branch that grows to the right, and -1 for one that grows to the left.
+pub fn Branch.heading(self) -> Int {
+  if @tip.x >= @base.x { 1 } else { -1 }
+}
+
+fn Branch.sag(self, along: Along, water: Water) -> Point {
+  Point { x: share_of(@bow.across, along, water), y: -share_of(@bow.down, along, water) }
+}
+
+// A sag grows with the weight, and with the square of the distance from the base.
+fn share_of(most: Int, along: Along, water: Water) -> Int {
+  at_tip = most * weight(water) / weight(sodden)
+  at_tip * (along * along) / (whole * whole)
+}
+
+fn weight(water: Water) -> Int { dry_weight + water }
+
+fn on_parabola(first: Int, middle: Int, last: Int, along: Along) -> Int {
+  arch = 4 * middle - 2 * (first + last)
+  first + ((last - first) * whole + arch * (whole - along)) * along / (whole * whole)
+}
+
+// As the chick dries, the pink only ever rises toward the teal, and only ever reaches further.
+pub proof fn prints_creep_together(branch: Branch, along: Along, drier: Water, wetter: Water) {
+  require drier <= wetter
+  claim branch.pink(along, wetter).y <= branch.pink(along, drier).y <= branch.teal(along).y
+  claim branch.limit(wetter) <= branch.limit(drier)
+}
+
+// No part of a branch ever sags lower than its pink, wherever the chick stands.
+pub proof fn never_sags_past_pink(branch: Branch, along: Along, feet: Along, water: Water) {
+  claim branch.pink(along, water).y <= branch.bent(along, feet, water).y <= branch.teal(along).y
+}
