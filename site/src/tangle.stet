@@ -1,0 +1,67 @@
+// A set of branches, and where the end of one meets another.
+import ./branch { Along, Branch, Water, whole }
+import ./point { Point, pixel }
+
+// How far a wing claw reaches.
+pub const reach = 30 * pixel
+
+// A claw can take hold of a branch at its base, and at this many even steps from there to its tip.
+const holds = 40
+
+// The nest sits this far along the last branch.
+pub const nest_along = whole / 2
+
+pub data Tangle { branches: List<Branch> }
+
+// A place on one of a tangle's branches.
+pub data Grip { branch: Size, along: Along }
+
+// Returns the hold that a chick this wet would cross to from `end`, which is a branch's base or its
+// tip. The rule is the one that the player reads off the print: pink has to touch teal.
+pub fn Tangle.crossing(self, end: Grip, water: Water) -> Grip? {
+  spec feet = @branches[end.branch].pink(end.along, water)
+  claim if result is some(hold) {
+    hold.branch < @branches.size
+      and hold.branch != end.branch
+      and @branches[hold.branch].teal(hold.along).squared_distance(feet) <= reach * reach
+      and hold.along <= @branches[hold.branch].limit(water)
+  }
+
+  from = @branches[end.branch]
+  if end.along > from.limit(water) { return none }
+  claw = from.pink(end.along, water)
+  var nearest: Grip? = none, least = reach * reach + 1
+  for index, neighbor in @branches {
+    if index == end.branch { continue }
+    along = nearest_hold(neighbor, claw, water) else continue
+    gap = neighbor.teal(along).squared_distance(claw)
+    if gap < least {
+      nearest = Grip { branch: index, along }
+      least = gap
+    }
+  }
+
+  nearest
+}
+
+// Of the holds that are in reach and can bear the chick, returns the nearest.
+fn nearest_hold(branch: Branch, claw: Point, water: Water) -> Along? {
+  claim if result is some(along) {
+    branch.teal(along).squared_distance(claw) <= reach * reach and along <= branch.limit(water)
+  }
+
+  var nearest: Along? = none, least = reach * reach + 1
+  for along in 0..=branch.limit(water) by whole / holds {
+    gap = branch.teal(along).squared_distance(claw)
+    if gap < least {
+      nearest = along
+      least = gap
+    }
+  }
+
+  nearest
+}
+
+pub fn Tangle.nest_branch(self) -> Int { @branches.size - 1 }
+
+pub fn Tangle.nest(self) -> Point { @branches[@nest_branch()].teal(nest_along) }
