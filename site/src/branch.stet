@@ -9,6 +9,9 @@ pub type Water = Int where 0 <= it <= sodden
 pub const whole = 10_000
 pub type Along = Int where 0 <= it <= whole
 
+// A leaf pours on the places that are this near to it.
+const leaf_spread = 400
+
 // A dry chick still weighs something, so the two prints never quite line up.
 const dry_weight = 160
 
@@ -62,6 +65,10 @@ pub fn Branch.limit(self, water: Water) -> Along {
 
   if water <= @wood.bears { return whole }
   whole * weight(@wood.bears) / weight(water)
+}
+
+pub fn Branch.has_leaf_over(self, along: Along) -> Bool {
+  @leaf is some(leaf) and (along - leaf).abs() <= leaf_spread
 }
 
 pub fn Branch.length(self) -> Int { @base.distance(@middle) + @middle.distance(@tip) }

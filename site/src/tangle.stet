@@ -23,8 +23,7 @@ pub fn Tangle.crossing(self, end: Grip, water: Water) -> Grip? {
   claim if result is some(hold) {
     hold.branch < @branches.size
       and hold.branch != end.branch
-      and @branches[hold.branch].teal(hold.along).squared_distance(feet) <= reach * reach
-      and hold.along <= @branches[hold.branch].limit(water)
+      and is_sound_hold(@branches[hold.branch], hold.along, feet, water)
   }
 
   from = @branches[end.branch]
@@ -44,14 +43,24 @@ pub fn Tangle.crossing(self, end: Grip, water: Water) -> Grip? {
   nearest
 }
 
+// The crossing from a branch's tip. The print puts a ring round each tip that has one.
+pub fn Tangle.way_on(self, branch: Size, water: Water) -> Grip? {
+  @crossing(Grip { branch, along: whole }, water)
+}
+
+spec fn is_sound_hold(branch: Branch, along: Along, claw: Point, water: Water) -> Bool {
+  branch.teal(along).squared_distance(claw) <= reach * reach and along <= branch.limit(water)
+}
+
 // Of the holds that are in reach and can bear the chick, returns the nearest.
 fn nearest_hold(branch: Branch, claw: Point, water: Water) -> Along? {
-  claim if result is some(along) {
-    branch.teal(along).squared_distance(claw) <= reach * reach and along <= branch.limit(water)
-  }
+  claim if result is some(along) { is_sound_hold(branch, along, claw, water) }
 
   var nearest: Along? = none, least = reach * reach + 1
   for along in 0..=branch.limit(water) by whole / holds {
+    invariant least <= reach * reach + 1
+    invariant if nearest is some(best) { is_sound_hold(branch, best, claw, water) }
+
     gap = branch.teal(along).squared_distance(claw)
     if gap < least {
       nearest = along
