@@ -33,9 +33,10 @@ pub data Branch {
   middle: Point,
   tip: Point,
   bow: Bow = Bow {},
-  // Where a rain-filled leaf hangs over the branch, if one does.
+  // Where a rain-filled leaf hangs over the branch. A twig has none, since the sudden weight would
+  // drop the chick from a place that the pink had shown as safe.
   leaf: Along? = none,
-}
+} where wood != :twig or leaf is none
 
 // Where a place on the branch is at rest, on the parabola through its base, middle and tip.
 pub fn Branch.teal(self, along: Along) -> Point {

@@ -1,6 +1,7 @@
 // The chick, and all that can happen to it in one tick.
 import ./branch { Along, Branch, Water, sodden, whole }
 import ./point { Point }
+import ./promises
 import ./tangle { Grip, Tangle, nest_along }
 
 pub const ticks_per_second = 120
@@ -36,18 +37,29 @@ pub const start = Chick { place: :river(0), water: sodden }
 
 // The chick moves by the weight that it had when the print was last drawn, and drips afterward.
 pub fn Chick.step(self, tangle: Tangle, steer: Steer) -> Chick {
+  claim if promises.is_borne(tangle, self) { promises.is_borne(tangle, result) }
+  claim promises.rings_hold(tangle, self, steer, result)
+  claim promises.falls_are_earned(tangle, self, steer, result)
+  claim promises.falls_end_in_a_soaking(self, result)
+  claim promises.swimmers_can_start_over(self, steer, result)
+
   match @place {
     :air(strokes, height, speed) => fall(strokes, height, speed, @water)
     :river(strokes) => Chick { place: swim(tangle, strokes, steer.direction), water: sodden }
     :perch(grip, teeter) => {
       place = scramble(tangle, grip, teeter, @water, steer.direction)
-      Chick { place, water: max(@water - steer.drips, 0) }.doused(tangle)
+      dripped = Chick { place, water: max(@water - steer.drips, 0) }
+      if dripped.is_under_leaf(tangle) { Chick { place, water: sodden } } else { dripped }
     }
     :nest => self
   }
 }
 
 pub fn Chick.feet(self, tangle: Tangle) -> Point {
+  claim if @grip() is some(grip) {
+    result == tangle.branches[grip.branch].pink(grip.along, @water)
+  }
+
   match @place {
     :air(strokes, height, _) => Point { x: strokes * stroke, y: height }
     :river(strokes) => Point { x: strokes * stroke }
@@ -64,15 +76,6 @@ pub fn Chick.is_teetering(self) -> Bool { @place is :perch(_, teeter) and teeter
 
 pub fn Chick.is_under_leaf(self, tangle: Tangle) -> Bool {
   @place is :perch(grip, _) and tangle.branches[grip.branch].has_leaf_over(grip.along)
-}
-
-// A leaf soaks the chick, which may make it too heavy for where it stands.
-fn Chick.doused(self, tangle: Tangle) -> Chick {
-  grip = @grip() else return self
-  branch = tangle.branches[grip.branch]
-  if not branch.has_leaf_over(grip.along) { return self }
-  is_borne = grip.along <= branch.limit(sodden)
-  Chick { place: if is_borne { @place } else { dropped_from(@feet(tangle)) }, water: sodden }
 }
 
 pub fn dropped_from(point: Point) -> Place { :air(point.x / stroke, point.y, 0) }
@@ -96,10 +99,14 @@ fn scramble(tangle: Tangle, grip: Grip, teeter: Size, water: Water, direction: I
   if direction == 0 { return :perch(grip, 0) }
   branch = tangle.branches[grip.branch]
   stride = pace(branch, water)
-  next = if direction == branch.heading() { grip.along + stride } else { grip.along - stride }
+  is_outward = direction == branch.heading()
+  next = if is_outward { grip.along + stride } else { grip.along - stride }
   if grip.branch == tangle.nest_branch() and (next - nest_along).abs() <= stride { return :nest }
   if next < 0 { return leave_base(tangle, grip.branch, water) }
-  if next > branch.limit(water) { return leave_limit(tangle, grip.branch, teeter, water) }
+  if is_outward and next > branch.limit(water) {
+    return leave_limit(tangle, grip.branch, teeter, water)
+  }
+
   :perch(Grip { ..grip, along: next }, 0)
 }
 

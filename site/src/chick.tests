@@ -1,12 +1,12 @@
-import ./samples { cane, fork, home_bough, low_bough, root, twig }
+import ./samples { cane, fork, low_bough, root, twig }
 
 fn perched(branch: Size, along: Along, water: Water) -> Chick {
   Chick { place: :perch(Grip { branch, along }, 0), water }
 }
 
-fn after(from: Chick, steer: Steer, ticks: Int, tangle: Tangle = fork()) -> Chick {
+fn after(from: Chick, steer: Steer, ticks: Size) -> Chick {
   var chick = from
-  for _ in 0..ticks { chick = chick.step(tangle, steer) }
+  for _ in 0..ticks { chick = chick.step(fork(), steer) }
   chick
 }
 
@@ -59,10 +59,4 @@ test "letting go of the key saves a teetering chick" {
 test "a twig drops a wet chick, and carries a dry one home" {
   expect after(perched(twig, 0, sodden), :right, 400).place is :river(_)
   expect after(perched(twig, 0, 0), :right, 400).place == :nest
-}
-
-test "a leaf over the thin end of a twig washes the chick off" {
-  var tangle = fork()
-  tangle.branches[twig].leaf = 8000
-  expect after(perched(twig, 7590, 0), :right, 1, tangle: tangle).place is :air(_, _, _)
 }

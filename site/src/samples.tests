@@ -18,7 +18,6 @@ pub const root = 0
 pub const cane = 1
 pub const low_bough = 2
 pub const twig = 3
-pub const home_bough = 4
 
 // The cane's tip drops one pixel for every 10 of weight. It meets the low bough, which leads
 // nowhere, when the chick is wet, and the twig that leads home when it's nearly dry.
