@@ -1,0 +1,16 @@
+import ./scout { find_route }
+
+test "someone who takes a second over every turn can climb each lesson before dusk" {
+  thicket = grow(each(1..=7))
+  route = find_route(thicket.tangle, 120) else panic("no route")
+  expect route.leads_home(thicket.tangle) and route.ticks() < thicket.dusk / 2
+}
+
+test "the first wild thickets all grow, and no two are alike" {
+  tangles = List.filled_by(20, index => grow(lesson_count + 1 + index).tangle)
+  for tangle in tangles { expect tangles.count(other => other == tangle) == 1 }
+}
+
+test "the nest is over the middle of the river, where the chick drops in" {
+  expect grow(each(1..=9)).tangle.nest().x == 0
+}
