@@ -1,0 +1,113 @@
+// A two-ink press: grainy teal, grainy pink, the dark where they overprint, and the bare paper.
+import browser
+import random
+import ./camera { Camera }
+import ./spot { Spot }
+
+const paper_color = "#f7f0df"
+const tile_size = 192
+
+// `cover` is how much of the paper an ink hides on average, and `grain` is how far that varies from
+// one speck to the next. Pink goes on second, and darkens any teal that's under it.
+pub table Ink | rgb: Int | cover: F64 | grain: F64 | overprints: Bool {
+  teal        | 0x008a8c | 0.98       | 0.3        | false
+  teal_half   | 0x008a8c | 0.48       | 0.3        | false
+  teal_faint  | 0x008a8c | 0.11       | 0.16       | false
+  pink        | 0xff4f9e | 0.98       | 0.3        | true
+  pink_half   | 0xff4f9e | 0.44       | 0.3        | true
+  pink_faint  | 0xff4f9e | 0.15       | 0.2        | true
+  both        | 0x102a56 | 1.04       | 0.24       | false
+  paper       | 0xf7f0df | 1.0        | 0.0        | false
+}
+
+pub type Press {
+  pub pen: CanvasRenderingContext2D,
+  plates: List<CanvasPattern>,
+  // The corners of the part of the print that's in the window.
+  pub readonly top_left: Spot = Spot {},
+  pub readonly bottom_right: Spot = Spot {},
+}
+
+pub fn Press.set_up(canvas: HTMLCanvasElement) -> Press? {
+  pen = try canvas.get_context("2d", alpha: false)
+  var plates = List<CanvasPattern>()
+  for ink in Ink.all {
+    plates.push(try pen.create_pattern(try grain_tile(ink), "repeat"))
+  }
+
+  Press { pen, plates }
+}
+
+fn grain_tile(ink: Ink) -> OffscreenCanvas? {
+  var rng = random.new(Int(ink)), specks = List<u8>()
+  for _ in 0..tile_size * tile_size {
+    cover = ink.cover + ink.grain * 1.3 * (rng.float() - rng.float())
+    specks.extend([u8.wrap(ink.rgb >> 16), u8.wrap(ink.rgb >> 8), u8.wrap(ink.rgb)])
+    specks.push(u8((cover * 255.0).to_int_clamped(0, 255)))
+  }
+
+  tile = OffscreenCanvas(tile_size, tile_size)
+  pen = try tile.get_context("2d")
+  pen.put_image_data(ImageData(Uint8ClampedArray(specks), tile_size), 0, 0)
+  tile
+}
+
+// Starts a frame on blank paper. `screen` is the window's size.
+pub fn Press.load_sheet(edit self, camera: Camera, screen: Spot) {
+  density = min(window.device_pixel_ratio, 2.0)
+  width = (screen.x * density).round().to_int_clamped()
+  height = (screen.y * density).round().to_int_clamped()
+  canvas = @pen.canvas
+  if canvas.width != width { canvas.width = width }
+  if canvas.height != height { canvas.height = height }
+
+  @pen.reset_transform()
+  @pen.global_composite_operation = :source_over
+  @pen.fill_style = paper_color
+  @pen.fill_rect(0, 0, width, height)
+  @pen.line_cap = :round
+  @pen.line_join = :round
+
+  // The grain would shimmer if it moved by part of a pixel, or changed size with the zoom.
+  origin = camera.on_screen(Spot {}, screen) * density
+  scale = camera.zoom * density
+  @pen.set_transform(scale, 0, 0, scale, origin.x.round(), origin.y.round())
+  for plate in @plates {
+    plate.set_transform(a: 1.0 / camera.zoom, d: 1.0 / camera.zoom)
+  }
+
+  @pen.image_smoothing_enabled = false
+  @top_left = camera.center - screen / (2.0 * camera.zoom)
+  @bottom_right = camera.center + screen / (2.0 * camera.zoom)
+}
+
+pub fn Press.shows(self, spot: Spot, margin: F64) -> Bool {
+  @top_left.x - margin < spot.x < @bottom_right.x + margin
+    and @top_left.y - margin < spot.y < @bottom_right.y + margin
+}
+
+pub fn Press.fill(self, ink: Ink, shape: Path2D) {
+  @pen.fill_style = @inked(ink)
+  @pen.fill(shape)
+}
+
+pub fn Press.stroke(self, ink: Ink, width: F64, shape: Path2D) {
+  @pen.stroke_style = @inked(ink)
+  @pen.line_width = width
+  @pen.stroke(shape)
+}
+
+// Runs `draw` with the origin at `at`. A `facing` of -1 mirrors it, and `tilt` turns it nose down.
+pub fn Press.placed(self, at: Spot, facing: F64, tilt: F64, draw: fn()) {
+  @pen.save()
+  @pen.translate(at.x, at.y)
+  @pen.scale(facing, 1)
+  @pen.rotate(tilt)
+  draw()
+  @pen.restore()
+}
+
+fn Press.inked(self, ink: Ink) -> CanvasPattern {
+  @pen.global_composite_operation = if ink.overprints { :multiply } else { :source_over }
+  @plates[Int(ink)]
+}

@@ -1,0 +1,100 @@
+// Prints the branches. Every place on one comes from the rules' own teal, pink and bent.
+import browser
+import math { pi }
+import ../branch { Along, Branch, Water, Wood, whole }
+import ../point { Point }
+import ../tangle { Tangle }
+import ./press { Ink, Press }
+import ./shapes { add_leaf, circle, line, tapered }
+import ./spot { Spot, scatter }
+
+const segments = 16
+const leaves_per_branch = 5
+
+table girth(wood: Wood) -> F64 {
+  :root  => 24.0
+  :bough => 18.0
+  :cane  => 12.0
+  :twig  => 6.5
+}
+
+pub fn draw_teal(press: Press, tangle: Tangle) {
+  for index, branch in tangle.branches {
+    if not is_in_view(press, branch) { continue }
+    press.fill(:teal_half, foliage(branch, index, along => branch.teal(along)))
+    draw_limb(press, :teal, branch, whole, along => branch.teal(along))
+  }
+}
+
+pub fn draw_pink(press: Press, tangle: Tangle, water: Water) {
+  for index, branch in tangle.branches {
+    if not is_in_view(press, branch) { continue }
+    limit = branch.limit(water)
+    press.fill(:pink_half, foliage(branch, index, along => branch.pink(along, water)))
+    draw_limb(press, :pink, branch, limit, along => branch.pink(along, water))
+    if limit < whole {
+      press.pen.set_line_dash([1.0, 8.0])
+      press.stroke(:pink, 3.0, line(spine(whole, along => branch.pink(along, water))))
+      press.pen.set_line_dash(List<F64>())
+    }
+  }
+}
+
+// Puts a ring on each pink tip that leads on, and a cross where each twig would give way.
+pub fn draw_marks(press: Press, tangle: Tangle, water: Water) {
+  for index, branch in tangle.branches {
+    limit = branch.limit(water)
+    end = Spot.from_point(branch.pink(limit, water))
+    if not press.shows(end, 30.0) { continue }
+    if limit < whole {
+      draw_mark(press, end, "M-7 -7L7 7M7 -7L-7 7")
+    } else if tangle.way_on(index, water) is not none {
+      draw_mark(press, end, register_mark)
+    }
+  }
+}
+
+// This is the ring that a printer uses to line up two inks.
+const register_mark = "M-13 0a13 13 0 1 0 26 0a13 13 0 1 0 -26 0M0 -19v9M0 19v-9M-19 0h9M19 0h-9"
+
+fn draw_mark(press: Press, at: Spot, outline: Str) {
+  press.placed(at, 1.0, 0.0, () => {
+    press.stroke(:paper, 6.0, Path2D(outline))
+    press.stroke(:both, 2.6, Path2D(outline))
+  })
+}
+
+fn is_in_view(press: Press, branch: Branch) -> Bool {
+  press.shows(Spot.from_point(branch.middle), 450.0)
+}
+
+fn spine(end: Along, shape: fn(Along) -> Point) -> List<Spot> {
+  List.filled_by(segments + 1, index => Spot.from_point(shape(end * index / segments)))
+}
+
+fn draw_limb(press: Press, ink: Ink, branch: Branch, end: Along, shape: fn(Along) -> Point) {
+  base_width = girth(branch.wood)
+  end_width = base_width * (1.0 - 0.55 * F64(end) / F64(whole))
+  spots = spine(end, along => shape(along))
+  press.fill(ink, tapered(spots, base_width, end_width))
+  press.fill(ink, circle(spots[0], base_width * 0.62))
+  press.fill(ink, circle(spots[segments], end_width * 0.62))
+}
+
+// The leaves hang below the branch, out of the chick's way.
+fn foliage(branch: Branch, seed: Int, shape: fn(Along) -> Point) -> Path2D {
+  leaves = Path2D()
+  if branch.wood == :root { return leaves }
+  for index in 1..=leaves_per_branch {
+    chance = scatter(seed * 31 + index)
+    stalk = Spot.from_point(shape(index * 1700 + (chance * 900.0).to_int_clamped(0, 900)))
+    angle = pi / 2.0 - F64(branch.heading()) * (0.5 + chance * 0.7)
+    length = 15.0 + girth(branch.wood) + chance * 14.0
+    add_leaf(leaves, stalk, angle, length, 0.34)
+    if chance > 0.45 {
+      add_leaf(leaves, stalk, angle + F64(branch.heading()) * 0.8, length * 0.8, 0.34)
+    }
+  }
+
+  leaves
+}
