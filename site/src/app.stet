@@ -2,6 +2,7 @@ import browser
 import ./branch { sodden }
 import ./print/camera { Camera }
 import ./print/press { Press }
+import ./print/scenery { Scenery }
 import ./print/spot { Spot }
 import ./print/wood
 import ./riverbank
@@ -12,8 +13,11 @@ fn print_thicket(canvas: HTMLCanvasElement) {
   (width, height) = Window.size()
   screen = Spot(F64(width), F64(height))
   press.load_sheet(Camera.following(Spot {}, screen), screen)
+  scenery.draw_sky(press, 0.0)
+  Scenery.around(tangle).draw(press)
   wood.draw_teal(press, tangle)
   wood.draw_pink(press, tangle, sodden)
+  scenery.draw_river(press, 0.0)
   wood.draw_marks(press, tangle, sodden)
 }
 
