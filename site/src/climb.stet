@@ -1,0 +1,69 @@
+// One try at a thicket, against the clock.
+import ./branch { sodden }
+import ./chick { Chick, Steer, dropped_from, start, ticks_per_second }
+import ./thicket { Thicket }
+
+pub type Outcome = climbing | home | benighted
+
+// Something in a tick that's worth a sound or a splash.
+pub type Happening = splashed | grabbed | doused | teetered | slipped | arrived | dusk_fell
+
+pub type Climb {
+  pub readonly thicket: Thicket,
+  pub readonly chick: Chick,
+  // The clock starts with the chick's first stroke, so there's time to read the thicket first.
+  pub readonly ticks: Int = 0,
+  pub readonly falls: Int = 0,
+}
+  claim 0 <= @ticks <= @thicket.dusk
+  claim if @chick.place == :nest { @ticks < @thicket.dusk }
+
+// The climb opens with the chick dropping from the nest, to get away from the hawk.
+pub fn Climb.new(take thicket: Thicket) -> Climb {
+  Climb { chick: Chick { place: dropped_from(thicket.tangle.nest()), water: 0 }, thicket }
+}
+
+pub fn Climb.outcome(self) -> Outcome {
+  if @chick.place == :nest { return :home }
+  if @ticks == @thicket.dusk { :benighted } else { :climbing }
+}
+
+pub fn Climb.tick(edit self, steer: Steer) -> Happening? {
+  // Nothing that the chick does, a fall included, breaks a branch or brings dusk on any faster.
+  claim identical(@thicket, old @thicket)
+  claim old @ticks <= @ticks <= old @ticks + 1
+  claim if old @outcome() != :climbing { identical(self, old self) }
+
+  if @outcome() != :climbing { return none }
+  if @ticks > 0 or (@chick.place is :river(_) and steer.direction != 0) { @ticks += 1 }
+  if @ticks == @thicket.dusk { return :dusk_fell }
+  before = copy @chick
+  @chick = before.step(@thicket.tangle, steer)
+  happening = @change_since(before)
+  if happening == :slipped { @falls += 1 }
+  happening
+}
+
+fn Climb.change_since(self, before: Chick) -> Happening? {
+  tangle = @thicket.tangle
+  match (before.place, @chick.place) {
+    (_, :nest) => :arrived
+    (:air(_, _, _), :river(_)) => :splashed
+    (:perch(_, _), :air(_, _, _)) => :slipped
+    (_, :perch(grip, _)) if before.grip()?.branch != grip.branch => :grabbed
+    _ if @chick.is_under_leaf(tangle) and not before.is_under_leaf(tangle) => :doused
+    _ if @chick.is_teetering() and not before.is_teetering() => :teetered
+    else => none
+  }
+}
+
+// What the thicket's own route does next.
+pub fn Climb.guided_steer(self) -> Steer { @thicket.route.steer_at(@ticks) }
+
+pub fn Climb.seconds_to_dusk(self) -> Int { (@thicket.dusk - @ticks).ceil_div(ticks_per_second) }
+
+// This runs from 0 at the start to 1 at dusk.
+pub fn Climb.lateness(self) -> F64 { F64(@ticks) / F64(@thicket.dusk) }
+
+// This runs from 0 for a dry chick to 1 for a sodden one.
+pub fn Climb.wetness(self) -> F64 { F64(@chick.water) / F64(sodden) }

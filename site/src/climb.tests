@@ -1,0 +1,88 @@
+import random { Rng }
+import ./riverbank
+import ./samples { fork }
+
+fn steer_for(edit climb: Climb, steer: Steer, ticks: Int) -> List<Happening> {
+  var happenings = List<Happening>()
+  for _ in 0..ticks {
+    if climb.tick(steer) is some(happening) { happenings.push(happening) }
+  }
+
+  happenings
+}
+
+// Lets the chick land, and swims it to the middle of the river.
+fn swim_to_start(edit climb: Climb) {
+  while climb.chick != start {
+    _ = climb.tick(if climb.chick.feet(climb.thicket.tangle).x > 0 { :left } else { :right })
+  }
+}
+
+fn follow_route(edit climb: Climb) {
+  for move in copy climb.thicket.route.moves { _ = steer_for(edit climb, move.steer, move.ticks) }
+}
+
+test "the drop from the nest isn't a fall, and the clock waits for the first stroke" {
+  var climb = Climb(riverbank.grow(1))
+  expect steer_for(edit climb, :right, 20).is_empty()
+  expect steer_for(edit climb, :shake, 1000) == [:splashed]
+  expect (climb.chick, climb.ticks, climb.falls) == (start, 0, 0)
+  _ = steer_for(edit climb, :left, 1)
+  _ = steer_for(edit climb, :stay, 119)
+  expect climb.ticks == 120
+}
+
+test "a guided climb gets home in exactly its route's time, without a fall" {
+  var climb = Climb(riverbank.grow(each(1..=9)))
+  while climb.outcome() == :climbing { _ = climb.tick(climb.guided_steer()) }
+  expect (climb.outcome(), climb.ticks, climb.falls) == (:home, climb.thicket.route.ticks(), 0)
+}
+
+test "dusk ends a climb, once" {
+  var climb = Climb(riverbank.grow(1))
+  expect steer_for(edit climb, :left, 20_000) == [:splashed, :dusk_fell]
+  expect climb.outcome() == :benighted and climb.seconds_to_dusk() == 0
+}
+
+test "after a wrong turn and a fall, the route still gets home" {
+  var climb = Climb(Thicket.from_tangle(fork()) else panic("no route"))
+  swim_to_start(edit climb)
+  expect steer_for(edit climb, :right, 1200)
+    == [:grabbed, :grabbed, :doused, :grabbed, :teetered, :slipped, :splashed]
+  swim_to_start(edit climb)
+  follow_route(edit climb)
+  expect (climb.outcome(), climb.falls) == (:home, 1)
+}
+
+// Follows some of the route, and then mashes the keys.
+fn blunder(thicket: Thicket, edit rng: Rng) -> Chick {
+  var chick = start
+  for tick in 0..rng.below(thicket.route.ticks()) {
+    chick = chick.step(thicket.tangle, thicket.route.steer_at(tick))
+  }
+
+  for _ in 0..rng.below(8) {
+    steer = Steer.all[rng.below(4)]
+    for _ in 0..rng.below(500) { chick = chick.step(thicket.tangle, steer) }
+  }
+
+  chick
+}
+
+test "nowhere is a trap, since heading for each tip ends in the nest or back at the start" {
+  number = each(1..=12)
+  thicket = riverbank.grow(number)
+  tangle = thicket.tangle
+  var rng = random.new(number)
+  for _ in 0..60 {
+    var chick = blunder(thicket, edit rng)
+    for _ in 0..20_000 {
+      if chick == start or chick.place == :nest { break }
+      heading = chick.grip().map(grip => tangle.branches[grip.branch].heading())
+      chick =
+        chick.step(tangle, if (heading else -chick.feet(tangle).x) > 0 { :right } else { :left })
+    }
+
+    expect chick == start or chick.place == :nest
+  }
+}
