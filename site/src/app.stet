@@ -1,28 +1,16 @@
 import browser
-import ./branch { sodden }
-import ./print/camera { Camera }
-import ./print/press { Press }
-import ./print/scenery { Scenery }
-import ./print/spot { Spot }
-import ./print/wood
-import ./riverbank
+import ./controls { steer_for_key }
+import ./game
 
-fn print_thicket(canvas: HTMLCanvasElement) {
-  var press = Press.set_up(canvas) else return
-  tangle = riverbank.grow(1).tangle
-  (width, height) = Window.size()
-  screen = Spot(F64(width), F64(height))
-  press.load_sheet(Camera.following(Spot {}, screen), screen)
-  scenery.draw_sky(press, 0.0)
-  Scenery.around(tangle).draw(press)
-  wood.draw_teal(press, tangle)
-  wood.draw_pink(press, tangle, sodden)
-  scenery.draw_river(press, 0.0)
-  wood.draw_marks(press, tangle, sodden)
+fn press_key(event: KeyEvent) {
+  if event.ctrl or event.alt or event.meta { return }
+  steer = steer_for_key(event.code) else return
+  event.prevent_default()
+  game.hold(:key(event.code), steer)
 }
 
 view Page() {
-  <main>
-    <canvas role="img" aria-label="The thicket" on.mount={print_thicket(element)}></canvas>
+  <main on.keydown={press_key(event)} on.keyup={game.release(:key(event.code))}>
+    <canvas role="img" aria-label="The thicket" on.mount={await game.run(element)}></canvas>
   </main>
 }

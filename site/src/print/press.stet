@@ -91,6 +91,13 @@ pub fn Press.fill(self, ink: Ink, shape: Path2D) {
   @pen.fill(shape)
 }
 
+// Leaves a rim of bare paper round the shape, so that it stands out from whatever is behind it.
+pub fn Press.fill_outlined(self, ink: Ink, shape: Path2D) {
+  @stroke(:paper, 3.0, shape)
+  @fill(:paper, shape)
+  @fill(ink, shape)
+}
+
 pub fn Press.stroke(self, ink: Ink, width: F64, shape: Path2D) {
   @pen.stroke_style = @inked(ink)
   @pen.line_width = width

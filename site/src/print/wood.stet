@@ -2,13 +2,13 @@
 import browser
 import math { pi }
 import ../branch { Along, Branch, Water, Wood, whole }
-import ../point { Point }
+import ../chick { Chick }
 import ../tangle { Tangle }
 import ./press { Ink, Press }
 import ./shapes { add_leaf, circle, line, tapered }
 import ./spot { Spot, scatter }
 
-const segments = 16
+const segments = 24
 const leaves_per_branch = 5
 
 table girth(wood: Wood) -> F64 {
@@ -21,8 +21,8 @@ table girth(wood: Wood) -> F64 {
 pub fn draw_teal(press: Press, tangle: Tangle) {
   for index, branch in tangle.branches {
     if not is_in_view(press, branch) { continue }
-    press.fill(:teal_half, foliage(branch, index, along => branch.teal(along)))
-    draw_limb(press, :teal, branch, whole, along => branch.teal(along))
+    press.fill(:teal_half, foliage(branch, index, along => teal(branch, along)))
+    draw_limb(press, :teal, branch, whole, along => teal(branch, along))
   }
 }
 
@@ -30,21 +30,40 @@ pub fn draw_pink(press: Press, tangle: Tangle, water: Water) {
   for index, branch in tangle.branches {
     if not is_in_view(press, branch) { continue }
     limit = branch.limit(water)
-    press.fill(:pink_half, foliage(branch, index, along => branch.pink(along, water)))
-    draw_limb(press, :pink, branch, limit, along => branch.pink(along, water))
+    press.fill(:pink_half, foliage(branch, index, along => pink(branch, along, water)))
+    draw_limb(press, :pink, branch, limit, along => pink(branch, along, water))
     if limit < whole {
       press.pen.set_line_dash([1.0, 8.0])
-      press.stroke(:pink, 3.0, line(spine(whole, along => branch.pink(along, water))))
+      press.stroke(:pink, 3.0, line(spine(whole, along => pink(branch, along, water))))
       press.pen.set_line_dash(List<F64>())
     }
   }
+}
+
+// The branch under the chick takes both inks. `share` is how much of the weight it has taken.
+pub fn draw_bent(press: Press, tangle: Tangle, chick: Chick, share: F64) {
+  draw_loaded(press, :both, tangle, chick, share)
+}
+
+// The branch that `chick` was on springs back, `seconds` after it let go.
+pub fn draw_twang(press: Press, tangle: Tangle, chick: Chick, seconds: F64) {
+  if seconds > 0.9 { return }
+  draw_loaded(press, :teal_half, tangle, chick, (-6.0 * seconds).exp() * (22.0 * seconds).cos())
+}
+
+fn draw_loaded(press: Press, ink: Ink, tangle: Tangle, chick: Chick, share: F64) {
+  grip = chick.grip() else return
+  branch = tangle.branches[grip.branch]
+  draw_limb(press, ink, branch, whole, along => {
+    teal(branch, along).toward(Spot.from_point(branch.bent(along, grip.along, chick.water)), share)
+  })
 }
 
 // Puts a ring on each pink tip that leads on, and a cross where each twig would give way.
 pub fn draw_marks(press: Press, tangle: Tangle, water: Water) {
   for index, branch in tangle.branches {
     limit = branch.limit(water)
-    end = Spot.from_point(branch.pink(limit, water))
+    end = pink(branch, limit, water)
     if not press.shows(end, 30.0) { continue }
     if limit < whole {
       draw_mark(press, end, "M-7 -7L7 7M7 -7L-7 7")
@@ -64,15 +83,21 @@ fn draw_mark(press: Press, at: Spot, outline: Str) {
   })
 }
 
+fn teal(branch: Branch, along: Along) -> Spot { Spot.from_point(branch.teal(along)) }
+
+fn pink(branch: Branch, along: Along, water: Water) -> Spot {
+  Spot.from_point(branch.pink(along, water))
+}
+
 fn is_in_view(press: Press, branch: Branch) -> Bool {
   press.shows(Spot.from_point(branch.middle), 450.0)
 }
 
-fn spine(end: Along, shape: fn(Along) -> Point) -> List<Spot> {
-  List.filled_by(segments + 1, index => Spot.from_point(shape(end * index / segments)))
+fn spine(end: Along, shape: fn(Along) -> Spot) -> List<Spot> {
+  List.filled_by(segments + 1, index => shape(end * index / segments))
 }
 
-fn draw_limb(press: Press, ink: Ink, branch: Branch, end: Along, shape: fn(Along) -> Point) {
+fn draw_limb(press: Press, ink: Ink, branch: Branch, end: Along, shape: fn(Along) -> Spot) {
   base_width = girth(branch.wood)
   end_width = base_width * (1.0 - 0.55 * F64(end) / F64(whole))
   spots = spine(end, along => shape(along))
@@ -82,12 +107,12 @@ fn draw_limb(press: Press, ink: Ink, branch: Branch, end: Along, shape: fn(Along
 }
 
 // The leaves hang below the branch, out of the chick's way.
-fn foliage(branch: Branch, seed: Int, shape: fn(Along) -> Point) -> Path2D {
+fn foliage(branch: Branch, seed: Int, shape: fn(Along) -> Spot) -> Path2D {
   leaves = Path2D()
   if branch.wood == :root { return leaves }
   for index in 1..=leaves_per_branch {
     chance = scatter(seed * 31 + index)
-    stalk = Spot.from_point(shape(index * 1700 + (chance * 900.0).to_int_clamped(0, 900)))
+    stalk = shape(index * 1700 + (chance * 900.0).to_int_clamped(0, 900))
     angle = pi / 2.0 - F64(branch.heading()) * (0.5 + chance * 0.7)
     length = 15.0 + girth(branch.wood) + chance * 14.0
     add_leaf(leaves, stalk, angle, length, 0.34)
