@@ -48,15 +48,16 @@ pub fn Branch.teal(self, along: Along) -> Point {
 
 // Where a place on the branch would be if a chick this wet stood there.
 pub fn Branch.pink(self, along: Along, water: Water) -> Point {
-  @teal(along).plus(@sag(along, water))
+  @teal(along).plus(@sag(along * along, water))
 }
 
 // Where a place on the branch is while the chick stands at `feet`. The wood beyond its feet
-// carries nothing, so that only comes along for the ride.
+// carries nothing, so it tilts with the rest but bends no further.
 pub fn Branch.bent(self, along: Along, feet: Along, water: Water) -> Point {
   claim if along <= feet { result == @pink(along, water) }
 
-  @teal(along).plus(@sag(min(along, feet), water))
+  beyond = max(along - feet, 0)
+  @teal(along).plus(@sag(along * along - beyond * beyond, water))
 }
 
 // The furthest place that bears a chick this wet. The solid pink stops here.
@@ -79,14 +80,15 @@ pub fn Branch.heading(self) -> Int {
   if @tip.x >= @base.x { 1 } else { -1 }
 }
 
-fn Branch.sag(self, along: Along, water: Water) -> Point {
-  Point { x: share_of(@bow.across, along, water), y: -share_of(@bow.down, along, water) }
+// A sag grows with the weight, and with the leverage, which is the square of the distance from the
+// base.
+fn Branch.sag(self, leverage: Int, water: Water) -> Point {
+  Point { x: share_of(@bow.across, leverage, water), y: -share_of(@bow.down, leverage, water) }
 }
 
-// A sag grows with the weight, and with the square of the distance from the base.
-fn share_of(most: Int, along: Along, water: Water) -> Int {
+fn share_of(most: Int, leverage: Int, water: Water) -> Int {
   at_tip = most * weight(water) / weight(sodden)
-  at_tip * (along * along) / (whole * whole)
+  at_tip * leverage / (whole * whole)
 }
 
 fn weight(water: Water) -> Int { dry_weight + water }

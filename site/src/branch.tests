@@ -21,8 +21,8 @@ test "a dry chick leaves the prints slightly apart" {
   expect cane.pink(whole, 0) == Point { x: 2040, y: 920 }
 }
 
-test "the wood beyond the chick drops only as far as its feet do" {
-  expect cane.bent(whole, 5000, sodden) == Point { x: 2135, y: 730 }
+test "the wood beyond the chick tilts, and stops short of its pink" {
+  expect cane.bent(whole, 5000, sodden) == Point { x: 2405, y: 190 }
 }
 
 test "a twig bears a wet chick only part of the way" {

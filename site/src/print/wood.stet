@@ -12,9 +12,9 @@ const segments = 24
 const leaves_per_branch = 5
 
 table girth(wood: Wood) -> F64 {
-  :root  => 24.0
-  :bough => 18.0
-  :cane  => 12.0
+  :root  => 28.0
+  :bough => 22.0
+  :cane  => 14.0
   :twig  => 6.5
 }
 
@@ -67,7 +67,8 @@ pub fn draw_marks(press: Press, tangle: Tangle, water: Water) {
     if not press.shows(end, 30.0) { continue }
     if limit < whole {
       draw_mark(press, end, "M-7 -7L7 7M7 -7L-7 7")
-    } else if tangle.way_on(index, water) is not none {
+    } else if tangle.way_on(index, water) is some(hold) {
+      press.stroke(:both, 2.6, line([end, teal(tangle.branches[hold.branch], hold.along)]))
       draw_mark(press, end, register_mark)
     }
   }
@@ -98,11 +99,12 @@ fn spine(end: Along, shape: fn(Along) -> Spot) -> List<Spot> {
 }
 
 fn draw_limb(press: Press, ink: Ink, branch: Branch, end: Along, shape: fn(Along) -> Spot) {
-  base_width = girth(branch.wood)
+  // The pink is cut thinner, so that a stout branch still looks teal under it.
+  base_width = if ink == :pink { 3.5 + 0.36 * girth(branch.wood) } else { girth(branch.wood) }
   end_width = base_width * (1.0 - 0.55 * F64(end) / F64(whole))
   spots = spine(end, along => shape(along))
   press.fill(ink, tapered(spots, base_width, end_width))
-  press.fill(ink, circle(spots[0], base_width * 0.62))
+  press.fill(ink, circle(spots[0], base_width * 0.52))
   press.fill(ink, circle(spots[segments], end_width * 0.62))
 }
 
