@@ -53,10 +53,11 @@ fn advance(seconds: F64) {
 }
 
 fn tick() {
+  if @attempt.outcome() != :climbing { return }
   steer = @held.steer()
   before = copy @attempt.chick
-  _ = @attempt.tick(steer)
-  @picture.follow(@attempt, before, steer)
+  happening = @attempt.tick(steer)
+  @picture.follow(@attempt, before, steer, happening)
 }
 
 fn draw(edit press: Press, seconds: F64) {

@@ -1,45 +1,80 @@
 // The whole picture of a climb, with everything in it that's only for show.
 import ../chick { Chick, Steer, ticks_per_second }
-import ../climb { Climb }
+import ../climb { Climb, Happening }
+import ../tangle { Tangle }
 import ./camera { Camera }
+import ./family
 import ./motion { Motion }
 import ./nestling
 import ./press { Press }
+import ./rain_leaf
 import ./scenery { Scenery }
 import ./spot { Spot }
+import ./spray { Spray }
 import ./wood
 
-pub type Scene { camera: Camera? = none, motion: Motion = Motion(), time: F64 = 0.0 }
+// The chick sheds a visible drop each time that it has lost this much water.
+const water_per_drop = 16
+
+pub type Scene {
+  camera: Camera? = none,
+  motion: Motion = Motion(),
+  spray: Spray = Spray(),
+  time: F64 = 0.0,
+}
 
 pub fn Scene.new() -> Scene { Scene {} }
 
 // Keeps up with one tick of the climb, which began with the chick as `before`.
-pub fn Scene.follow(edit self, climb: Climb, before: Chick, steer: Steer) {
-  @motion.follow(climb.thicket.tangle, before, climb.chick, steer, 1.0 / F64(ticks_per_second))
+pub fn Scene.follow(edit self, climb: Climb, before: Chick, steer: Steer, happening: Happening?) {
+  tangle = climb.thicket.tangle
+  chick = climb.chick
+  @motion.follow(tangle, before, chick, steer, 1.0 / F64(ticks_per_second))
+  feet = @motion.feet(tangle, chick)
+  back = feet + Spot(0.0, -30.0)
+  if happening == :splashed { @spray.fling(feet, 36, 620.0) }
+  if happening == :doused { @spray.fling(back, 14, 380.0) }
+  if chick.is_under_leaf(tangle) and climb.ticks % 2 == 0 { @spray.drip(rain_leaf.lip_over(feet)) }
+  if chick.water / water_per_drop < before.water / water_per_drop {
+    if steer == :shake { @spray.fling(back, 2, 480.0) } else { @spray.drip(feet) }
+  }
 }
 
 // Lets a frame's time pass. `screen` is the window's size.
 pub fn Scene.advance(edit self, climb: Climb, screen: Spot, seconds: F64) {
   @time += seconds
+  @spray.advance(seconds)
   target = Camera.following(@motion.feet(climb.thicket.tangle, climb.chick), screen)
   eagerness = if climb.chick.place is :air(_, _, _) { 9.0 } else { 4.0 }
   @camera = (@camera else target).toward(target, 1.0 - (-eagerness * seconds).exp())
 }
 
 pub fn Scene.draw(self, edit press: Press, climb: Climb, greenery: Scenery, screen: Spot) {
-  tangle = climb.thicket.tangle
-  chick = climb.chick
   press.load_sheet(@camera else return, screen)
   scenery.draw_sky(press, climb.lateness())
   greenery.draw(press)
+  @draw_branches(press, climb.thicket.tangle, climb.chick)
+  @draw_birds(press, climb.thicket.tangle, climb.chick)
+  scenery.draw_river(press, @time)
+  @spray.draw(press)
+}
+
+fn Scene.draw_branches(self, press: Press, tangle: Tangle, chick: Chick) {
   wood.draw_teal(press, tangle)
   wood.draw_pink(press, tangle, chick.water)
   if @motion.let_go is some(earlier) {
     wood.draw_twang(press, tangle, earlier, @motion.since_let_go)
   }
 
+  rain_leaf.draw_all(press, tangle, chick, @time)
   wood.draw_bent(press, tangle, chick, @motion.settled())
   wood.draw_marks(press, tangle, chick.water)
-  nestling.draw(press, @motion.feet(tangle, chick), chick, @motion, @time)
-  scenery.draw_river(press, @time)
+}
+
+fn Scene.draw_birds(self, press: Press, tangle: Tangle, chick: Chick) {
+  feet = @motion.feet(tangle, chick)
+  family.draw_parents(press, tangle, feet, @time)
+  nestling.draw(press, feet, chick, @motion, @time)
+  family.draw_nest(press, tangle)
+  family.draw_hawk(press, tangle, @time)
 }
