@@ -2,4 +2,120 @@
 
 @palette { color: #008a8c }
 
-canvas { position: fixed; inset: 0; width: 100%; height: 100%; max-width: none }
+/* These are the inks and the paper of src/print/press.stet. */
+:root {
+  --paper: #f7f0df;
+  --teal: #008a8c;
+  --pink: #ff4f9e;
+  --both: #102a56;
+  --radius: 3px;
+  --font-sans: "Iowan Old Style", Charter, Georgia, "DejaVu Serif", serif;
+  --font-heading: Rockwell, "Roboto Slab", Georgia, "DejaVu Serif", serif;
+}
+
+body { background: var(--paper) }
+
+main {
+  position: fixed;
+  inset: 0;
+  display: flex;
+  flex-direction: column;
+  gap: 0.75rem;
+  padding: 1rem;
+  color: var(--both);
+  -webkit-user-select: none;
+  user-select: none;
+}
+
+canvas { position: absolute; inset: 0; z-index: -1; width: 100%; height: 100% }
+h1, h2, p { margin: 0 }
+
+/* Every slip of paper and every button is printed a little out of register. */
+.slip, button {
+  border: 2px solid var(--both);
+  border-radius: var(--radius);
+  background: var(--paper);
+  color: var(--both);
+  box-shadow: 3px 4px 0 var(--pink);
+}
+
+.slip { padding: 0.45rem 0.8rem }
+button { height: auto; min-height: 2.75rem; padding: 0 1rem; font-size: 1rem; font-weight: 700 }
+button:hover { background: #fbd5d8 }
+button:focus-visible { outline: 3px solid var(--teal); outline-offset: 2px }
+button.primary { background: var(--both); color: var(--paper) }
+button:active, button[aria-pressed="true"] { translate: 2px 3px; box-shadow: 1px 1px 0 var(--pink) }
+button[aria-pressed="true"] { background: #fba9c4 }
+button svg { width: 1.3rem; height: 1.3rem }
+.choices { display: flex; flex-wrap: wrap; justify-content: center; gap: 0.75rem }
+
+.title { display: grid; gap: 1.1rem; width: 25rem; margin: auto 1rem; padding: 1.75rem; overflow-y: auto; font-size: 1rem }
+.title .choices { justify-content: start }
+.title small { color: inherit }
+
+/* The title dries out as the chick does. */
+.title h1 {
+  font-size: 3.9rem;
+  font-weight: 900;
+  line-height: 1;
+  letter-spacing: -0.04em;
+  color: var(--teal);
+  text-shadow: 0.03em 0.05em 0 var(--pink);
+  animation: dry-out 12s ease-out;
+}
+
+@keyframes dry-out { from { text-shadow: 0.05em 0.16em 0 var(--pink) } }
+
+.legend { display: grid; gap: 0.5rem; margin: 0; padding: 0 }
+.legend li { display: grid; grid-template-columns: 2.6rem 1fr; gap: 0.7rem; align-items: center; margin: 0 }
+.swatch { height: 0.5rem; border-radius: 1rem }
+.swatch.teal { background: var(--teal); rotate: -16deg }
+.swatch.pink { background: var(--pink); rotate: 14deg }
+.swatch.ring { justify-self: center; width: 1.4rem; height: 1.4rem; border: 3px solid var(--both) }
+
+.top-bar { display: grid; grid-template-columns: 1fr auto 1fr; gap: 0.6rem; align-items: center }
+.top-bar h1 { justify-self: start; font-size: 1.05rem; font-weight: 700; line-height: 1.5 }
+.tools { display: flex; justify-self: end; gap: 0.55rem }
+.tools button { width: 2.75rem; padding: 0 }
+.gauges { display: flex; justify-content: space-between; gap: 1.25rem; font-size: 1rem; white-space: nowrap }
+.gauges b { font-variant-numeric: lining-nums tabular-nums }
+.late b { color: #c4115f }
+.wetness { display: grid; grid-template-columns: 4.9rem 5.5rem; align-items: center }
+.level { height: 0.8rem; border: 2px solid var(--both); background: #fba9c4 }
+.level span { display: block; height: 100%; background: var(--both) }
+
+.bottom-bar { display: grid; justify-items: center; gap: 0.75rem; margin-top: auto; text-align: center; font-size: 1rem }
+.pads { display: flex; gap: 0.75rem }
+.pads button { min-width: 4.5rem; touch-action: none; -webkit-touch-callout: none }
+
+.verdict { display: grid; gap: 0.9rem; width: min(34rem, 100%); padding: 1.1rem 1.25rem 1.3rem }
+.verdict h2 { font-size: 1.8rem; font-weight: 900; color: var(--teal) }
+.verdict dl { display: flex; justify-content: space-evenly; gap: 0.5rem; margin: 0 }
+.verdict dt { font-size: 0.8rem; color: inherit }
+.verdict dd { margin: 0; font-size: 1.2rem; font-weight: 700; white-space: nowrap }
+
+@media (pointer: coarse), (max-width: 720px) {
+  .pads { width: 100%; justify-content: space-between }
+  .pads button { flex: 0 1 9rem; height: 4rem }
+}
+
+@media (max-width: 720px), (max-height: 560px) {
+  main { gap: 0.5rem; padding: 0.6rem 0.7rem 0.8rem }
+  .title { gap: 0.6rem; padding: 0.9rem 1rem; font-size: 0.85rem }
+  .title h1 { font-size: 1.9rem }
+  .top-bar h1, .gauges, .bottom-bar { font-size: 0.85rem }
+  .verdict { gap: 0.5rem; padding: 0.6rem 0.6rem 0.9rem }
+  .verdict h2 { font-size: 1.3rem }
+  .verdict dd, button { font-size: 0.9rem }
+}
+
+@media (max-width: 720px) {
+  .title { width: auto; margin: auto 0 0 }
+  .top-bar { grid-template-columns: 1fr auto }
+  .top-bar h1 { line-height: 1.1 }
+  .gauges { grid-area: 2 / 1 / 3 / 3 }
+}
+
+@media (prefers-reduced-motion: reduce) {
+  .title h1 { animation: none }
+}

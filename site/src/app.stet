@@ -1,16 +1,57 @@
+// Wet Chick Climbing: steer a dripping hoatzin chick up a thicket that's printed in two inks.
 import browser
+import widgets/shortcuts
+import widgets/tooltips
+import ./cards
 import ./controls { steer_for_key }
 import ./game
+import ./hud
+
+type Shortcut = map | start_over
+
+const commands: List<shortcuts.Command<Shortcut>> = [
+  shortcuts.Command { id: :map, label: "Map", keys: "m" },
+  shortcuts.Command { id: :start_over, label: "Start over", keys: "r" },
+]
+
+var listener = shortcuts.Listener()
 
 fn press_key(event: KeyEvent) {
-  if event.ctrl or event.alt or event.meta { return }
-  steer = steer_for_key(event.code) else return
-  event.prevent_default()
-  game.hold(:key(event.code), steer)
+  if game.mode == :title or event.ctrl or event.alt or event.meta { return }
+  if steer_for_key(event.code) is some(steer) {
+    event.prevent_default()
+    game.hold(:key(event.code), steer)
+  } else if not event.repeat and @listener.press(event, commands) is some(shortcut) {
+    match shortcut {
+      :map => game.toggle_map()
+      :start_over => game.play(game.number)
+    }
+  }
 }
 
 view Page() {
-  <main on.keydown={press_key(event)} on.keyup={game.release(:key(event.code))}>
+  <main class="light" on.keydown={press_key(event)} on.keyup={game.release(:key(event.code))}>
     <canvas role="img" aria-label="The thicket" on.mount={await game.run(element)}></canvas>
+    if game.mode == :title {
+      <cards.Title/>
+    } else {
+      <hud.TopBar/>
+      <footer class="bottom-bar"><BottomBar/></footer>
+    }
+    <tooltips.Tooltips/>
   </main>
+}
+
+view BottomBar() {
+  if game.shows_map {
+    <cards.Paused/>
+  } else if game.mode == :watching {
+    <cards.Watching/>
+  } else {
+    match game.outcome {
+      :climbing => <hud.Pads/>
+      :home => <cards.Home/>
+      :benighted => <cards.Benighted/>
+    }
+  }
 }

@@ -1,8 +1,65 @@
-import test_tabs { css, open_tab, wait }
+import test_tabs { BrowserTab, css, wait }
+import ./playing { climb_home, clock, drop_in, hold, open_game, wetness }
 
-test "the thicket is printed on cream paper" with test_tabs {
-  tab = open_tab("/")
-  wait(100ms)
-  corner = tab.color_at(css("canvas"), 640.0, 1.0)
-  expect (corner.r, corner.g, corner.b) == (247, 240, 223)
+with test_tabs
+
+fn is_pressed(tab: BrowserTab, pad: Str) -> Bool { tab.attribute(pad, "aria-pressed") == "true" }
+
+test "the first thicket can be climbed with the arrow keys, and leads to the second" {
+  set_time_limit(120s)
+  tab = drop_in()
+  expect clock(tab) == "Dusk in 1:10" and wetness(tab) == "Sodden"
+  climb_home(tab)
+  expect tab.is_visible("Home before dusk")
+
+  // The first four holds take 12.7 seconds, and the last 340 pixels take 1.7 more.
+  expect tab.texts(css("dl div")) == ["Your time 14.4 s", "Your sister's 13.2 s", "Falls 0"]
+  tab.press("enter")
+  expect tab.texts(css("h1")) == ["2. The Thinnest Twig"]
+}
+
+test "the map stops the clock and the dripping" {
+  set_time_limit(120s)
+  tab = drop_in()
+  hold(tab, "d", 1500ms)
+  tab.press("m")
+  wait(3s)
+  expect clock(tab) == "Dusk in 1:09" and wetness(tab) == "Sodden"
+  tab.click("Carry on")
+  wait(3s)
+  expect clock(tab) == "Dusk in 1:06" and wetness(tab) == "Dripping"
+  tab.press("r")
+  expect clock(tab) == "Dusk in 1:10"
+}
+
+test "two fingers share the pads, and an interrupted touch lets go" {
+  set_time_limit(120s)
+  tab = drop_in()
+  tab.finger_down("Right", 20.0, 20.0)
+  wait(1500ms)
+  tab.finger_down("Shake", 20.0, 20.0, finger: 2)
+  wait(2s)
+  expect wetness(tab) == "Damp" and is_pressed(tab, "Shake") and not is_pressed(tab, "Right")
+  tab.finger_up(finger: 2)
+  expect is_pressed(tab, "Right")
+  tab.cancel_touch()
+  expect not is_pressed(tab, "Right")
+}
+
+test "a pad is let go even if the mouse has slid off it" {
+  set_time_limit(120s)
+  tab = drop_in()
+  tab.hover("Left")
+  tab.pointer_down()
+  tab.point_at(css("canvas"), 200.0, 300.0)
+  expect is_pressed(tab, "Left")
+  tab.pointer_up()
+  expect not is_pressed(tab, "Left")
+}
+
+test "the game's keys do nothing to the title" {
+  tab = open_game()
+  tab.press("r")
+  tab.press("m")
+  expect tab.is_visible("Drop in")
 }

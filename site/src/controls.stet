@@ -10,8 +10,6 @@ pub fn Controls.new() -> Controls { Controls { held: [] } }
 
 pub fn Controls.steer(self) -> Steer { @held.last().map(((_, steer)) => steer) else :stay }
 
-pub fn Controls.is_held(self, source: Source) -> Bool { @held.any(((other, _)) => other == source) }
-
 pub fn Controls.hold(edit self, source: Source, steer: Steer) {
   @release(source)
   @held.push((source, steer))

@@ -4,15 +4,27 @@ import ./chick { Steer, ticks_per_second }
 import ./climb { Climb }
 import ./controls { Controls, Source }
 import ./print/press { Press }
-import ./print/scene { Scene }
+import ./print/scene { Framing, Scene }
 import ./print/scenery { Scenery }
 import ./print/spot { Spot }
-import ./riverbank
+import ./riverbank { ThicketNumber }
 
 // A hidden tab gets no frames, so a gap that's longer than this many seconds is cut short.
 const longest_frame = 0.1
 
-pub var attempt = Climb(riverbank.grow(1))
+// This one has a twig and a leaf, so it shows off the most behind the title.
+const title_thicket = 3
+
+// Behind the title, and while the player is watching, the chick follows the thicket's own route.
+pub type Mode = title | playing | watching
+
+pub var mode = Mode.title
+pub var number: ThicketNumber = title_thicket
+pub var attempt = Climb(riverbank.grow(title_thicket))
+pub var shows_map = false
+pub live outcome = @attempt.outcome()
+pub live steer = if @mode == :playing { @held.steer() } else { @attempt.guided_steer() }
+
 var greenery: Scenery? = none
 var picture = Scene()
 var held = Controls()
@@ -20,16 +32,47 @@ var held = Controls()
 // The part of a tick that the last frame left over.
 var ticks_owed = 0.0
 
+pub fn play(number: ThicketNumber) { begin(number, :playing) }
+
+pub fn watch() { begin(@number, :watching) }
+
+fn begin(number: ThicketNumber, mode: Mode) {
+  @attempt = Climb(if number == @number { @attempt.thicket } else { riverbank.grow(number) })
+  @number = number
+  @mode = mode
+  @shows_map = false
+  @greenery = none
+  @picture = Scene()
+  @ticks_owed = 0.0
+  release_all()
+}
+
+pub fn toggle_map() {
+  @shows_map = not @shows_map
+  release_all()
+}
+
 pub fn hold(source: Source, steer: Steer) { @held.hold(source, steer) }
 
 pub fn release(source: Source) { @held.release(source) }
 
-// A key that's let go in another window is never reported.
-task release_on_blur {
+// A key that's let go in another window is never reported, and nor is a finger whose button has
+// gone.
+fn release_all() { @held = Controls() }
+
+task pause_on_blur {
   loop {
     await Window.wait_for(["blur"])
-    @held = Controls()
+    release_all()
+    if @mode == :playing and @outcome == :climbing and @attempt.ticks > 0 { @shows_map = true }
   }
+}
+
+task replay_title {
+  run while @mode == :title and @outcome == :home
+
+  await sleep(3s)
+  begin(@number, :title)
 }
 
 pub fn run(canvas: HTMLCanvasElement) {
@@ -39,7 +82,7 @@ pub fn run(canvas: HTMLCanvasElement) {
     now = await Window.next_frame()
     seconds = min((now - last_frame) / 1000.0, longest_frame)
     last_frame = now
-    advance(seconds)
+    if @picture.has_hawk_come() and not @shows_map { advance(seconds) }
     draw(edit press, seconds)
   }
 }
@@ -54,16 +97,22 @@ fn advance(seconds: F64) {
 
 fn tick() {
   if @attempt.outcome() != :climbing { return }
-  steer = @held.steer()
+  steering = @steer
   before = copy @attempt.chick
-  happening = @attempt.tick(steer)
-  @picture.follow(@attempt, before, steer, happening)
+  happening = @attempt.tick(steering)
+  @picture.follow(@attempt, before, steering, happening)
 }
 
 fn draw(edit press: Press, seconds: F64) {
   (width, height) = Window.size()
   screen = Spot(F64(max(width, 1)), F64(max(height, 1)))
   if @greenery is none { @greenery = Scenery.around(@attempt.thicket.tangle) }
-  @picture.advance(@attempt, screen, seconds)
+  @picture.advance(@attempt, framing(), screen, seconds)
   if @greenery is some(greenery) { @picture.draw(edit press, @attempt, greenery, screen) }
+}
+
+fn framing() -> Framing {
+  if @mode == :title { return :beside_title }
+  if @shows_map { return :whole_thicket }
+  if @outcome == :climbing { :chick } else { :nest }
 }

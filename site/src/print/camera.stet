@@ -1,6 +1,9 @@
 // Which part of the print the window shows.
 import ./spot { Spot }
 
+// style.css changes its layout at the same width.
+const narrowest_wide_window = 720.0
+
 // `zoom` is how many of the window's pixels there are to one of the print's.
 pub data Camera { center: Spot = Spot {}, zoom: F64 = 1.0 }
 
@@ -13,6 +16,33 @@ pub fn Camera.following(chick: Spot, screen: Spot) -> Camera {
     center: Spot((chick.x * 0.7).clamp(-slack, slack), min(chick.y - 120.0, -seen.y * 0.24)),
     zoom,
   }
+}
+
+// The title's card takes the left of a wide window, and the bottom of a narrow one.
+pub fn Camera.beside_title(chick: Spot, screen: Spot) -> Camera {
+  card = if screen.x > narrowest_wide_window {
+    Spot(420.0, 0.0)
+  } else {
+    Spot(0.0, screen.y * 0.45)
+  }
+
+  camera = Camera.following(chick, screen - card)
+  Camera { ..camera, center: camera.center + Spot(-card.x, card.y) / (2.0 * camera.zoom) }
+}
+
+// This leaves room for the bar at the top of the window, and the buttons at the bottom.
+pub fn Camera.whole_thicket(nest: Spot, screen: Spot) -> Camera {
+  height = 170.0 - nest.y
+  Camera {
+    center: Spot(0.0, -height * 0.47),
+    zoom: min(screen.x / 1200.0, screen.y * 0.76 / height),
+  }
+}
+
+// The family goes in the top half of the window, above their verdict.
+pub fn Camera.on_nest(nest: Spot, screen: Spot) -> Camera {
+  zoom = min(screen.x / 680.0, screen.y / 520.0)
+  Camera { center: nest + Spot(0.0, 0.02 * screen.y / zoom), zoom }
 }
 
 pub fn Camera.toward(self, other: Camera, share: F64) -> Camera {

@@ -5,6 +5,9 @@ import ./press { Press }
 import ./shapes { add_leaf, circle, oval }
 import ./spot { Spot, scatter }
 
+// How many seconds into a scene the hawk passes over the nest.
+pub const hawk_strikes = 1.2
+
 // A parent faces right, with its feet at the origin.
 const tail = "M-14 -46L-92 22Q-84 46 -58 48L-2 -20Z"
 const tail_band = "M-85 21Q-78 38 -58 40"
@@ -77,8 +80,8 @@ pub fn draw_nest(press: Press, tangle: Tangle) {
 
 // The hawk stoops through the place where the chick was, in the first moments of a climb.
 pub fn draw_hawk(press: Press, tangle: Tangle, time: F64) {
-  if time > 3.0 { return }
-  since_nest = time - 0.55
+  if time > 5.0 { return }
+  since_nest = time - hawk_strikes
   at = Spot.from_point(tangle.nest()) + Spot(850.0 * since_nest, -50.0 - 330.0 * since_nest.powi(2))
   tilt = -0.65 * since_nest.atan()
   press.placed(at + Spot(-7.0, 6.0), 1.0, tilt, () => press.fill(:teal, Path2D(hawk)))

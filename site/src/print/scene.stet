@@ -16,6 +16,8 @@ import ./wood
 // The chick sheds a visible drop each time that it has lost this much water.
 const water_per_drop = 16
 
+pub type Framing = chick | beside_title | whole_thicket | nest
+
 pub type Scene {
   camera: Camera? = none,
   motion: Motion = Motion(),
@@ -24,6 +26,9 @@ pub type Scene {
 }
 
 pub fn Scene.new() -> Scene { Scene {} }
+
+// The climb waits for this, so that the player sees why the chick jumps.
+pub fn Scene.has_hawk_come(self) -> Bool { @time > family.hawk_strikes - 0.45 }
 
 // Keeps up with one tick of the climb, which began with the chick as `before`.
 pub fn Scene.follow(edit self, climb: Climb, before: Chick, steer: Steer, happening: Happening?) {
@@ -41,10 +46,18 @@ pub fn Scene.follow(edit self, climb: Climb, before: Chick, steer: Steer, happen
 }
 
 // Lets a frame's time pass. `screen` is the window's size.
-pub fn Scene.advance(edit self, climb: Climb, screen: Spot, seconds: F64) {
+pub fn Scene.advance(edit self, climb: Climb, framing: Framing, screen: Spot, seconds: F64) {
   @time += seconds
   @spray.advance(seconds)
-  target = Camera.following(@motion.feet(climb.thicket.tangle, climb.chick), screen)
+  feet = @motion.feet(climb.thicket.tangle, climb.chick)
+  nest = Spot.from_point(climb.thicket.tangle.nest())
+  target = match framing {
+    :chick => Camera.following(feet, screen)
+    :beside_title => Camera.beside_title(feet, screen)
+    :whole_thicket => Camera.whole_thicket(nest, screen)
+    :nest => Camera.on_nest(nest, screen)
+  }
+
   eagerness = if climb.chick.place is :air(_, _, _) { 9.0 } else { 4.0 }
   @camera = (@camera else target).toward(target, 1.0 - (-eagerness * seconds).exp())
 }

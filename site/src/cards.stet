@@ -1,0 +1,69 @@
+// The cards that come before, between and after climbs.
+import ./game
+import ./words
+
+pub view Title() {
+  <section class="slip title">
+    <h1>"Wet Chick Climbing"</h1>
+    <p>
+      "You're a hoatzin chick, and you've dropped into the river to dodge a hawk. Claw your way home before dusk."
+    </p>
+    <ul class="legend">
+      <li><span class="swatch teal"></span><span><b>"Teal"</b>" is each branch at rest."</span></li>
+      <li>
+        <span class="swatch pink"></span>
+        <span><b>"Pink"</b>" is where it would sag under you. It rises as you drip dry."</span>
+      </li>
+      <li>
+        <span class="swatch ring"></span><span><b>"A ring"</b>" means that you can cross."</span>
+      </li>
+    </ul>
+    <div class="choices">
+      <button class="primary" autofocus on.click={game.play(1)}>"Drop in"</button>
+    </div>
+    <small>"Steer with ← and →. Hold ↓ to shake dry."</small>
+  </section>
+}
+
+pub view Paused() {
+  <div class="choices">
+    <button class="primary" autofocus on.click={game.toggle_map()}>"Carry on"</button>
+    <button on.click={game.watch()}>"Show me a way"</button>
+  </div>
+}
+
+pub view Watching() {
+  <p class="slip">"This is how your sister did it."</p>
+  <div class="choices">
+    <button class="primary" autofocus on.click={game.play(game.number)}>"My turn"</button>
+  </div>
+}
+
+pub view Home() {
+  <section class="slip verdict">
+    <h2>"Home before dusk"</h2>
+    <dl>
+      <div><dt>"Your time"</dt><dd>{words.duration(game.attempt.ticks)}</dd></div>
+      <div>
+        <dt>"Your sister's"</dt><dd>{words.duration(game.attempt.thicket.route.ticks())}</dd>
+      </div>
+      <div><dt>"Falls"</dt><dd>"{game.attempt.falls}"</dd></div>
+    </dl>
+    <div class="choices">
+      <button class="primary" autofocus on.click={game.play(game.number + 1)}>
+        "Next thicket"
+      </button>
+      <button on.click={game.play(game.number)}>"Climb it again"</button>
+    </div>
+  </section>
+}
+
+pub view Benighted() {
+  <section class="slip verdict">
+    <h2>"Dusk got there first"</h2>
+    <div class="choices">
+      <button class="primary" autofocus on.click={game.play(game.number)}>"Try again"</button>
+      <button on.click={game.watch()}>"Show me a way"</button>
+    </div>
+  </section>
+}

@@ -1,0 +1,68 @@
+// What's shown over the print during a climb.
+import icons { Icon }
+import ./chick { Steer }
+import ./game
+import ./riverbank
+import ./words
+
+pub view TopBar() {
+  live seconds_left = game.attempt.seconds_to_dusk()
+  live percent_wet = (game.attempt.wetness() * 100.0).round()
+
+  <header class="top-bar">
+    <h1 class="slip">"{game.number}. {riverbank.name(game.number)}"</h1>
+    <div class="slip gauges">
+      <p class="wetness">
+        {words.wetness(game.attempt.chick.water)}
+        <span class="level"><span style.width="{@percent_wet}%"></span></span>
+      </p>
+      <p role="timer" class.late={@seconds_left <= 15}>
+        "Dusk in " <b>{words.clock(@seconds_left)}</b>
+      </p>
+    </div>
+    <div class="tools">
+      <button
+        aria-label="Map"
+        data-tip="Map"
+        data-tip-keys="M"
+        aria-pressed={game.shows_map}
+        on.click={game.toggle_map()}
+      >
+        <Icon name={icons.map}/>
+      </button>
+      <button
+        aria-label="Start over"
+        data-tip="Start over"
+        data-tip-keys="R"
+        on.click={game.play(game.number)}
+      >
+        <Icon name={icons.rotate_ccw}/>
+      </button>
+    </div>
+  </header>
+}
+
+pub view Pads() {
+  <div class="pads">
+    <Pad steer={:left} label="Left"><Icon name={icons.arrow_left}/></Pad>
+    <Pad steer={:shake} label="Shake"><Icon name={icons.arrow_down}/>"Shake"</Pad>
+    <Pad steer={:right} label="Right"><Icon name={icons.arrow_right}/></Pad>
+  </div>
+}
+
+// The keyboard has its own keys for these, so Tab skips them. Handling pointermove makes a pad
+// follow its pointer, so that it's still released if that slides off.
+view Pad(steer: Steer, label: Str, children: view()) {
+  <button
+    tabindex="-1"
+    aria-label={label}
+    aria-pressed={game.steer == steer}
+    on.pointerdown={if event.button == 0 { game.hold(:pointer(event.id), steer) }}
+    on.pointermove={}
+    on.pointerup={game.release(:pointer(event.id))}
+    on.pointercancel={game.release(:pointer(event.id))}
+    on.contextmenu.prevent={}
+  >
+    children()
+  </button>
+}
