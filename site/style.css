@@ -84,12 +84,38 @@ button svg { width: 1.3rem; height: 1.3rem }
 .level { height: 0.8rem; border: 2px solid var(--both); background: #fba9c4 }
 .level span { display: block; height: 100%; background: var(--both) }
 
+/* The parents are somewhere above, so their speech bubble points up. */
+.remark {
+  position: relative;
+  align-self: center;
+  margin-top: 0.6rem;
+  padding: 0.4rem 1rem;
+  border-radius: 1.2rem;
+  background: var(--both);
+  color: var(--paper);
+  font-size: 1rem;
+  font-style: italic;
+  rotate: -1.5deg;
+  quotes: none;
+}
+
+.remark::before {
+  content: "";
+  position: absolute;
+  inset: -0.9rem auto auto 45%;
+  width: 1.1rem;
+  height: 1rem;
+  background: inherit;
+  clip-path: polygon(0 100%, 85% 0, 100% 100%);
+}
+
 .bottom-bar { display: grid; justify-items: center; gap: 0.75rem; margin-top: auto; text-align: center; font-size: 1rem }
 .pads { display: flex; gap: 0.75rem }
 .pads button { min-width: 4.5rem; touch-action: none; -webkit-touch-callout: none }
 
 .verdict { display: grid; gap: 0.9rem; width: min(34rem, 100%); padding: 1.1rem 1.25rem 1.3rem }
 .verdict h2 { font-size: 1.8rem; font-weight: 900; color: var(--teal) }
+.verdict q { font-size: 1.15em; font-style: italic }
 .verdict dl { display: flex; justify-content: space-evenly; gap: 0.5rem; margin: 0 }
 .verdict dt { font-size: 0.8rem; color: inherit }
 .verdict dd { margin: 0; font-size: 1.2rem; font-weight: 700; white-space: nowrap }

@@ -36,6 +36,7 @@ view Page() {
       <cards.Title/>
     } else {
       <hud.TopBar/>
+      <hud.Remark/>
       <footer class="bottom-bar"><BottomBar/></footer>
     }
     <tooltips.Tooltips/>
@@ -49,7 +50,10 @@ view BottomBar() {
     <cards.Watching/>
   } else {
     match game.outcome {
-      :climbing => <hud.Pads/>
+      :climbing => {
+        <hud.Advice/>
+        <hud.Pads/>
+      }
       :home => <cards.Home/>
       :benighted => <cards.Benighted/>
     }

@@ -1,4 +1,4 @@
-import test_tabs { BrowserTab, css, wait }
+import test_tabs { BrowserTab, css, role, wait }
 import ./playing { climb_home, clock, drop_in, hold, open_game, wetness }
 
 with test_tabs
@@ -62,4 +62,38 @@ test "the game's keys do nothing to the title" {
   tab.press("r")
   tab.press("m")
   expect tab.is_visible("Drop in")
+}
+
+test "a chick that dries too soon is warned, falls, is soaked and can still get home" {
+  set_time_limit(120s)
+  tab = drop_in()
+  expect tab.has_text(role(:status), "Swim right to the root.")
+  hold(tab, "right", 2700ms)
+  hold(tab, "down", 4s)
+  expect wetness(tab) == "Bone dry"
+  hold(tab, "left", 2s)
+  expect tab.has_text(role(:status), "too light to bow this one")
+  hold(tab, "left", 1s)
+  wait(1s)
+  expect wetness(tab) == "Sodden" and tab.is_visible("We heard that.")
+  expect clock(tab) == "Dusk in 1:00"
+
+  // It fell about half a second's swim to the right of where it began.
+  hold(tab, "left", 500ms)
+  climb_home(tab)
+  expect tab.texts(css("dd")).last() == "1"
+  expect tab.is_visible("One swim is usually considered enough.")
+}
+
+test "dusk ends the climb, and it can be tried again" {
+  set_time_limit(120s)
+  tab = drop_in()
+  hold(tab, "left", 200ms)
+  wait(69s)
+  expect clock(tab) == "Dusk in 0:01" and not tab.is_visible("Dusk got there first")
+  wait(1s)
+  expect tab.is_visible("Dusk got there first")
+    and tab.is_visible("We've given your spot to a stick.")
+  tab.click("Try again")
+  expect clock(tab) == "Dusk in 1:10"
 }

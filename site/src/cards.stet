@@ -1,5 +1,6 @@
 // The cards that come before, between and after climbs.
 import ./game
+import ./parents
 import ./words
 
 pub view Title() {
@@ -42,6 +43,7 @@ pub view Watching() {
 pub view Home() {
   <section class="slip verdict">
     <h2>"Home before dusk"</h2>
+    <q>{parents.verdict(game.attempt)}</q>
     <dl>
       <div><dt>"Your time"</dt><dd>{words.duration(game.attempt.ticks)}</dd></div>
       <div>
@@ -61,6 +63,7 @@ pub view Home() {
 pub view Benighted() {
   <section class="slip verdict">
     <h2>"Dusk got there first"</h2>
+    <q>{parents.verdict(game.attempt)}</q>
     <div class="choices">
       <button class="primary" autofocus on.click={game.play(game.number)}>"Try again"</button>
       <button on.click={game.watch()}>"Show me a way"</button>

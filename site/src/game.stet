@@ -3,6 +3,7 @@ import browser
 import ./chick { Steer, ticks_per_second }
 import ./climb { Climb }
 import ./controls { Controls, Source }
+import ./parents
 import ./print/press { Press }
 import ./print/scene { Framing, Scene }
 import ./print/scenery { Scenery }
@@ -22,6 +23,7 @@ pub var mode = Mode.title
 pub var number: ThicketNumber = title_thicket
 pub var attempt = Climb(riverbank.grow(title_thicket))
 pub var shows_map = false
+pub var remark: Text? = none
 pub live outcome = @attempt.outcome()
 pub live steer = if @mode == :playing { @held.steer() } else { @attempt.guided_steer() }
 
@@ -41,6 +43,7 @@ fn begin(number: ThicketNumber, mode: Mode) {
   @number = number
   @mode = mode
   @shows_map = false
+  @remark = none
   @greenery = none
   @picture = Scene()
   @ticks_owed = 0.0
@@ -101,6 +104,15 @@ fn tick() {
   before = copy @attempt.chick
   happening = @attempt.tick(steering)
   @picture.follow(@attempt, before, steering, happening)
+  if happening is some(news) and parents.remark(@attempt, news) is some(line) { call_down(line) }
+}
+
+action call_down(line: Text) {
+  restart if running
+
+  @remark = line
+  await sleep(3s)
+  @remark = none
 }
 
 fn draw(edit press: Press, seconds: F64) {

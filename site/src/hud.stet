@@ -2,6 +2,7 @@
 import icons { Icon }
 import ./chick { Steer }
 import ./game
+import ./hints { hint_for }
 import ./riverbank
 import ./words
 
@@ -40,6 +41,26 @@ pub view TopBar() {
       </button>
     </div>
   </header>
+}
+
+// The thicket's advice stays up until the chick has climbed out, and then there are only hints.
+pub view Advice() {
+  live is_new = game.attempt.falls == 0 and game.attempt.chick.grip() is none
+  live hint = hint_for(game.attempt.thicket.tangle, game.attempt.chick)
+
+  <div role="status">
+    if @is_new {
+      <p class="slip">{riverbank.advice(game.number)}</p>
+    } else if @hint is some(hint) {
+      <p class="slip">{hint.text}</p>
+    }
+  </div>
+}
+
+pub view Remark() {
+  if game.outcome == :climbing and not game.shows_map and game.remark is some(line) {
+    <q class="remark">{line}</q>
+  }
 }
 
 pub view Pads() {

@@ -12,7 +12,7 @@ data Lesson { name: Text, advice: Text, plan: Plan }
 const lessons: List<Lesson> = [
   Lesson {
     name: "Fresh Out",
-    advice: "Follow the pink. Where its tip touches teal, a ring shows that you can cross.",
+    advice: "Swim right to the root. Where a pink tip reaches teal, a ring shows you can cross.",
     plan: Plan { storeys: [:cane_bank, :two_ways] },
   },
   Lesson {
