@@ -120,6 +120,14 @@ button svg { width: 1.3rem; height: 1.3rem }
 .verdict dt { font-size: 0.8rem; color: inherit }
 .verdict dd { margin: 0; font-size: 1.2rem; font-weight: 700; white-space: nowrap }
 
+.picker { width: min(24rem, 92vw); padding: 1.25rem }
+.picker::backdrop { background: rgb(0 138 140 / 0.35) }
+.picker h2 { font-size: 1.5rem; font-weight: 900; color: var(--teal) }
+.picker ol { display: grid; gap: 0.4rem; margin: 0.8rem 0; padding: 0; list-style: none }
+.picker li { margin: 0 }
+.picker li button { justify-content: space-between; width: 100%; box-shadow: none }
+.picker small { font-weight: 400; color: inherit }
+
 @media (pointer: coarse), (max-width: 720px) {
   .pads { width: 100%; justify-content: space-between }
   .pads button { flex: 0 1 9rem; height: 4rem }

@@ -6,6 +6,7 @@ import ./cards
 import ./controls { steer_for_key }
 import ./game
 import ./hud
+import ./picker
 
 type Shortcut = map | start_over
 
@@ -39,6 +40,7 @@ view Page() {
       <hud.Remark/>
       <footer class="bottom-bar"><BottomBar/></footer>
     }
+    if game.is_picking { <picker.Picker/> }
     <tooltips.Tooltips/>
   </main>
 }

@@ -13,7 +13,8 @@ test "the first thicket can be climbed with the arrow keys, and leads to the sec
   expect tab.is_visible("Home before dusk")
 
   // The first four holds take 12.7 seconds, and the last 340 pixels take 1.7 more.
-  expect tab.texts(css("dl div")) == ["Your time 14.4 s", "Your sister's 13.2 s", "Falls 0"]
+  expect tab.texts(css("dl div"))
+    == ["Your time 14.4 s", "Your best 14.4 s", "Your sister's 13.2 s", "Falls 0"]
   tab.press("enter")
   expect tab.texts(css("h1")) == ["2. The Thinnest Twig"]
 }

@@ -20,7 +20,10 @@ pub view Title() {
       </li>
     </ul>
     <div class="choices">
-      <button class="primary" autofocus on.click={game.play(1)}>"Drop in"</button>
+      <button class="primary" autofocus on.click={game.play(game.bests.next_unclimbed(1))}>
+        "Drop in"
+      </button>
+      <button on.click={game.set_picking(true)}>"Thickets"</button>
     </div>
     <small>"Steer with ← and →. Hold ↓ to shake dry."</small>
   </section>
@@ -46,6 +49,9 @@ pub view Home() {
     <q>{parents.verdict(game.attempt)}</q>
     <dl>
       <div><dt>"Your time"</dt><dd>{words.duration(game.attempt.ticks)}</dd></div>
+      if game.bests.best_ticks.get(game.number) is some(best) {
+        <div><dt>"Your best"</dt><dd>{words.duration(best)}</dd></div>
+      }
       <div>
         <dt>"Your sister's"</dt><dd>{words.duration(game.attempt.thicket.route.ticks())}</dd>
       </div>

@@ -1,5 +1,6 @@
 // The state of the page, and the loop that moves it on.
 import browser
+import storage
 import ./chick { Steer, ticks_per_second }
 import ./climb { Climb }
 import ./controls { Controls, Source }
@@ -8,6 +9,7 @@ import ./print/press { Press }
 import ./print/scene { Framing, Scene }
 import ./print/scenery { Scenery }
 import ./print/spot { Spot }
+import ./records { Records }
 import ./riverbank { ThicketNumber }
 
 // A hidden tab gets no frames, so a gap that's longer than this many seconds is cut short.
@@ -23,9 +25,13 @@ pub var mode = Mode.title
 pub var number: ThicketNumber = title_thicket
 pub var attempt = Climb(riverbank.grow(title_thicket))
 pub var shows_map = false
+pub var is_picking = false
 pub var remark: Text? = none
 pub live outcome = @attempt.outcome()
 pub live steer = if @mode == :playing { @held.steer() } else { @attempt.guided_steer() }
+
+live saved = storage.slot("records", Records {})
+pub live bests = @saved.value
 
 var greenery: Scenery? = none
 var picture = Scene()
@@ -43,6 +49,7 @@ fn begin(number: ThicketNumber, mode: Mode) {
   @number = number
   @mode = mode
   @shows_map = false
+  @is_picking = false
   @remark = none
   @greenery = none
   @picture = Scene()
@@ -52,6 +59,11 @@ fn begin(number: ThicketNumber, mode: Mode) {
 
 pub fn toggle_map() {
   @shows_map = not @shows_map
+  release_all()
+}
+
+pub fn set_picking(is_picking: Bool) {
+  @is_picking = is_picking
   release_all()
 }
 
@@ -85,7 +97,7 @@ pub fn run(canvas: HTMLCanvasElement) {
     now = await Window.next_frame()
     seconds = min((now - last_frame) / 1000.0, longest_frame)
     last_frame = now
-    if @picture.has_hawk_come() and not @shows_map { advance(seconds) }
+    if @picture.has_hawk_come() and not @shows_map and not @is_picking { advance(seconds) }
     draw(edit press, seconds)
   }
 }
@@ -105,7 +117,10 @@ fn tick() {
   happening = @attempt.tick(steering)
   @picture.follow(@attempt, before, steering, happening)
   if happening is some(news) and parents.remark(@attempt, news) is some(line) { call_down(line) }
+  if happening == :arrived and @mode == :playing { save_time(@number, @attempt.ticks) }
 }
+
+fn save_time(thicket: Int, ticks: Int) { @saved.change(it => it.note(thicket, ticks)) }
 
 action call_down(line: Text) {
   restart if running

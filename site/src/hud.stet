@@ -39,6 +39,9 @@ pub view TopBar() {
       >
         <Icon name={icons.rotate_ccw}/>
       </button>
+      <button aria-label="Thickets" data-tip="Thickets" on.click={game.set_picking(true)}>
+        <Icon name={icons.trees}/>
+      </button>
     </div>
   </header>
 }

@@ -1,0 +1,50 @@
+import test_tabs { css, wait }
+import ./playing { climb_home, clock, drop_in, hold, open_game }
+
+with test_tabs
+
+test "a best time outlasts a reload, and the title goes on to the next thicket" {
+  set_time_limit(120s)
+  tab = drop_in()
+  climb_home(tab)
+  tab.reload()
+  tab.click("Thickets")
+  expect tab.texts(css(".picker li"))[..2] == ["1. Fresh Out 14.4 s", "2. The Thinnest Twig"]
+  tab.press("escape")
+  tab.click("Drop in")
+  expect tab.texts(css("h1")) == ["2. The Thinnest Twig"]
+}
+
+test "watching the way up earns no time, and the keys don't steer it" {
+  set_time_limit(120s)
+  tab = drop_in()
+  tab.click("Map")
+  tab.click("Show me a way")
+  hold(tab, "left", 18s)
+  expect clock(tab) == "Dusk in 0:57"
+  tab.click("Thickets")
+  expect tab.texts(css(".picker li")).first() == "1. Fresh Out"
+}
+
+test "each wild thicket that's climbed opens the next" {
+  set_time_limit(120s)
+  tab = open_game()
+  tab.click("Thickets")
+  expect tab.texts(css(".picker li"))[7..] == ["8. Wild Thicket"]
+  tab.store(:local, "records", `{"best_ticks":[[8,6000]]}`)
+  expect tab.texts(css(".picker li"))[7..] == ["8. Wild Thicket 50.0 s", "9. Wild Thicket"]
+  tab.click("9. Wild Thicket")
+  expect tab.texts(css("h1")) == ["9. Wild Thicket"] and tab.count(css(".picker")) == 0
+}
+
+test "the list stops the clock, and a key that's let go behind it doesn't stick" {
+  set_time_limit(120s)
+  tab = drop_in()
+  tab.key_down("left")
+  wait(1500ms)
+  tab.click("Thickets")
+  tab.key_up("left")
+  wait(2s)
+  tab.click("Close")
+  expect clock(tab) == "Dusk in 1:09" and tab.attribute("Left", "aria-pressed") == "false"
+}
