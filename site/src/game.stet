@@ -5,9 +5,9 @@ import ./chick { Steer, ticks_per_second }
 import ./climb { Climb }
 import ./controls { Controls, Source }
 import ./parents
+import ./print/greenery { Greenery }
 import ./print/press { Press }
 import ./print/scene { Framing, Scene }
-import ./print/scenery { Scenery }
 import ./print/spot { Spot }
 import ./records { Records }
 import ./riverbank { ThicketNumber }
@@ -33,7 +33,7 @@ pub live steer = if @mode == :playing { @held.steer() } else { @attempt.guided_s
 live saved = storage.slot("records", Records {})
 pub live bests = @saved.value
 
-var greenery: Scenery? = none
+var backdrop: Greenery? = none
 var picture = Scene()
 var held = Controls()
 
@@ -51,7 +51,7 @@ fn begin(number: ThicketNumber, mode: Mode) {
   @shows_map = false
   @is_picking = false
   @remark = none
-  @greenery = none
+  @backdrop = none
   @picture = Scene()
   @ticks_owed = 0.0
   release_all()
@@ -133,9 +133,12 @@ action call_down(line: Text) {
 fn draw(edit press: Press, seconds: F64) {
   (width, height) = Window.size()
   screen = Spot(F64(max(width, 1)), F64(max(height, 1)))
-  if @greenery is none { @greenery = Scenery.around(@attempt.thicket.tangle) }
+  if @backdrop?.suits(screen) != true {
+    @backdrop = Greenery.around(@attempt.thicket.tangle, press, screen)
+  }
+
   @picture.advance(@attempt, framing(), screen, seconds)
-  if @greenery is some(greenery) { @picture.draw(edit press, @attempt, greenery, screen) }
+  if @backdrop is some(backdrop) { @picture.draw(edit press, @attempt, backdrop, screen) }
 }
 
 fn framing() -> Framing {

@@ -38,6 +38,14 @@ pub fn Press.set_up(canvas: HTMLCanvasElement) -> Press? {
   Press { pen, plates }
 }
 
+// Another press with the same inks, whose canvas isn't on the page.
+pub fn Press.with_new_canvas(self) -> Press? {
+  Press {
+    pen: try document.create_element("canvas").get_context("2d", alpha: false),
+    plates: @plates,
+  }
+}
+
 fn grain_tile(ink: Ink) -> OffscreenCanvas? {
   var rng = random.new(Int(ink)), specks = List<u8>()
   for _ in 0..tile_size * tile_size {
@@ -52,9 +60,8 @@ fn grain_tile(ink: Ink) -> OffscreenCanvas? {
   tile
 }
 
-// Starts a frame on blank paper. `screen` is the window's size.
-pub fn Press.load_sheet(edit self, camera: Camera, screen: Spot) {
-  density = min(window.device_pixel_ratio, 2.0)
+// Starts a frame on blank paper. The canvas gets `density` pixels for each of `screen`'s.
+pub fn Press.load_sheet(edit self, camera: Camera, screen: Spot, density: F64) {
   width = (screen.x * density).round().to_int_clamped()
   height = (screen.y * density).round().to_int_clamped()
   canvas = @pen.canvas
@@ -65,6 +72,7 @@ pub fn Press.load_sheet(edit self, camera: Camera, screen: Spot) {
   @pen.global_composite_operation = :source_over
   @pen.fill_style = paper_color
   @pen.fill_rect(0, 0, width, height)
+  @pen.image_smoothing_enabled = false
   @pen.line_cap = :round
   @pen.line_join = :round
 
@@ -76,9 +84,17 @@ pub fn Press.load_sheet(edit self, camera: Camera, screen: Spot) {
     plate.set_transform(a: 1.0 / camera.zoom, d: 1.0 / camera.zoom)
   }
 
-  @pen.image_smoothing_enabled = false
   @top_left = camera.center - screen / (2.0 * camera.zoom)
   @bottom_right = camera.center + screen / (2.0 * camera.zoom)
+}
+
+// Copies what another press has printed, to the same place on this print.
+pub fn Press.paste(self, other: Press) {
+  size = other.bottom_right - other.top_left
+  @pen.global_composite_operation = :source_over
+  @pen.image_smoothing_enabled = true
+  @pen.draw_image(other.pen.canvas, other.top_left.x, other.top_left.y, size.x, size.y)
+  @pen.image_smoothing_enabled = false
 }
 
 pub fn Press.shows(self, spot: Spot, margin: F64) -> Bool {

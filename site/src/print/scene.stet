@@ -1,14 +1,16 @@
 // The whole picture of a climb, with everything in it that's only for show.
+import browser
 import ../chick { Chick, Steer, ticks_per_second }
 import ../climb { Climb, Happening }
 import ../tangle { Tangle }
 import ./camera { Camera }
 import ./family
+import ./greenery { Greenery }
 import ./motion { Motion }
 import ./nestling
 import ./press { Press }
 import ./rain_leaf
-import ./scenery { Scenery }
+import ./scenery
 import ./spot { Spot }
 import ./spray { Spray }
 import ./wood
@@ -62,10 +64,10 @@ pub fn Scene.advance(edit self, climb: Climb, framing: Framing, screen: Spot, se
   @camera = (@camera else target).toward(target, 1.0 - (-eagerness * seconds).exp())
 }
 
-pub fn Scene.draw(self, edit press: Press, climb: Climb, greenery: Scenery, screen: Spot) {
-  press.load_sheet(@camera else return, screen)
+pub fn Scene.draw(self, edit press: Press, climb: Climb, backdrop: Greenery, screen: Spot) {
+  press.load_sheet(@camera else return, screen, min(window.device_pixel_ratio, 2.0))
+  backdrop.draw(press)
   scenery.draw_sky(press, climb.lateness())
-  greenery.draw(press)
   @draw_branches(press, climb.thicket.tangle, climb.chick)
   @draw_birds(press, climb.thicket.tangle, climb.chick)
   scenery.draw_river(press, @time)

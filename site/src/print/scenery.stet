@@ -1,99 +1,8 @@
-// The parts of the print that can't be climbed: stems, fronds, the sun and the river.
+// Prints the sky and the river.
 import browser
-import math { pi }
-import random { Rng }
-import ../branch { Branch }
-import ../tangle { Tangle }
-import ./press { Ink, Press }
-import ./shapes { add_leaf, box, circle, line, tapered }
+import ./press { Press }
+import ./shapes { circle, line }
 import ./spot { Spot, scatter }
-
-// A plant's outline is cut once, and printed whenever it's within `radius` of the window.
-type Plant { shape: Path2D, ink: Ink, at: Spot, radius: F64 }
-
-pub type Scenery { plants: List<Plant> = [] }
-
-pub fn Scenery.around(tangle: Tangle) -> Scenery {
-  top = Spot.from_point(tangle.nest()).y
-  var rng = random.new(tangle.nest().y), scenery = Scenery {}
-  for branch in tangle.branches {
-    if branch.wood != :root { scenery.plant_stem(edit rng, branch) }
-  }
-
-  for side in [-1.0, 1.0] {
-    scenery.plant_hedge(edit rng, side * 600.0, top + 120.0, :teal_faint)
-    scenery.plant_hedge(edit rng, side * 760.0, top + 200.0, :pink_half)
-    scenery.plant_hedge(edit rng, side * 750.0, top + 60.0, :teal_half)
-    scenery.plant_hedge(edit rng, side * 810.0, top + 160.0, :teal)
-  }
-
-  scenery
-}
-
-// Each branch grows from a pale stem that stands in the river.
-fn Scenery.plant_stem(edit self, edit rng: Rng, branch: Branch) {
-  base = Spot.from_point(branch.base)
-  lean = -F64(branch.heading()) * (30.0 + 50.0 * rng.float())
-  wavelength = 130.0 + 120.0 * rng.float()
-  height = 20.0 - base.y
-  spine = List.filled_by(33, index => {
-    drop = height * (F64(index) / 32.0).powi(2)
-    base + Spot(lean * (1.0 - (-drop / 35.0).exp() + 0.4 * (drop / wavelength).sin()), drop)
-  })
-
-  stem = tapered(spine, 13.0, 18.0 + height / 90.0)
-  @plants.push(Plant { shape: stem, ink: :teal_faint, at: base, radius: height })
-  for joint in [6, 11, 16, 24] {
-    @plant_frond(
-      edit rng,
-      spine[joint],
-      if rng.chance(0.5) { 1.0 } else { -1.0 },
-      100.0,
-      :teal_faint,
-    )
-  }
-}
-
-// Plants a trunk at `x`, with fronds on both sides of it all the way up to `top`.
-fn Scenery.plant_hedge(edit self, edit rng: Rng, x: F64, top: F64, ink: Ink) {
-  var trunk = List<Spot>(), y = 30.0
-  while y > top {
-    at = Spot(x + 22.0 * (y / 170.0 + x).sin(), y)
-    side = if trunk.size % 2 == 0 { 1.0 } else { -1.0 }
-    @plant_frond(edit rng, at, side, 170.0, ink)
-    trunk.push(at)
-    y -= 60.0 + 60.0 * rng.float()
-  }
-
-  @plants.push(Plant { shape: tapered(trunk, 30.0, 5.0), ink, at: trunk[0], radius: -top })
-}
-
-fn Scenery.plant_frond(edit self, edit rng: Rng, at: Spot, side: F64, shortest: F64, ink: Ink) {
-  length = shortest + 80.0 * rng.float()
-  shape = frond(at, -pi / 2.0 + side * (0.3 + 0.6 * rng.float()), side * 0.11, length)
-  @plants.push(Plant { shape, ink, at, radius: length + 50.0 })
-}
-
-// A curling rib with a pair of leaflets at each joint.
-fn frond(stalk: Spot, first_angle: F64, curl: F64, length: F64) -> Path2D {
-  shape = Path2D()
-  var at = stalk, angle = first_angle
-  for joint in 0..9 {
-    add_leaf(shape, at, angle, length / 4.5, 0.12)
-    at = at + Spot.polar(angle, length / 10.0)
-    angle += curl
-    leaflet = length * (0.14 + 0.17 * (F64(joint + 1) * 0.33).sin())
-    for spread in [-0.85, 0.85] { add_leaf(shape, at, angle + spread, leaflet, 0.2) }
-  }
-
-  shape
-}
-
-pub fn Scenery.draw(self, press: Press) {
-  for plant in @plants {
-    if press.shows(plant.at, plant.radius) { press.fill(plant.ink, plant.shape) }
-  }
-}
 
 // The sun sinks down the window and the sky flushes, as `lateness` goes from 0 to 1 at dusk.
 pub fn draw_sky(press: Press, lateness: F64) {
