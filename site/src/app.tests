@@ -12,9 +12,9 @@ test "the first thicket can be climbed with the arrow keys, and leads to the sec
   climb_home(tab)
   expect tab.is_visible("Home before dusk")
 
-  // The first four holds take 12.7 seconds, and the last 340 pixels take 1.7 more.
+  // The first four holds take 12.7 seconds, and the last 305 pixels take 1.5 more.
   expect tab.texts(css("dl div"))
-    == ["Your time 14.4 s", "Your best 14.4 s", "Your sister's 13.2 s", "Falls 0"]
+    == ["Your time 14.2 s", "Your best 14.2 s", "Your sister's 13.3 s", "Falls 0"]
   tab.press("enter")
   expect tab.texts(css("h1")) == ["2. The Thinnest Twig"]
 }

@@ -12,7 +12,7 @@ pub const stroke = 14
 const strokes_to_bank = 400
 
 // How many ticks the chick can push against nothing before it falls.
-pub const grace = 66
+pub const grace = 84
 
 const dry_speed = 17
 const sodden_speed = 12

@@ -46,13 +46,13 @@ test "the last drip of a crossing still counts" {
 
 test "a chick that pushes at a bare tip teeters, and then falls" {
   brink = perched(low_bough, whole, 0)
-  expect after(brink, :right, 66).is_teetering()
-  expect after(brink, :right, 67).place == :air(642, 2140, 0)
-  expect after(after(brink, :right, 67), :stay, 70) == Chick { place: :river(642), water: sodden }
+  expect after(brink, :right, 84).is_teetering()
+  expect after(brink, :right, 85).place == :air(642, 2140, 0)
+  expect after(after(brink, :right, 85), :stay, 70) == Chick { place: :river(642), water: sodden }
 }
 
 test "letting go of the key saves a teetering chick" {
-  teetering = after(perched(low_bough, whole, 0), :right, 66)
+  teetering = after(perched(low_bough, whole, 0), :right, 84)
   expect after(teetering, :stay, 500) == perched(low_bough, whole, 0)
 }
 

@@ -9,7 +9,7 @@ test "a best time outlasts a reload, and the title goes on to the next thicket" 
   climb_home(tab)
   tab.reload()
   tab.click("Thickets")
-  expect tab.texts(css(".picker li"))[..2] == ["1. Fresh Out 14.4 s", "2. The Thinnest Twig"]
+  expect tab.texts(css(".picker li"))[..2] == ["1. Fresh Out 14.2 s", "2. The Thinnest Twig"]
   tab.press("escape")
   tab.click("Drop in")
   expect tab.texts(css("h1")) == ["2. The Thinnest Twig"]

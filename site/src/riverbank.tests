@@ -1,3 +1,5 @@
+import ./chick { Steer }
+import ./route { Move, Route }
 import ./scout { find_route }
 
 test "someone who takes a second over every turn can climb each lesson before dusk" {
@@ -13,4 +15,10 @@ test "the first wild thickets all grow, and no two are alike" {
 
 test "the nest is over the middle of the river, where the chick drops in" {
   expect grow(each(1..=9)).tangle.nest().x == 0
+}
+
+test "a newcomer who never shakes gets up the first thicket by turning when each branch ends" {
+  holds = [(Steer.right, 360), (Steer.left, 600), (Steer.right, 600), (Steer.left, 480)]
+  route = Route { moves: holds.map(((steer, ticks)) => Move { steer, ticks }) }
+  expect route.leads_home(grow(1).tangle)
 }

@@ -50,9 +50,9 @@ const bank_top = bough((105, 185), (-35, 260), (-150, 420))
 
 // A heavy chick takes the long way round, and a dry one steps straight across.
 const two_ways: List<Branch> = [
-  cane((-230, -18), (10, 80), (250, 325), Bow { across: 50, down: 270 }),
-  bough((215, 168), (345, 178), (470, 210)),
-  bough((530, 185), (340, 260), (150, 410)),
+  cane((-230, -18), (10, 88), (250, 345), Bow { across: 50, down: 290 }),
+  bough((210, 226), (345, 212), (470, 228)),
+  bough((530, 203), (345, 270), (150, 415)),
 ]
 
 // The short way is through the leaf. The twigs are longer, but they keep a dry chick dry.
@@ -76,7 +76,7 @@ const needless_bath: List<Branch> = [
 // The low bough leads only back to the cane. The way on is to dry out at the tip, and ride it up.
 const lift: List<Branch> = [
   cane((-230, -15), (30, 90), (300, 320), Bow { across: 40, down: 240 }, leaf: 3600),
-  bough((-95, 15), (180, 45), (450, 150)),
+  bough((-95, 15), (190, 12), (440, 170)),
   bough((370, 268), (250, 322), (150, 430)),
 ]
 

@@ -13,7 +13,7 @@ pub fn Camera.following(chick: Spot, screen: Spot) -> Camera {
   seen = screen / zoom
   slack = max(590.0 - seen.x / 2.0, 0.0)
   Camera {
-    center: Spot((chick.x * 0.7).clamp(-slack, slack), min(chick.y - 120.0, -seen.y * 0.24)),
+    center: Spot((chick.x * 0.7).clamp(-slack, slack), min(chick.y - 150.0, -seen.y * 0.24)),
     zoom,
   }
 }
