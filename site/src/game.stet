@@ -11,6 +11,7 @@ import ./print/scene { Framing, Scene }
 import ./print/spot { Spot }
 import ./records { Records }
 import ./riverbank { ThicketNumber }
+import ./sound
 
 // A hidden tab gets no frames, so a gap that's longer than this many seconds is cut short.
 const longest_frame = 0.1
@@ -40,7 +41,10 @@ var held = Controls()
 // The part of a tick that the last frame left over.
 var ticks_owed = 0.0
 
-pub fn play(number: ThicketNumber) { begin(number, :playing) }
+pub fn play(number: ThicketNumber) {
+  sound.wake()
+  begin(number, :playing)
+}
 
 pub fn watch() { begin(@number, :watching) }
 
@@ -116,6 +120,7 @@ fn tick() {
   before = copy @attempt.chick
   happening = @attempt.tick(steering)
   @picture.follow(@attempt, before, steering, happening)
+  if @mode != :title { sound.follow(@attempt, before, steering, happening) }
   if happening is some(news) and parents.remark(@attempt, news) is some(line) { call_down(line) }
   if happening == :arrived and @mode == :playing { save_time(@number, @attempt.ticks) }
 }

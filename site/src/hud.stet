@@ -4,6 +4,7 @@ import ./chick { Steer }
 import ./game
 import ./hints { hint_for }
 import ./riverbank
+import ./sound
 import ./words
 
 pub view TopBar() {
@@ -21,29 +22,40 @@ pub view TopBar() {
         "Dusk in " <b>{words.clock(@seconds_left)}</b>
       </p>
     </div>
-    <div class="tools">
-      <button
-        aria-label="Map"
-        data-tip="Map"
-        data-tip-keys="M"
-        aria-pressed={game.shows_map}
-        on.click={game.toggle_map()}
-      >
-        <Icon name={icons.map}/>
-      </button>
-      <button
-        aria-label="Start over"
-        data-tip="Start over"
-        data-tip-keys="R"
-        on.click={game.play(game.number)}
-      >
-        <Icon name={icons.rotate_ccw}/>
-      </button>
-      <button aria-label="Thickets" data-tip="Thickets" on.click={game.set_picking(true)}>
-        <Icon name={icons.trees}/>
-      </button>
-    </div>
+    <Tools/>
   </header>
+}
+
+view Tools() {
+  <div class="tools">
+    <button
+      aria-label="Map"
+      data-tip="Map"
+      data-tip-keys="M"
+      aria-pressed={game.shows_map}
+      on.click={game.toggle_map()}
+    >
+      <Icon name={icons.map}/>
+    </button>
+    <button
+      aria-label="Start over"
+      data-tip="Start over"
+      data-tip-keys="R"
+      on.click={game.play(game.number)}
+    >
+      <Icon name={icons.rotate_ccw}/>
+    </button>
+    <button aria-label="Thickets" data-tip="Thickets" on.click={game.set_picking(true)}>
+      <Icon name={icons.trees}/>
+    </button>
+    <button
+      aria-label={if sound.is_on { "Mute" } else { "Unmute" }}
+      data-tip="Sound"
+      on.click={sound.toggle()}
+    >
+      <Icon name={if sound.is_on { icons.volume_2 } else { icons.volume_x }}/>
+    </button>
+  </div>
 }
 
 // The thicket's advice stays up until the chick has climbed out, and then there are only hints.
