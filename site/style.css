@@ -80,7 +80,7 @@ button svg { width: 1.3rem; height: 1.3rem }
 .gauges { display: flex; justify-content: space-between; gap: 1.25rem; font-size: 1rem; white-space: nowrap }
 .gauges b { font-variant-numeric: lining-nums tabular-nums }
 .late b { color: #c4115f }
-.wetness { display: grid; grid-template-columns: 4.9rem 5.5rem; align-items: center }
+.wetness { display: grid; grid-template-columns: 5.2em 5.5rem; align-items: center }
 .level { height: 0.8rem; border: 2px solid var(--both); background: #fba9c4 }
 .level span { display: block; height: 100%; background: var(--both) }
 
@@ -148,6 +148,14 @@ button svg { width: 1.3rem; height: 1.3rem }
   .top-bar { grid-template-columns: 1fr auto }
   .top-bar h1 { line-height: 1.1 }
   .gauges { grid-area: 2 / 1 / 3 / 3 }
+}
+
+/* In a short window, a hint above the pads would cover the chick. */
+@media (max-height: 560px) and (min-width: 480px) {
+  .bottom-bar [role="status"] { position: fixed; inset: auto 5.5rem 0.8rem 13rem; line-height: 1.2 }
+  .pads { width: 100%; justify-content: start }
+  .pads button { flex: none; min-width: 4rem }
+  .pads button:last-child { margin-left: auto }
 }
 
 @media (prefers-reduced-motion: reduce) {

@@ -32,7 +32,6 @@ pub fn Motion.follow(
   seconds: F64,
 ) {
   @steer = steer
-  @since_let_go += seconds
   if steer.direction != 0 { @facing = F64(steer.direction) }
   moved = Spot.from_point(chick.feet(tangle).minus(before.feet(tangle)))
   if before.grip() is some(grip) and chick.grip()?.branch != grip.branch {
@@ -45,6 +44,10 @@ pub fn Motion.follow(
 
   @tilt += (@facing * slope(tangle, chick) * 0.85 - @tilt) * 14.0 * seconds
 }
+
+// This goes by frames and not by ticks, so that a branch still comes to rest once the climb is
+// over.
+pub fn Motion.advance(edit self, seconds: F64) { @since_let_go += seconds }
 
 // This rises from 0 as the chick grabs a branch, and is exactly 1 once that has all of its weight.
 pub fn Motion.settled(self) -> F64 { 1.0 - (1.0 - min(@since_let_go / swing_time, 1.0)).powi(2) }

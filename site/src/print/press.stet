@@ -15,7 +15,7 @@ pub table Ink | rgb: Int | cover: F64 | grain: F64 | overprints: Bool {
   teal_faint  | 0x008a8c | 0.11       | 0.16       | false
   pink        | 0xff4f9e | 0.98       | 0.3        | true
   pink_half   | 0xff4f9e | 0.44       | 0.3        | true
-  pink_faint  | 0xff4f9e | 0.15       | 0.2        | true
+  pink_faint  | 0xff4f9e | 0.13       | 0.13       | true
   both        | 0x102a56 | 1.04       | 0.24       | false
   paper       | 0xf7f0df | 1.0        | 0.0        | false
 }
@@ -80,9 +80,7 @@ pub fn Press.load_sheet(edit self, camera: Camera, screen: Spot, density: F64) {
   origin = camera.on_screen(Spot {}, screen) * density
   scale = camera.zoom * density
   @pen.set_transform(scale, 0, 0, scale, origin.x.round(), origin.y.round())
-  for plate in @plates {
-    plate.set_transform(a: 1.0 / camera.zoom, d: 1.0 / camera.zoom)
-  }
+  for plate in @plates { plate.set_transform(a: 1.0 / scale, d: 1.0 / scale) }
 
   @top_left = camera.center - screen / (2.0 * camera.zoom)
   @bottom_right = camera.center + screen / (2.0 * camera.zoom)

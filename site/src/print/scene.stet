@@ -50,6 +50,7 @@ pub fn Scene.follow(edit self, climb: Climb, before: Chick, steer: Steer, happen
 // Lets a frame's time pass. `screen` is the window's size.
 pub fn Scene.advance(edit self, climb: Climb, framing: Framing, screen: Spot, seconds: F64) {
   @time += seconds
+  @motion.advance(seconds)
   @spray.advance(seconds)
   feet = @motion.feet(climb.thicket.tangle, climb.chick)
   nest = Spot.from_point(climb.thicket.tangle.nest())
