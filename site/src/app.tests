@@ -98,3 +98,8 @@ test "dusk ends the climb, and it can be tried again" {
   tab.click("Try again")
   expect clock(tab) == "Dusk in 1:10"
 }
+
+test "clicking about at random breaks nothing" {
+  set_time_limit(120s)
+  open_game().run_random_steps(30)
+}

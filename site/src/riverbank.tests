@@ -22,3 +22,11 @@ test "a newcomer who never shakes gets up the first thicket by turning when each
   route = Route { moves: holds.map(((steer, ticks)) => Move { steer, ticks }) }
   expect route.leads_home(grow(1).tangle)
 }
+
+test "wild thickets far down the river have a way home too" {
+  set_time_limit(120s)
+  for index in 1..=200 {
+    thicket = grow(index * index * index + lesson_count)
+    expect thicket.route.leads_home(thicket.tangle)
+  }
+}

@@ -1,0 +1,59 @@
+// Reads the first thicket back off the canvas. The places are worked out by hand from storeys.stet.
+import test_tabs { BrowserTab, css, wait }
+import ../playing { drop_in, hold }
+
+with test_tabs
+
+type Seen = paper | teal | pink | dark
+
+// In a window of this size, the map shows the first thicket at its natural size.
+fn open_map(tab: BrowserTab) {
+  tab.click("Map")
+  tab.resize(1200, 1400)
+  wait(2500ms)
+}
+
+// x is in pixels from the middle of the river, and y from the water. A faint tint counts as paper.
+fn ink_at(tab: BrowserTab, x: F64, y: F64) -> Seen {
+  color = tab.color_at(css("canvas"), 600.0 + x, 1198.2 - y)
+  if color.r > 128 {
+    return if color.g > 160 { :paper } else { :pink }
+  }
+
+  if color.g > 115 { :teal } else { :dark }
+}
+
+test "the pink rises toward the teal as the chick drips, and the teal stays put" {
+  set_time_limit(120s)
+  tab = drop_in()
+
+  // These are all four fifths of the way along the second cane.
+  places = [(154.0, 644.1), (179.3, 497.6), (186.0, 458.5)]
+  open_map(tab)
+  expect places.map(((x, y)) => ink_at(tab, x, y)) == [:teal, :paper, :pink]
+  climb_most_of_first_cane(tab)
+  expect places.map(((x, y)) => ink_at(tab, x, y)) == [:teal, :pink, :paper]
+}
+
+test "a cane bends onto its pink under the chick, and its tip is ringed only when it leads on" {
+  set_time_limit(120s)
+  tab = drop_in()
+  open_map(tab)
+  expect ink_at(tab, 270.0, 180.0) == :teal and ink_at(tab, 252.5, 132.5) == :pink
+  expect not is_ringed(tab, 10.0, 150.0)
+  climb_most_of_first_cane(tab)
+  expect ink_at(tab, 270.0, 180.0) == :teal and is_ringed(tab, 24.8, 190.0)
+  expect [150.5, 145.5, 139.5, 134.5].map(y => ink_at(tab, 256.2, y))
+    == [:paper, :dark, :dark, :paper]
+}
+
+fn is_ringed(tab: BrowserTab, x: F64, y: F64) -> Bool { ink_at(tab, x - 9.2, y - 9.2) == :dark }
+
+// This leaves 1545 of the chick's 2000 water, so that it weighs 79% of what it did.
+fn climb_most_of_first_cane(tab: BrowserTab) {
+  tab.resize(390, 700)
+  tab.click("Carry on")
+  hold(tab, "right", 2700ms)
+  hold(tab, "left", 1800ms)
+  open_map(tab)
+}
