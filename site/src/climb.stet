@@ -1,6 +1,7 @@
 // One try at a thicket, against the clock.
 import ./branch { sodden }
 import ./chick { Chick, Steer, dropped_from, start, ticks_per_second }
+import ./promises
 import ./thicket { Thicket }
 
 pub type Outcome = climbing | home | benighted
@@ -15,6 +16,7 @@ pub type Climb {
   pub readonly ticks: Int = 0,
   pub readonly falls: Int = 0,
 }
+  claim promises.is_borne(@thicket.tangle, @chick)
   claim 0 <= @ticks <= @thicket.dusk
   claim if @chick.place == :nest { @ticks < @thicket.dusk }
 

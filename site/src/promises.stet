@@ -6,7 +6,8 @@ import ./tangle { Tangle }
 // If the chick is on a branch, it's within the solid part of that branch's pink.
 pub spec fn is_borne(tangle: Tangle, chick: Chick) -> Bool {
   grip = chick.grip() else return true
-  grip.along <= tangle.branches[grip.branch].limit(chick.water)
+  grip.branch < tangle.branches.size
+    and grip.along <= tangle.branches[grip.branch].limit(chick.water)
 }
 
 // A chick that walks off a ringed tip gets the hold that the ring stood for.
