@@ -128,12 +128,12 @@ button svg { width: 1.3rem; height: 1.3rem }
 .picker li button { justify-content: space-between; width: 100%; box-shadow: none }
 .picker small { font-weight: 400; color: inherit }
 
-@media (pointer: coarse), (max-width: 720px) {
+@media (pointer: coarse), (max-width: 640px) {
   .pads { width: 100%; justify-content: space-between }
   .pads button { flex: 0 1 9rem; height: 4rem }
 }
 
-@media (max-width: 720px), (max-height: 560px) {
+@media (max-width: 640px), (max-height: 560px) {
   main { gap: 0.5rem; padding: 0.6rem 0.7rem 0.8rem }
   .title { gap: 0.6rem; padding: 0.9rem 1rem; font-size: 0.85rem }
   .title h1 { font-size: 1.9rem }
@@ -143,7 +143,7 @@ button svg { width: 1.3rem; height: 1.3rem }
   .verdict dd, button { font-size: 0.9rem }
 }
 
-@media (max-width: 720px) {
+@media (max-width: 640px) {
   .title { width: auto; margin: auto 0 0 }
   .top-bar { grid-template-columns: 1fr auto }
   .top-bar h1 { line-height: 1.1 }

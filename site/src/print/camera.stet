@@ -2,7 +2,7 @@
 import ./spot { Spot }
 
 // style.css changes its layout at the same width.
-const narrowest_wide_window = 720.0
+const narrowest_wide_window = 640.0
 
 // `zoom` is how many of the window's pixels there are to one of the print's.
 pub data Camera { center: Spot = Spot {}, zoom: F64 = 1.0 }
