@@ -103,3 +103,11 @@ test "clicking about at random breaks nothing" {
   set_time_limit(120s)
   open_game().run_random_steps(30)
 }
+
+test "a slower climb leaves the best time standing" {
+  set_time_limit(120s)
+  tab = drop_in()
+  tab.store(:local, "records", `{"best_ticks":[[1,1500]]}`)
+  climb_home(tab)
+  expect tab.texts(css("dl div"))[..2] == ["Your time 14.2 s", "Your best 12.5 s"]
+}

@@ -1,6 +1,6 @@
-// Reads the first thicket back off the canvas. The places are worked out by hand from storeys.stet.
+// Reads the branches back off the canvas. The places are worked out by hand from storeys.stet.
 import test_tabs { BrowserTab, css, wait }
-import ../playing { drop_in, hold }
+import ../playing { drop_in, hold, open_game }
 
 with test_tabs
 
@@ -56,4 +56,20 @@ fn climb_most_of_first_cane(tab: BrowserTab) {
   hold(tab, "right", 2700ms)
   hold(tab, "left", 1800ms)
   open_map(tab)
+}
+
+test "a twig has a cross where it would give way, and its pink is only dotted beyond that" {
+  set_time_limit(120s)
+  tab = open_game()
+  tab.click("Thickets")
+  tab.click("3. A Second Bath")
+  wait(3s)
+  open_map(tab)
+
+  // This thicket is slightly taller than the first, so the map shows it this much lower.
+  shift = 2.0
+  expect ink_at(tab, -375.9, 121.2 - shift) == :dark
+  beyond =
+    List.filled_by(10, step => ink_at(tab, F64(step) - 206.0, 165.5 + 0.14 * F64(step) - shift))
+  expect beyond.has(:pink) and beyond.has(:paper)
 }
