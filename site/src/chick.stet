@@ -1,6 +1,6 @@
 // The chick, and all that can happen to it in one tick.
 import ./branch { Along, Branch, Water, sodden, whole }
-import ./point { Point }
+import ./point { Point, pixel }
 import ./promises
 import ./tangle { Grip, Tangle, nest_along }
 
@@ -39,6 +39,13 @@ pub const start = Chick { place: :river(0), water: sodden }
 pub fn Chick.step(self, tangle: Tangle, steer: Steer) -> Chick {
   claim if promises.is_borne(tangle, self) { promises.is_borne(tangle, result) }
   claim promises.rings_hold(tangle, self, steer, result)
+  claim promises.rings_are_reached(tangle, self, steer, result)
+  claim promises.crossings_are_at_ends(tangle, self, steer, result) by { cases steer }
+  claim if promises.is_borne(tangle, self) {
+    promises.strides_are_steered(tangle, self, steer, result)
+  }
+
+  claim promises.there_are_no_shortcuts(tangle, self, steer, result)
   claim promises.falls_are_earned(tangle, self, steer, result)
   claim promises.falls_end_in_a_soaking(self, result)
   claim promises.swimmers_can_start_over(self, steer, result)
@@ -111,9 +118,18 @@ fn scramble(tangle: Tangle, grip: Grip, teeter: Size, water: Water, direction: I
 }
 
 // How far along a branch the chick gets in a tick. It speeds up as it dries.
-fn pace(branch: Branch, water: Water) -> Int {
+pub fn pace(branch: Branch, water: Water) -> Int {
+  claim result >= 1
+
   speed = dry_speed * sodden - (dry_speed - sodden_speed) * water
   max(speed * whole / (sodden * max(branch.length(), 1)), 1)
+}
+
+// The promises are worded in strides, so it matters that those are short. One covers at most two
+// pixels' share of a branch, unless it's the least that a chick can move.
+pub proof fn strides_are_short(branch: Branch, water: Water) {
+  spec stride = pace(branch, water)
+  claim stride == 1 or stride * branch.length() <= 2 * pixel * whole
 }
 
 // Nobody falls off a base. It leads to the river or to a neighbor, or else it's a dead end.

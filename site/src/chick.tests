@@ -40,6 +40,15 @@ test "the same tip leads down for a heavy chick, and up for a light one" {
   expect after(perched(cane, whole, 100), :right, 1) == perched(twig, 500, 99)
 }
 
+test "a moving chick crosses from less than a stride short of a tip or a base" {
+  stride = 30
+  expect pace(fork().branches[cane], 1600) == stride
+  expect after(perched(cane, whole - stride, 1600), :right, 1) == perched(cane, whole, 1599)
+  expect after(perched(cane, whole - stride + 1, 1600), :right, 1) == perched(low_bough, 2500, 1599)
+  expect after(perched(cane, stride, 1600), :left, 1) == perched(cane, 0, 1599)
+  expect after(perched(cane, stride - 1, 1600), :left, 1) == perched(root, whole, 1599)
+}
+
 test "the last drip of a crossing still counts" {
   expect after(perched(cane, whole, 1400), :right, 1).grip()?.branch == low_bough
 }

@@ -1,7 +1,7 @@
 // What the game promises its player about bending and falling. `Chick.step` claims each of these.
-import ./branch { sodden, whole }
-import ./chick { Chick, Steer, grace }
-import ./tangle { Tangle }
+import ./branch { Along, Branch, Water, sodden, whole }
+import ./chick { Chick, Steer, grace, pace, stroke }
+import ./tangle { Grip, Tangle, nest_along }
 
 // If the chick is on a branch, it's within the solid part of that branch's pink.
 pub spec fn is_borne(tangle: Tangle, chick: Chick) -> Bool {
@@ -10,12 +10,89 @@ pub spec fn is_borne(tangle: Tangle, chick: Chick) -> Bool {
     and grip.along <= tangle.branches[grip.branch].limit(chick.water)
 }
 
-// A chick that walks off a ringed tip gets the hold that the ring stood for.
+// A chick whose stride would take it past a ringed tip gets the hold that the ring stood for.
 pub spec fn rings_hold(tangle: Tangle, chick: Chick, steer: Steer, next: Chick) -> Bool {
   grip = chick.grip() else return true
-  if grip.along < whole or steer.direction != tangle.branches[grip.branch].heading() { return true }
+  if not passes_tip(tangle.branches[grip.branch], grip.along, chick.water, steer) { return true }
   hold = tangle.way_on(grip.branch, chick.water) else return true
-  next.grip() == hold
+  has_nest_ahead = grip.branch == tangle.nest_branch() and grip.along <= nest_along
+  next.grip() == hold or (has_nest_ahead and next.place == :nest)
+}
+
+// Whatever its stride, a chick that heads for a ring never stalls, teeters or falls on the way.
+pub spec fn rings_are_reached(tangle: Tangle, chick: Chick, steer: Steer, next: Chick) -> Bool {
+  grip = chick.grip() else return true
+  if steer.direction != tangle.branches[grip.branch].heading() { return true }
+  hold = tangle.way_on(grip.branch, chick.water) else return true
+  :perch(to, 0) = next.place else return next.place == :nest
+  to == hold or (to.branch == grip.branch and to.along > grip.along)
+}
+
+// The chick changes branch only by a ring or at a base.
+pub spec fn crossings_are_at_ends(tangle: Tangle, chick: Chick, steer: Steer, next: Chick) -> Bool {
+  from = chick.grip() else return true
+  to = next.grip() else return true
+  if to.branch == from.branch { return true }
+  branch = tangle.branches[from.branch]
+  if passes_tip(branch, from.along, chick.water, steer) {
+    return tangle.way_on(from.branch, chick.water) == to
+  }
+
+  passes_base(branch, from.along, chick.water, steer)
+    and tangle.crossing(Grip { branch: from.branch, along: 0 }, chick.water) == to
+}
+
+// Along a branch, the chick goes only the way that it's steered, and by at most a stride.
+pub spec fn strides_are_steered(tangle: Tangle, chick: Chick, steer: Steer, next: Chick) -> Bool {
+  from = chick.grip() else return true
+  if steer.direction == 0 { return next.place == :perch(from, 0) }
+  to = next.grip() else return true
+  if to.branch != from.branch { return true }
+  branch = tangle.branches[from.branch]
+  gain = if steer.direction == branch.heading() {
+    to.along - from.along
+  } else {
+    from.along - to.along
+  }
+
+  0 <= gain <= pace(branch, chick.water)
+}
+
+// The river meets the thicket only at the foot of a root, and the nest has to be walked into.
+pub spec fn there_are_no_shortcuts(
+  tangle: Tangle,
+  chick: Chick,
+  steer: Steer,
+  next: Chick,
+) -> Bool {
+  match (chick.place, next.place) {
+    (:river(strokes), :river(later)) => later == strokes or later == strokes + steer.direction
+    (:river(strokes), :perch(grip, _)) => {
+      grip.along == 0 and is_rooted_at(tangle.branches[grip.branch], strokes + steer.direction)
+    }
+    (:river(_), _) => false
+    (:perch(grip, _), :river(strokes)) => {
+      branch = tangle.branches[grip.branch]
+      is_rooted_at(branch, strokes) and passes_base(branch, grip.along, chick.water, steer)
+    }
+    (:perch(grip, _), :nest) => {
+      grip.branch == tangle.nest_branch()
+        and (grip.along - nest_along).abs() <= 2 * pace(tangle.branches[grip.branch], chick.water)
+    }
+    else => true
+  }
+}
+
+spec fn passes_tip(branch: Branch, along: Along, water: Water, steer: Steer) -> Bool {
+  steer.direction == branch.heading() and along + pace(branch, water) > whole
+}
+
+spec fn passes_base(branch: Branch, along: Along, water: Water, steer: Steer) -> Bool {
+  steer.direction == -branch.heading() and along < pace(branch, water)
+}
+
+spec fn is_rooted_at(branch: Branch, strokes: Int) -> Bool {
+  branch.wood == :root and (branch.base.x - strokes * stroke).abs() < stroke
 }
 
 // The chick never falls by waiting, shaking, drying or being soaked. It has to have used up its

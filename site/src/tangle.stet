@@ -23,6 +23,7 @@ pub fn Tangle.crossing(self, end: Grip, water: Water) -> Grip? {
   claim if result is some(hold) {
     hold.branch < @branches.size
       and hold.branch != end.branch
+      and end.along <= @branches[end.branch].limit(water)
       and is_sound_hold(@branches[hold.branch], hold.along, feet, water)
   }
 
