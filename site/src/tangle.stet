@@ -7,6 +7,7 @@ pub const reach = 30 * pixel
 
 // A claw can take hold of a branch at its base, and at this many even steps from there to its tip.
 const holds = 40
+const hold_spacing = whole / holds
 
 // The nest sits this far along the last branch.
 pub const nest_along = whole / 2
@@ -27,11 +28,24 @@ pub fn Tangle.crossing(self, end: Grip, water: Water) -> Grip? {
       and is_sound_hold(@branches[hold.branch], hold.along, feet, water)
   }
 
+  // If this end bears the chick, no hold is overlooked.
+  claim if result is none and end.along <= @branches[end.branch].limit(water) {
+    every index in 0..@branches.size {
+      index == end.branch or not offers_hold(@branches[index], feet, water)
+    }
+  }
+
   from = @branches[end.branch]
   if end.along > from.limit(water) { return none }
   claw = from.pink(end.along, water)
   var nearest: Grip? = none, least = reach * reach + 1
   for index, neighbor in @branches {
+    invariant if nearest is none {
+      least == reach * reach + 1 and every earlier in 0..index {
+        earlier == end.branch or not offers_hold(@branches[earlier], claw, water)
+      }
+    }
+
     if index == end.branch { continue }
     along = nearest_hold(neighbor, claw, water) else continue
     gap = neighbor.teal(along).squared_distance(claw)
@@ -53,15 +67,26 @@ spec fn is_sound_hold(branch: Branch, along: Along, claw: Point, water: Water) -
   branch.teal(along).squared_distance(claw) <= reach * reach and along <= branch.limit(water)
 }
 
+spec fn offers_hold(branch: Branch, claw: Point, water: Water) -> Bool {
+  any hold in 0..=holds { is_sound_hold(branch, hold * hold_spacing, claw, water) }
+}
+
 // Of the holds that are in reach and can bear the chick, returns the nearest.
 fn nearest_hold(branch: Branch, claw: Point, water: Water) -> Along? {
   claim if result is some(along) { is_sound_hold(branch, along, claw, water) }
+  claim if result is none { not offers_hold(branch, claw, water) }
 
   var nearest: Along? = none, least = reach * reach + 1
-  for along in 0..=branch.limit(water) by whole / holds {
+  for hold in 0..branch.limit(water) / hold_spacing + 1 {
     invariant least <= reach * reach + 1
     invariant if nearest is some(best) { is_sound_hold(branch, best, claw, water) }
+    invariant if nearest is none {
+      least == reach * reach + 1 and every earlier in 0..hold {
+        not is_sound_hold(branch, earlier * hold_spacing, claw, water)
+      }
+    }
 
+    along: Along = hold * hold_spacing
     gap = branch.teal(along).squared_distance(claw)
     if gap < least {
       nearest = along
