@@ -46,6 +46,8 @@ pub fn Chick.step(self, tangle: Tangle, steer: Steer) -> Chick {
   }
 
   claim promises.there_are_no_shortcuts(tangle, self, steer, result)
+  claim promises.perched_chicks_drip(tangle, self, steer, result)
+  claim promises.soakings_have_a_source(tangle, self, result)
   claim promises.falls_are_earned(tangle, self, steer, result)
   claim promises.falls_end_in_a_soaking(self, result)
   claim promises.swimmers_can_start_over(self, steer, result)
@@ -82,6 +84,12 @@ pub fn Chick.grip(self) -> Grip? {
 pub fn Chick.is_teetering(self) -> Bool { @place is :perch(_, teeter) and teeter > 0 }
 
 pub fn Chick.is_under_leaf(self, tangle: Tangle) -> Bool {
+  // The promises about water rely on this, so it's pinned to a 25th of the branch on either side.
+  claim result
+    == (@grip() is some(feet)
+      and tangle.branches[feet.branch].leaf is some(leaf)
+      and 25 * (feet.along - leaf).abs() <= whole)
+
   @place is :perch(grip, _) and tangle.branches[grip.branch].has_leaf_over(grip.along)
 }
 

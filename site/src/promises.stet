@@ -1,4 +1,5 @@
-// What the game promises its player about bending and falling. `Chick.step` claims each of these.
+// What the game promises its player about crossing, dripping and falling. `Chick.step` claims each
+// of these.
 import ./branch { Along, Branch, Water, sodden, whole }
 import ./chick { Chick, Steer, grace, pace, stroke }
 import ./tangle { Grip, Tangle, nest_along }
@@ -93,6 +94,19 @@ spec fn passes_base(branch: Branch, along: Along, water: Water, steer: Steer) ->
 
 spec fn is_rooted_at(branch: Branch, strokes: Int) -> Bool {
   branch.wood == :root and (branch.base.x - strokes * stroke).abs() < stroke
+}
+
+// Every tick on a branch leaves the chick lighter, until it's dry, except that a leaf soaks it.
+pub spec fn perched_chicks_drip(tangle: Tangle, chick: Chick, steer: Steer, next: Chick) -> Bool {
+  if chick.grip() is none { return true }
+  if next.is_under_leaf(tangle) { return next.water == sodden }
+  next.water == max(chick.water - if steer == :shake { 4 } else { 1 }, 0)
+}
+
+// Nothing but the river or a leaf makes the chick heavier, and the river always leaves it sodden.
+pub spec fn soakings_have_a_source(tangle: Tangle, chick: Chick, next: Chick) -> Bool {
+  if chick.place is :river(_) { return next.water == sodden }
+  next.water <= chick.water or next.place is :river(_) or next.is_under_leaf(tangle)
 }
 
 // The chick never falls by waiting, shaking, drying or being soaked. It has to have used up its
