@@ -49,6 +49,7 @@ pub fn Chick.step(self, tangle: Tangle, steer: Steer) -> Chick {
   claim promises.perched_chicks_drip(tangle, self, steer, result)
   claim promises.soakings_have_a_source(tangle, self, result)
   claim promises.falls_are_earned(tangle, self, steer, result)
+  claim promises.teeters_are_at_the_brink(tangle, self, steer, result)
   claim promises.falls_end_in_a_soaking(self, result)
   claim promises.swimmers_can_start_over(self, steer, result)
 

@@ -1,7 +1,7 @@
 // What the game promises its player about crossing, dripping and falling. `Chick.step` claims each
 // of these.
 import ./branch { Along, Branch, Water, sodden, whole }
-import ./chick { Chick, Steer, grace, pace, stroke }
+import ./chick { Chick, Steer, dropped_from, grace, pace, stroke }
 import ./tangle { Grip, Tangle, nest_along }
 
 // If the chick is on a branch, it's within the solid part of that branch's pink.
@@ -117,6 +117,26 @@ pub spec fn falls_are_earned(tangle: Tangle, chick: Chick, steer: Steer, next: C
   teeter >= grace
     and steer.direction == tangle.branches[grip.branch].heading()
     and tangle.way_on(grip.branch, chick.water) is none
+}
+
+// The grace is used up a tick at a time, and only at the very end of the solid pink. The chick
+// falls from that same place.
+pub spec fn teeters_are_at_the_brink(
+  tangle: Tangle,
+  chick: Chick,
+  steer: Steer,
+  next: Chick,
+) -> Bool {
+  :perch(grip, teeter) = chick.place else return not next.is_teetering()
+  if not next.is_teetering() and next.place is not :air(_, _, _) { return true }
+  branch = tangle.branches[grip.branch]
+  brink = branch.limit(chick.water)
+  steer.direction == branch.heading()
+    and grip.along + pace(branch, chick.water) > brink
+    and match next.place {
+      :perch(to, longer) => to == Grip { ..grip, along: brink } and longer == teeter + 1
+      else => next.place == dropped_from(branch.pink(brink, chick.water))
+    }
 }
 
 // A falling chick keeps going straight down, until it's in the river and sodden.
