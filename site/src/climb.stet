@@ -2,6 +2,7 @@
 import ./branch { sodden }
 import ./chick { Chick, Steer, dropped_from, start, ticks_per_second }
 import ./promises
+import ./route { Route }
 import ./thicket { Thicket }
 
 pub type Outcome = climbing | home | benighted
@@ -26,6 +27,9 @@ pub fn Climb.new(take thicket: Thicket) -> Climb {
 }
 
 pub fn Climb.outcome(self) -> Outcome {
+  claim (result == :home) == (@chick.place == :nest)
+  claim (result == :benighted) == (@ticks >= @thicket.dusk)
+
   if @chick.place == :nest { return :home }
   if @ticks == @thicket.dusk { :benighted } else { :climbing }
 }
@@ -36,6 +40,23 @@ pub fn Climb.tick(edit self, steer: Steer) -> Happening? {
   claim old @ticks <= @ticks <= old @ticks + 1
   claim if old @outcome() != :climbing { identical(self, old self) }
 
+  // Until dusk, the chick moves by `Chick.step`, so all of its promises hold in a climb.
+  claim if @ticks < @thicket.dusk {
+    @chick == (old @chick).step(@thicket.tangle, steer)
+  } else {
+    @chick == old @chick
+  }
+
+  // The clock starts with the first stroke, and then counts every tick of the climb.
+  spec is_timed = old @ticks > 0 or (old @chick.place is :river(_) and steer is :left | :right)
+  claim (@ticks > old @ticks) == (is_timed and old @outcome() == :climbing)
+
+  // The page saves a time when it hears of an arrival, and shows the number of falls.
+  claim (result == :arrived) == (old @chick.place != :nest and @chick.place == :nest)
+  claim @falls
+    == old @falls
+      + if old @chick.grip() is not none and @chick.place is :air(_, _, _) { 1 } else { 0 }
+
   if @outcome() != :climbing { return none }
   if @ticks > 0 or (@chick.place is :river(_) and steer.direction != 0) { @ticks += 1 }
   if @ticks == @thicket.dusk { return :dusk_fell }
@@ -44,6 +65,21 @@ pub fn Climb.tick(edit self, steer: Steer) -> Happening? {
   happening = @change_since(before)
   if happening == :slipped { @falls += 1 }
   happening
+}
+
+// The page doesn't call this. It's the proof that the route works in a climb, whatever has happened
+// so far, once the chick is back at the start with a third of its daylight left.
+pub fn Climb.follow_route(edit self) {
+  require @chick == start and 3 * @ticks <= 2 * @thicket.dusk
+  claim @outcome() == :home
+
+  route = copy @thicket.route
+  for tick in 0..route.ticks() {
+    invariant identical(@thicket, old @thicket) and @ticks <= old @ticks + tick
+    invariant @chick == Route.leads_home.given(route, @thicket.tangle).after(tick).chick
+
+    _ = @tick(route.steer_at(tick))
+  }
 }
 
 fn Climb.change_since(self, before: Chick) -> Happening? {

@@ -54,6 +54,17 @@ test "after a wrong turn and a fall, the route still gets home" {
   expect (climb.outcome(), climb.falls) == (:home, 1)
 }
 
+test "the route gets home when only a third of the daylight is left" {
+  var climb = Climb(riverbank.grow(1))
+  swim_to_start(edit climb)
+  _ = steer_for(edit climb, :left, 1)
+  swim_to_start(edit climb)
+  _ = steer_for(edit climb, :stay, 5598)
+  expect (climb.ticks, climb.thicket.dusk) == (5600, 8400)
+  climb.follow_route()
+  expect climb.outcome() == :home
+}
+
 // Follows some of the route, and then mashes the keys.
 fn blunder(thicket: Thicket, edit rng: Rng) -> Chick {
   var chick = start
