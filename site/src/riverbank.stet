@@ -3,6 +3,7 @@
 import random
 import ./plan { Plan }
 import ./storeys { Storey, middles }
+import ./tangle { Tangle }
 import ./thicket { Thicket }
 
 pub type ThicketNumber = Int where it >= 1
@@ -56,10 +57,18 @@ pub fn advice(number: ThicketNumber) -> Text {
 }
 
 // The same number always gives the same thicket.
-pub fn grow(number: ThicketNumber) -> Thicket {
-  plan = lessons.get(number - 1)?.plan else wild_plan(number)
-  Thicket.from_tangle(plan.grow()) else panic("thicket {number} has no way home")
+pub fn grow(number: ThicketNumber) -> Thicket { or_spare(plan_for(number).grow()) }
+
+const spare = Plan { storeys: [:both_banks, :lift, :relay, :two_ways] }
+
+// There are too many wild plans to try them all. Each thicket opens the next, so one that wouldn't
+// open would end the game for good. The spare is always the same, so one test shows that it grows.
+fn or_spare(take tangle: Tangle) -> Thicket {
+  if Thicket.from_tangle(tangle) is some(thicket) { return thicket }
+  Thicket.from_tangle(spare.grow()) else panic("the spare thicket has no way home")
 }
+
+fn plan_for(number: ThicketNumber) -> Plan { lessons.get(number - 1)?.plan else wild_plan(number) }
 
 fn wild_plan(seed: Int) -> Plan {
   var rng = random.new(seed)

@@ -26,7 +26,19 @@ test "a newcomer who never shakes gets up the first thicket by turning when each
 test "wild thickets far down the river have a way home too" {
   set_time_limit(120s)
   for index in 1..=200 {
-    thicket = grow(index * index * index + lesson_count)
-    expect thicket.route.leads_home(thicket.tangle)
+    number = index * index * index + lesson_count
+    thicket = grow(number)
+    expect thicket.tangle == plan_for(number).grow() and thicket.route.leads_home(thicket.tangle)
   }
+}
+
+test "no lesson or early wild thicket needs the spare" {
+  number = each(1..=27)
+  expect grow(number).tangle == plan_for(number).grow()
+}
+
+test "a plan with no way home opens as the spare thicket" {
+  rootless = Plan { storeys: [:two_ways] }.grow()
+  expect Thicket.from_tangle(rootless) is none
+  expect or_spare(rootless).tangle == spare.grow()
 }
