@@ -43,6 +43,7 @@ pub fn Chick.step(self, tangle: Tangle, steer: Steer) -> Chick {
   claim promises.crossings_are_at_ends(tangle, self, steer, result) by { cases steer }
   claim if promises.is_borne(tangle, self) {
     promises.strides_are_steered(tangle, self, steer, result)
+      and promises.pushing_gets_somewhere(tangle, self, steer, result)
   }
 
   claim promises.there_are_no_shortcuts(tangle, self, steer, result)
@@ -59,6 +60,10 @@ pub fn Chick.step(self, tangle: Tangle, steer: Steer) -> Chick {
     :perch(grip, teeter) => {
       place = scramble(tangle, grip, teeter, @water, steer.direction)
       dripped = Chick { place, water: max(@water - steer.drips, 0) }
+
+      // Dripping can't leave the chick beyond the solid pink.
+      prove every branch in tangle.branches { branch.limit(@water) <= branch.limit(dripped.water) }
+
       if dripped.is_under_leaf(tangle) { Chick { place, water: sodden } } else { dripped }
     }
     :nest => self

@@ -139,6 +139,20 @@ pub spec fn teeters_are_at_the_brink(
     }
 }
 
+// Pushing outward always gets somewhere, if only a tick nearer to a fall.
+pub spec fn pushing_gets_somewhere(
+  tangle: Tangle,
+  chick: Chick,
+  steer: Steer,
+  next: Chick,
+) -> Bool {
+  :perch(from, teeter) = chick.place else return true
+  :perch(to, longer) = next.place else return true
+  if steer.direction != tangle.branches[from.branch].heading() { return true }
+  if to.branch != from.branch { return tangle.way_on(from.branch, chick.water) == to }
+  to.along > from.along or (to.along == from.along and teeter < longer <= grace)
+}
+
 // A falling chick keeps going straight down, until it's in the river and sodden.
 pub spec fn falls_end_in_a_soaking(chick: Chick, next: Chick) -> Bool {
   :air(strokes, height, _) = chick.place else return true

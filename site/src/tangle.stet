@@ -6,8 +6,8 @@ import ./point { Point, pixel }
 pub const reach = 30 * pixel
 
 // A claw can take hold of a branch at its base, and at this many even steps from there to its tip.
-const holds = 40
-const hold_spacing = whole / holds
+pub const holds = 40
+pub const hold_spacing = whole / holds
 
 // The nest sits this far along the last branch.
 pub const nest_along = whole / 2
@@ -24,6 +24,7 @@ pub fn Tangle.crossing(self, end: Grip, water: Water) -> Grip? {
   claim if result is some(hold) {
     hold.branch < @branches.size
       and hold.branch != end.branch
+      and @branches[end.branch].pink(end.along, water) returns _
       and end.along <= @branches[end.branch].limit(water)
       and is_sound_hold(@branches[hold.branch], hold.along, feet, water)
   }
@@ -64,7 +65,9 @@ pub fn Tangle.way_on(self, branch: Size, water: Water) -> Grip? {
 }
 
 spec fn is_sound_hold(branch: Branch, along: Along, claw: Point, water: Water) -> Bool {
-  branch.teal(along).squared_distance(claw) <= reach * reach and along <= branch.limit(water)
+  along % hold_spacing == 0
+    and branch.teal(along).squared_distance(claw) <= reach * reach
+    and along <= branch.limit(water)
 }
 
 spec fn offers_hold(branch: Branch, claw: Point, water: Water) -> Bool {

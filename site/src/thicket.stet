@@ -1,8 +1,10 @@
-// A thicket is a tangle that's known to have a way home before dusk. The page plays nothing else.
+// A thicket is a tangle that's known to have a way home before dusk, and no trap. The page plays
+// nothing else.
 import ./chick { ticks_per_second }
 import ./route { Route }
 import ./scout
 import ./tangle { Tangle }
+import ./traps
 
 // The route pauses for a quarter of a second at each turn, so a sharp player can beat it.
 const hesitation = ticks_per_second / 4
@@ -15,9 +17,11 @@ pub type Thicket {
 }
   claim @route.leads_home(@tangle)
   claim 3 * @route.ticks() < @dusk
+  claim traps.leads_onward(@tangle)
 
-// Returns none if no way home can be found.
+// Returns none if no way home can be found, or if its rings might lead round in a circle.
 pub fn Thicket.from_tangle(take tangle: Tangle) -> Thicket? {
+  if not traps.leads_onward(tangle) { return none }
   route = try scout.find_route(tangle, hesitation)
   if not route.leads_home(tangle) { return none }
   Thicket { dusk: daylight_for(route.ticks()), tangle, route }
