@@ -38,6 +38,15 @@ test "a guided climb gets home in exactly its route's time, without a fall" {
   expect (climb.outcome(), climb.ticks, climb.falls) == (:home, climb.thicket.route.ticks(), 0)
 }
 
+test "the way up that's shown gets home in any thicket, however far down the river" (
+  number: riverbank.ThicketNumber,
+) {
+  set_time_limit(120s)
+  var climb = Climb(riverbank.grow(number))
+  for _ in 0..climb.thicket.dusk { _ = climb.tick(climb.guided_steer()) }
+  expect (climb.outcome(), climb.ticks, climb.falls) == (:home, climb.thicket.route.ticks(), 0)
+}
+
 test "dusk ends a climb, once" {
   var climb = Climb(riverbank.grow(1))
   expect steer_for(edit climb, :left, 20_000) == [:splashed, :dusk_fell]
