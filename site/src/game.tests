@@ -1,0 +1,51 @@
+import test_tabs { BrowserTab, wait }
+import ./playing { climb_home, clock, drop_in, wetness }
+
+with test_tabs
+
+// Hiding a tab takes the focus from its window. A hidden tab has no frames and so would stand still
+// anyway, which is why this shows it again.
+fn lose_focus(tab: BrowserTab) {
+  tab.hide()
+  tab.show()
+}
+
+test "losing the focus stops the clock and the dripping, each time that it happens" {
+  set_time_limit(120s)
+  tab = drop_in()
+  playing.hold(tab, "right", 1500ms)
+  for gauges in [("Dusk in 1:09", "Sodden"), ("Dusk in 1:06", "Dripping")] {
+    lose_focus(tab)
+    wait(3s)
+    expect clock(tab) == gauges.0 and wetness(tab) == gauges.1
+    tab.click("Carry on")
+    wait(3s)
+  }
+}
+
+test "a key that's down when the focus goes doesn't stick" {
+  set_time_limit(120s)
+  tab = drop_in()
+  tab.key_down("left")
+  wait(500ms)
+  expect tab.attribute("Left", "aria-pressed") == "true"
+  lose_focus(tab)
+  tab.click("Carry on")
+  expect tab.attribute("Left", "aria-pressed") == "false"
+}
+
+test "losing the focus pauses nothing before the first stroke, once home, or while watching" {
+  set_time_limit(120s)
+  tab = drop_in()
+  lose_focus(tab)
+  expect tab.is_visible("Shake") and not tab.is_visible("Carry on")
+  climb_home(tab)
+  lose_focus(tab)
+  expect tab.is_visible("Home before dusk")
+  tab.click("Map")
+  tab.click("Show me a way")
+  wait(4s)
+  expect clock(tab) != "Dusk in 1:10"
+  lose_focus(tab)
+  expect tab.is_visible("My turn")
+}
