@@ -1,10 +1,9 @@
 // Reads the branches back off the canvas. The places are worked out by hand from storeys.stet.
-import test_tabs { BrowserTab, css, wait }
+import test_tabs { BrowserTab, wait }
 import ../playing { drop_in, hold, open_game }
+import ./inks { Seen, ink_in_window }
 
 with test_tabs
-
-type Seen = paper | teal | pink | dark
 
 // In a window of this size, the map shows the first thicket at its natural size.
 fn open_map(tab: BrowserTab) {
@@ -13,15 +12,8 @@ fn open_map(tab: BrowserTab) {
   wait(2500ms)
 }
 
-// x is in pixels from the middle of the river, and y from the water. A faint tint counts as paper.
-fn ink_at(tab: BrowserTab, x: F64, y: F64) -> Seen {
-  color = tab.color_at(css("canvas"), 600.0 + x, 1198.2 - y)
-  if color.r > 128 {
-    return if color.g > 160 { :paper } else { :pink }
-  }
-
-  if color.g > 115 { :teal } else { :dark }
-}
+// x is in pixels from the middle of the river, and y from the water.
+fn ink_at(tab: BrowserTab, x: F64, y: F64) -> Seen { ink_in_window(tab, 600.0 + x, 1198.2 - y) }
 
 test "the pink rises toward the teal as the chick drips, and the teal stays put" {
   set_time_limit(120s)
