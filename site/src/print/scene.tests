@@ -1,8 +1,10 @@
 // Reads the view that's played in back off the canvas.
 import json
+import math { tau }
 import test_tabs { BrowserTab, wait }
 import ../branch { whole }
 import ../playing { open_game }
+import ../point { Point, pixel }
 import ../records { Records }
 import ../riverbank { ThicketNumber }
 import ./inks { Seen, ink_in_window }
@@ -14,7 +16,13 @@ const coarse = 0.25
 
 // The camera never rests in this view. So a test keeps a climb and a scene of its own in step with
 // the page's, to know where in the window to look.
-type Viewer { tab: BrowserTab, screen: Spot, climb: Climb, scene: Scene = Scene() }
+type Viewer {
+  tab: BrowserTab,
+  screen: Spot,
+  climb: Climb,
+  scene: Scene = Scene(),
+  pixel_ratio: F64 = coarse,
+}
 
 fn Viewer.new(number: ThicketNumber, width: Int, height: Int) -> Viewer {
   var records = Records {}
@@ -29,7 +37,12 @@ fn Viewer.new(number: ThicketNumber, width: Int, height: Int) -> Viewer {
 }
 
 // Lets a tenth of a second pass. With no `steer`, the chick follows the thicket's route.
-fn Viewer.pass_frame(edit self, steer: Steer?) {
+fn Viewer.pass_frame(edit self, steer: Steer?, pixel_ratio: F64 = coarse) {
+  if pixel_ratio != @pixel_ratio {
+    @tab.resize(@screen.x.to_int_clamped(), @screen.y.to_int_clamped(), pixel_ratio: pixel_ratio)
+    @pixel_ratio = pixel_ratio
+  }
+
   wait(100ms)
   ticks = if @scene.has_hawk_come() { ticks_per_second / 10 } else { 0 }
   for _ in 0..ticks {
@@ -42,21 +55,10 @@ fn Viewer.pass_frame(edit self, steer: Steer?) {
   @scene.advance(@climb, :chick, @screen, 0.1)
 }
 
-// Lets one more frame pass, and prints it finely enough to be read.
-fn Viewer.pass_sharp_frame(edit self, steer: Steer?, pixel_ratio: F64) {
-  @set_pixel_ratio(pixel_ratio)
-  @pass_frame(steer)
-  @set_pixel_ratio(coarse)
-}
-
-fn Viewer.set_pixel_ratio(self, pixel_ratio: F64) {
-  @tab.resize(@screen.x.to_int_clamped(), @screen.y.to_int_clamped(), pixel_ratio: pixel_ratio)
-}
-
 fn Viewer.hold(edit self, steer: Steer, frames: Int) {
   if steer != :stay { @tab.key_down(steer.name) }
   for _ in 1..frames { @pass_frame(steer) }
-  @pass_sharp_frame(steer, 1.0)
+  @pass_frame(steer, pixel_ratio: 1.0)
   if steer != :stay { @tab.key_up(steer.name) }
 }
 
@@ -89,4 +91,85 @@ test "in a mirrored thicket, a chick that's steered up a cane stands on it where
 
   // From the bottom, it crosses the cane, the chick's leg and body, a gap and then its crest.
   expect column.map(spot => viewer.ink_at(spot)) == [:dark, :dark, :dark, :dark, :paper, :pink]
+}
+
+// Whether a place is well inside the window, and clear of the chick and its drips.
+fn Viewer.can_see(self, point: Point, margin: F64) -> Bool {
+  seen = @in_window(Spot.from_point(point))
+  from_feet = Spot.from_point(point.minus(@climb.chick.feet(@climb.thicket.tangle)))
+  margin < seen.x < @screen.x - margin
+    and margin < seen.y < @screen.y - margin
+    and (from_feet.x.abs() > 60.0 + margin or from_feet.y < -90.0 - margin)
+}
+
+// Reads three places on each branch's teal and pink, apart from any that a ring or a cross covers.
+fn Viewer.expect_branches(self) {
+  chick = @climb.chick
+  branches = @climb.thicket.tangle.branches
+  var places = List<(Point, Seen)>()
+  for index, branch in branches {
+    for along in [2500, 5000, 7500] {
+      places.push((branch.teal(along), :teal))
+      if along > branch.limit(chick.water) { continue }
+      is_bent = chick.grip() is some(grip) and grip.branch == index and along <= grip.along
+      places.push((branch.pink(along, chick.water), if is_bent { :dark } else { :pink }))
+    }
+  }
+
+  marks = branches.map(branch => branch.pink(branch.limit(chick.water), chick.water))
+  places.retain(
+    ((point, _)) => @can_see(point, 1.0) and marks.all(mark => mark.distance(point) > 25 * pixel)
+  )
+  expect places.size >= 20
+  for (point, ink) in places {
+    // The inks are dark where they overprint, so that counts as either.
+    seen = @ink_at(Spot.from_point(point))
+    expect seen == ink or seen == :dark
+  }
+}
+
+fn Viewer.expect_rings(self) {
+  tangle = @climb.thicket.tangle
+  for index, branch in tangle.branches {
+    tip = branch.pink(whole, @climb.chick.water)
+    if not @can_see(tip, 15.0) { continue }
+    rim = [1.0, 3.0, 5.0, 7.0].map(
+      eighths => Spot.from_point(tip) + Spot.polar(eighths * tau / 8.0, 13.0)
+    )
+    expect rim.all(spot => @ink_at(spot) == :dark)
+      == (tangle.way_on(index, @climb.chick.water) is not none)
+  }
+}
+
+// Looks for the middles of the chick's neck and beak, where they'd be if its feet were at this
+// point. They bob by two pixels as it walks.
+fn Viewer.expect_chick_at(self, feet: Point) {
+  motion = @scene.motion
+  droop = Spot(0.0, 5.0 * @climb.wetness())
+  for part in [Spot(16.0, -47.0) + droop, Spot(31.0, -52.0) + droop] {
+    tilted = Spot.polar(part.angle() + motion.tilt, part.length())
+    expect @ink_at(Spot.from_point(feet) + Spot(tilted.x * motion.facing, tilted.y)) == :dark
+  }
+}
+
+test "on each branch of the way up, the inks, the rings and the chick are where the rules put them" {
+  set_time_limit(300s)
+
+  // These are a lesson on a laptop, and a wild thicket that's mirrored and stretched on a phone.
+  (number, width, height, pixel_ratio) = each((3, 1280, 800, 1.0), (12, 390, 700, 3.0))
+  var viewer = Viewer(number, width, height), visited = Set<Int>()
+  viewer.tab.click("Map")
+  viewer.tab.click("Show me a way")
+  while viewer.climb.outcome() == :climbing {
+    viewer.pass_frame(none)
+    grip = viewer.climb.chick.grip() else continue
+    if grip.along < whole * 3 / 4 or visited.has(grip.branch) { continue }
+    visited.add(grip.branch)
+    viewer.pass_frame(none, pixel_ratio: pixel_ratio)
+    viewer.expect_branches()
+    viewer.expect_rings()
+    viewer.expect_chick_at(viewer.climb.chick.feet(viewer.climb.thicket.tangle))
+  }
+
+  expect visited.size >= 6
 }
