@@ -23,9 +23,13 @@ test "losing the focus stops the clock and the dripping, each time that it happe
   }
 }
 
-test "a key that's down when the focus goes doesn't stick" {
+test "a key that's down when the focus goes doesn't stick, whether or not the game pauses" {
   set_time_limit(120s)
   tab = drop_in()
+  tab.key_down("down")
+  expect tab.attribute("Shake", "aria-pressed") == "true"
+  lose_focus(tab)
+  expect tab.attribute("Shake", "aria-pressed") == "false"
   tab.key_down("left")
   wait(500ms)
   expect tab.attribute("Left", "aria-pressed") == "true"

@@ -11,6 +11,9 @@ import ./spot { Spot, scatter }
 const segments = 24
 const leaves_per_branch = 5
 
+// No wood, teal or pink, is printed further than this across or down from its branch's middle.
+const branch_spread = 450.0
+
 table girth(wood: Wood) -> F64 {
   :root  => 28.0
   :bough => 22.0
@@ -91,7 +94,7 @@ fn pink(branch: Branch, along: Along, water: Water) -> Spot {
 }
 
 fn is_in_view(press: Press, branch: Branch) -> Bool {
-  press.shows(Spot.from_point(branch.middle), 450.0)
+  press.shows(Spot.from_point(branch.middle), branch_spread)
 }
 
 fn spine(end: Along, shape: fn(Along) -> Spot) -> List<Spot> {

@@ -1,6 +1,9 @@
 // Reads the branches back off the canvas. The places are worked out by hand from storeys.stet.
 import test_tabs { BrowserTab, wait }
+import ../branch { sodden }
+import ../plan { Plan }
 import ../playing { drop_in, hold, open_game }
+import ../storeys { Storey }
 import ./inks { Seen, ink_in_window }
 
 with test_tabs
@@ -64,4 +67,15 @@ test "a twig has a cross where it would give way, and its pink is only dotted be
   beyond =
     List.filled_by(10, step => ink_at(tab, F64(step) - 206.0, 165.5 + 0.14 * F64(step) - shift))
   expect beyond.has(:pink) and beyond.has(:paper)
+}
+
+test "a branch is left unprinted only when none of it could be in the window" {
+  for branch in Plan { storeys: Storey.all, width: 108, height: 108 }.grow().branches {
+    for along in 0..=whole by 500 {
+      for spot in [teal(branch, along), pink(branch, along, sodden)] {
+        offset = spot - Spot.from_point(branch.middle)
+        expect max(offset.x.abs(), offset.y.abs()) + girth(branch.wood) < branch_spread
+      }
+    }
+  }
 }
