@@ -40,7 +40,7 @@ pub fn Chick.step(self, tangle: Tangle, steer: Steer) -> Chick {
   claim if promises.is_borne(tangle, self) { promises.is_borne(tangle, result) }
   claim promises.rings_hold(tangle, self, steer, result)
   claim promises.rings_are_reached(tangle, self, steer, result)
-  claim promises.crossings_are_at_ends(tangle, self, steer, result) by { cases steer }
+  claim promises.crossings_are_at_ends(tangle, self, steer, result)
   claim if promises.is_borne(tangle, self) {
     promises.strides_are_steered(tangle, self, steer, result)
       and promises.pushing_gets_somewhere(tangle, self, steer, result)

@@ -11,7 +11,8 @@ pub spec fn is_borne(tangle: Tangle, chick: Chick) -> Bool {
     and grip.along <= tangle.branches[grip.branch].limit(chick.water)
 }
 
-// A chick whose stride would take it past a ringed tip gets the hold that the ring stood for.
+// A chick whose stride would take it past a ringed tip gets the hold that the ring stood for,
+// unless that same stride brings it to the nest.
 pub spec fn rings_hold(tangle: Tangle, chick: Chick, steer: Steer, next: Chick) -> Bool {
   grip = chick.grip() else return true
   if not passes_tip(tangle.branches[grip.branch], grip.along, chick.water, steer) { return true }

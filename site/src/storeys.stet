@@ -2,6 +2,9 @@
 //
 // A storey is entered at (-150, 0), and left by the tip of its last branch, which is 150 to one
 // side of the middle. So any storey fits on any other, once it has been mirrored to suit.
+//
+// Its branches are listed in the order that they're climbed. A thicket is refused if a tip comes
+// near an earlier branch.
 import ./branch { Along, Bow, Branch, Wood }
 import ./point { Point }
 

@@ -9,11 +9,9 @@ import ./tangle { Grip, Tangle, hold_spacing, holds, reach }
 
 // Checks that no tip comes near a branch that's earlier in the list, which rules out a circle.
 pub fn leads_onward(tangle: Tangle) -> Bool {
-  claim result == tips_keep_clear(tangle, tangle.branches.size)
+  claim result == tips_keep_clear(tangle)
 
   for index, branch in tangle.branches {
-    invariant tips_keep_clear(tangle, index)
-
     for earlier in 0..index {
       if may_reach(branch, tangle.branches[earlier]) { return false }
     }
@@ -22,8 +20,8 @@ pub fn leads_onward(tangle: Tangle) -> Bool {
   true
 }
 
-spec fn tips_keep_clear(tangle: Tangle, count: Int) -> Bool {
-  every later in 0..count {
+spec fn tips_keep_clear(tangle: Tangle) -> Bool {
+  every later in 0..tangle.branches.size {
     every earlier in 0..later {
       keeps_clear(tangle.branches[later], tangle.branches[earlier])
     }
@@ -47,12 +45,6 @@ fn may_reach(from: Branch, to: Branch) -> Bool {
 
   (left, right) = (min(from.bow.across, 0) - reach, max(from.bow.across, 0) + reach)
   for hold in 0..holds + 1 {
-    invariant every along in 0..=whole {
-      along >= hold * hold_spacing
-        or along % hold_spacing != 0
-        or not is_near_sweep(from, to.teal(along))
-    }
-
     offset = to.teal(hold * hold_spacing).minus(from.tip)
     if left <= offset.x <= right and -from.bow.down - reach <= offset.y <= reach { return true }
   }
@@ -64,14 +56,11 @@ proof fn claws_stay_near_sweep(branch: Branch, water: Water, claw: Point, place:
   require claw == branch.pink(whole, water) and place.squared_distance(claw) <= reach * reach
   claim is_near_sweep(branch, place)
 
-  prove branch.teal(whole) == branch.tip
-  prove min(branch.bow.across, 0) <= claw.x - branch.tip.x <= max(branch.bow.across, 0)
-  prove -branch.bow.down <= claw.y - branch.tip.y <= 0
   prove (place.x - claw.x).abs() <= reach and (place.y - claw.y).abs() <= reach
 }
 
 proof fn rings_lead_onward(tangle: Tangle, branch: Size, water: Water, hold: Grip) {
-  require tips_keep_clear(tangle, tangle.branches.size) and branch < tangle.branches.size
+  require tips_keep_clear(tangle) and branch < tangle.branches.size
   require tangle.way_on(branch, water) == hold
   claim hold.branch > branch
 
