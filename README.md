@@ -35,39 +35,60 @@ It's written in Stet, whose pages are experimental, and it has only been tried i
 
 The code is in site/src. The rules build up from `branch` through `tangle`, `chick` and `thicket` to
 `climb`, and `promises` has most of what's claimed about them. `storeys`, `plan` and `riverbank` grow
-the thickets, and `scout` finds their routes. `game` has the page's state, and print/ draws the canvas.
+the thickets, `scout` finds their routes, and `traps` shows that they have no trap. `game` has the
+page's state, and print/ draws the canvas.
 
 ## The rules that it keeps
 
-The proofs are about calls that return. They don't show that nothing panics.
+The proofs are about calls that return. They don't show that nothing panics. They reach as far as
+`Climb.tick`, which the page calls and which is proved to move the chick by the rules below. That the
+page calls it 120 times a second with the keys that are held, and draws what it says, is only tested.
 
 **Branches bend exactly where the pink promised.**
 - Proved: from its base to the chick's feet, a branch lies exactly on its pink, and none of it ever
   sags lower. A chick on a branch is always on the solid part of the pink. As it dries, the pink
-  never drops or gets shorter.
-- Proved: walking off a ringed tip gets the hold that the ring stood for, which is in reach and bears
-  the chick. That a ring appears whenever there's such a hold is only tested.
-- Only tested: that the canvas shows those shapes, by reading its pixels back. After a crossing, the
-  picture takes 0.14 seconds to swing the chick over and settle the new branch on its pink.
+  never drops or gets shorter. How far a given weight bends a branch is only tested.
+- Proved: a tip has a ring exactly when it bears the chick, and another branch has a hold in reach
+  that bears it too. That the nearest such hold is chosen is only tested.
+- Proved: while its branch has a ring, a chick that heads for the tip never stalls, teeters or falls.
+  The stride that would pass the tip gets the hold that the ring stood for, unless it gets home.
+- Proved: the chick changes branch only by a ring or at a base, from less than a stride away. A stride
+  is at most two pixels' share of a branch, or a 10,000th of it if that's more. The chick climbs out
+  only at the foot of a root, and gets home only from within two strides of the nest. That a root, a
+  base or the nest does let it through is only tested, except along a thicket's own route.
+- Only tested: that the canvas shows those shapes and rings, with the chick standing on the bent
+  branch. The tests read pixels back from the map, and from the view that's played in on every branch
+  of two whole climbs, one of them mirrored and on a phone's screen. After a crossing, the picture
+  takes 0.14 seconds to swing the chick over and settle the new branch on its pink.
+
+**The chick comes out sodden, and grows lighter with every drip.**
+- Proved: it climbs out sodden. Each tick on a branch then takes off one drip, or four if it's shaking,
+  until it's dry, except that a leaf overhead soaks it. Only a leaf or the river makes it heavier.
 
 **Every thicket has a route to the nest.**
 - Checked whenever a thicket is grown: a search finds a route, which is replayed by the game's own
-  rules. It's proved that there's no `Thicket` without one, and that dusk allows over three times as
-  long as it takes.
-- Only tested: that the search succeeds. If it didn't, that thicket would refuse to open. The tests
-  grow every lesson and over 200 wild thickets, and check the crossings of every pair of middle pieces.
-- Only tested: that nowhere is a trap, and that a leaf is the quick way through the third thicket.
+  rules, and no tip comes near an earlier branch. It's proved that there's no `Thicket` that hasn't
+  passed both, and that dusk allows over three times as long as the route takes.
+- Proved: in any climb, a chick that's at the start, in the middle of the river, gets home by that
+  route if a third of its daylight is left.
+- Proved: nowhere is a trap. From anywhere in any climb, pushing on to each tip and swimming back after
+  a fall ends in the nest or at the start. Dusk may come first.
+- Only tested: that a thicket passes those checks. The tests grow every lesson, over 200 wild
+  thickets, and every pair of middle pieces, mirrored or not, at each extreme of width and of height.
+  A thicket that failed would open as a spare one, which is always the same and is tested too.
+- Only tested: that the chick drops in at the start, that "Show me a way" follows the route, and that a
+  leaf is the quick way through the third thicket.
 
 **A fall only costs time and a fresh soaking.**
 - Proved: a falling chick goes straight down until it's in the river, sodden. From there it can
-  always swim back to where the route starts. Nothing in a climb changes the thicket, or moves the
-  clock by more than a tick at a time.
-- Proved: the chick only falls while it's being pushed outward on a branch with no ring. Where it
-  teeters first, and for how long, is only tested.
+  always swim back to where the route starts. Nothing in a climb changes the thicket. From the first
+  stroke, each tick moves the clock by exactly one, and each fall is counted once.
+- Proved: the chick only falls from the end of the solid pink, on a branch with no ring, after it has
+  been pushed outward there for 0.7 seconds without a break.
 
 It's also proved that a chick can't get home after dusk, and that noting a time never loses a best
-time or makes one worse. Saving those times, the controls, the hints and the gauges are only tested.
-No test listens to the sound, or checks that the game pauses when its window loses the focus.
+time or makes one worse. Saving those times, the controls, the hints, the gauges, and pausing when the
+window loses the focus are only tested. No test listens to the sound.
 
 ## Stet's parts
 
