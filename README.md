@@ -57,8 +57,8 @@ page calls it 120 times a second with the keys that are held, and draws what it 
   only at the foot of a root, and gets home only from within two strides of the nest. That a root, a
   base or the nest does let it through is only tested, except along a thicket's own route.
 - Only tested: that the canvas shows those shapes and rings, with the chick standing on the bent
-  branch. The tests read pixels back from the map, and from the view that's played in on every branch
-  of two whole climbs, one of them mirrored and on a phone's screen. After a crossing, the picture
+  branch. The tests read pixels back from the map, and from the view that's played in all the way
+  up two climbs, one of them mirrored and on a phone's screen. After a crossing, the picture
   takes 0.14 seconds to swing the chick over and settle the new branch on its pink.
 
 **The chick comes out sodden, and grows lighter with every drip.**

@@ -61,6 +61,18 @@ pub fn Tangle.crossing(self, end: Grip, water: Water) -> Grip? {
 
 // The crossing from a branch's tip. The print puts a ring round each tip that has one.
 pub fn Tangle.way_on(self, branch: Size, water: Water) -> Grip? {
+  spec tip = @branches[branch].pink(whole, water)
+  claim if result is some(hold) {
+    water <= @branches[branch].wood.bears
+      and is_sound_hold(@branches[hold.branch], hold.along, tip, water)
+  }
+
+  claim if result is none and water <= @branches[branch].wood.bears {
+    every other in 0..@branches.size {
+      other == branch or not offers_hold(@branches[other], tip, water)
+    }
+  }
+
   @crossing(Grip { branch, along: whole }, water)
 }
 
