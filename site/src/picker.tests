@@ -1,4 +1,5 @@
 import test_tabs { css, wait }
+import ./chick { ticks_per_second }
 import ./playing { climb_home, clock, drop_in, hold, open_game }
 
 with test_tabs
@@ -47,4 +48,15 @@ test "the list stops the clock, and a key that's let go behind it doesn't stick"
   wait(2s)
   tab.click("Close")
   expect clock(tab) == "Dusk in 1:09" and tab.attribute("Left", "aria-pressed") == "false"
+}
+
+test "the list stays open when the chick behind the title has just got home" {
+  set_time_limit(120s)
+  tab = open_game()
+
+  // The hawk and the drop take two seconds, and the title waits for three before it starts again.
+  wait(1s * riverbank.grow(3).route.ticks() / ticks_per_second + 3500ms)
+  tab.click("Thickets")
+  wait(4s)
+  expect tab.is_visible("Pick a thicket")
 }
