@@ -1,4 +1,4 @@
-import test_tabs { css, wait }
+import test_tabs { BrowserTab, css, wait }
 import ./chick { ticks_per_second }
 import ./playing { climb_home, clock, drop_in, hold, open_game }
 
@@ -59,4 +59,27 @@ test "the list stays open when the chick behind the title has just got home" {
   tab.click("Thickets")
   wait(4s)
   expect tab.is_visible("Pick a thicket")
+}
+
+fn expect_list_to_wait(tab: BrowserTab) {
+  tab.click("Thickets")
+  (choices, time) = (tab.texts(css(".picker li")), clock(tab))
+  tab.set_frame_rate(1)
+  wait(5s)
+  expect choices.size == 8 and tab.texts(css(".picker li")) == choices and clock(tab) == time
+  tab.set_frame_rate(10)
+  tab.click("Close")
+}
+
+test "the list waits for the player, whenever it's opened and whatever is behind it" {
+  set_time_limit(180s)
+  tab = open_game()
+  tab.resize(390, 700, pixel_ratio: 0.25)
+
+  // These stop at the title, in a climb, on its map, and watching a way up.
+  for button in ["Drop in", "Map", "Show me a way"][..each(0..=3)] { tab.click(button) }
+  for _ in 0..10 {
+    expect_list_to_wait(tab)
+    hold(tab, "right", 2s)
+  }
 }
