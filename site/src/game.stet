@@ -88,7 +88,7 @@ task pause_on_blur {
 }
 
 task replay_title {
-  run while @mode == :title and @outcome == :home
+  run while @mode == :title and @outcome == :home and not @is_picking
 
   await sleep(3s)
   begin(@number, :title)
