@@ -53,3 +53,13 @@ test "losing the focus pauses nothing before the first stroke, once home, or whi
   lose_focus(tab)
   expect tab.is_visible("My turn")
 }
+
+test "a key that's held ready on the map steers as soon as the map is closed" {
+  set_time_limit(120s)
+  tab = drop_in()
+  tab.press("m")
+  tab.key_down("right")
+  tab.press("m")
+  wait(2s)
+  expect clock(tab) == "Dusk in 1:08"
+}
