@@ -1,3 +1,4 @@
+import random
 import test_tabs { BrowserTab, wait }
 import ./playing { climb_home, clock, drop_in, wetness }
 
@@ -62,4 +63,40 @@ test "a key that's held ready on the map steers as soon as the map is closed" {
   tab.press("m")
   wait(2s)
   expect clock(tab) == "Dusk in 1:08"
+}
+
+const keys: List<(Text, Text)> = [
+  ("left", "Left"),
+  ("a", "Left"),
+  ("right", "Right"),
+  ("d", "Right"),
+  ("down", "Shake"),
+  ("s", "Shake"),
+]
+
+test "of the keys that are down, the latest steers, whatever else is pressed" {
+  set_time_limit(120s)
+  tab = drop_in()
+  var rng = random.new(1), down = List<(Text, Text)>()
+  for _ in 0..150 {
+    (key, pad) = keys[rng.below(keys.size)]
+    match rng.below(8) {
+      0 => tab.press("m")
+      1 => tab.press("r")
+      2 => tab.click("Map")
+      _ if down.has((key, pad)) => {
+        tab.key_up(key)
+        down.retain(it => it != (key, pad))
+      }
+      else => {
+        tab.key_down(key)
+        down.push((key, pad))
+      }
+    }
+
+    if tab.is_visible("Carry on") { continue }
+    for name in ["Left", "Shake", "Right"] {
+      expect (tab.attribute(name, "aria-pressed") == "true") == (down.last()?.1 == name)
+    }
+  }
 }
