@@ -17,6 +17,8 @@ pub fn Controls.hold(edit self, source: Source, steer: Steer) {
 
 pub fn Controls.release(edit self, source: Source) { @held.retain(((other, _)) => other != source) }
 
+pub fn Controls.release_pointers(edit self) { @held.retain(((source, _)) => source is :key(_)) }
+
 // Keys go by their place on the keyboard, so that neither Shift nor the layout changes them.
 pub table steer_for_key(code: Str) -> Steer? {
   "ArrowLeft" or "KeyA"  => :left

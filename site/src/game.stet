@@ -58,31 +58,32 @@ fn begin(number: ThicketNumber, mode: Mode) {
   @backdrop = none
   @picture = Scene()
   @ticks_owed = 0.0
-  release_all()
+  release_pads()
 }
 
 pub fn toggle_map() {
   @shows_map = not @shows_map
-  release_all()
+  release_pads()
 }
 
 pub fn set_picking(is_picking: Bool) {
   @is_picking = is_picking
-  release_all()
+  release_pads()
 }
 
 pub fn hold(source: Source, steer: Steer) { @held.hold(source, steer) }
 
 pub fn release(source: Source) { @held.release(source) }
 
-// A key that's let go in another window is never reported, and nor is a finger whose button has
-// gone.
-fn release_all() { @held = Controls() }
+// A finger that's lifted from a pad which has gone is never reported.
+fn release_pads() { @held.release_pointers() }
 
 task pause_on_blur {
   loop {
     await Window.wait_for(["blur"])
-    release_all()
+
+    // A key that's let go in another window is never reported.
+    @held = Controls()
     if @mode == :playing and @outcome == :climbing and @attempt.ticks > 0 { @shows_map = true }
   }
 }

@@ -65,6 +65,17 @@ test "a key that's held ready on the map steers as soon as the map is closed" {
   expect clock(tab) == "Dusk in 1:08"
 }
 
+test "a finger that's lifted while the map hides its pad doesn't stick" {
+  set_time_limit(120s)
+  tab = drop_in()
+  tab.finger_down("Right", 20.0, 20.0)
+  expect tab.attribute("Right", "aria-pressed") == "true"
+  tab.press("m")
+  tab.finger_up()
+  tab.press("m")
+  expect tab.attribute("Right", "aria-pressed") == "false"
+}
+
 const keys: List<(Text, Text)> = [
   ("left", "Left"),
   ("a", "Left"),
