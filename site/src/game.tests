@@ -111,3 +111,12 @@ test "of the keys that are down, the latest steers, whatever else is pressed" {
     }
   }
 }
+
+test "a key's repeats don't take the steering from a pad that was pressed after it" {
+  set_time_limit(120s)
+  tab = drop_in()
+  tab.key_down("right")
+  tab.finger_down("Shake", 20.0, 20.0)
+  tab.key_repeat("right")
+  expect tab.attribute("Shake", "aria-pressed") == "true"
+}
