@@ -11,6 +11,9 @@ pub fn Controls.new() -> Controls { Controls { held: [] } }
 pub fn Controls.steer(self) -> Steer { @held.last().map(((_, steer)) => steer) else :stay }
 
 pub fn Controls.hold(edit self, source: Source, steer: Steer) {
+  // Only a new press takes over the steering. A key that stays down is reported again and again.
+  claim @steer() == if (old @held).has((source, steer)) { old @steer() } else { steer }
+
   @release(source)
   @held.push((source, steer))
 }
