@@ -14,6 +14,7 @@ pub fn Controls.hold(edit self, source: Source, steer: Steer) {
   // Only a new press takes over the steering. A key that stays down is reported again and again.
   claim @steer() == if (old @held).has((source, steer)) { old @steer() } else { steer }
 
+  if @held.has((source, steer)) { return }
   @release(source)
   @held.push((source, steer))
 }
