@@ -16,6 +16,12 @@ test "the chick swims to a root, comes out sodden, and can slide back in" {
   expect after(perched(root, 0, 900), :left, 2) == Chick { place: :river(99), water: sodden }
 }
 
+test "a chick that has just slid off a root can turn and climb back on" {
+  afloat = after(perched(root, 0, 900), :left, 1)
+  expect afloat.place == :river(100)
+  expect after(afloat, :right, 1) == perched(root, 0, sodden)
+}
+
 test "the bank stops a swimmer" { expect after(start, :left, 1000).place == :river(-400) }
 
 test "a chick drips dry, and four times as fast when it shakes" {
