@@ -9,7 +9,7 @@ pub const ticks_per_second = 120
 // The chick swims this far in a tick. Places in and over the river are counted in these strokes
 // from the middle, so that it can always swim back to exactly where it started.
 pub const stroke = 14
-const strokes_to_bank = 400
+pub const strokes_to_bank = 400
 
 // How many ticks the chick can push against nothing before it falls.
 pub const grace = 84
@@ -47,6 +47,7 @@ pub fn Chick.step(self, tangle: Tangle, steer: Steer) -> Chick {
   }
 
   claim promises.there_are_no_shortcuts(tangle, self, steer, result)
+  claim promises.roots_take_swimmers(tangle, self, steer, result)
   claim promises.perched_chicks_drip(tangle, self, steer, result)
   claim promises.soakings_have_a_source(tangle, self, result)
   claim promises.falls_are_earned(tangle, self, steer, result)

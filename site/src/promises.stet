@@ -1,7 +1,7 @@
 // What the game promises its player about crossing, dripping and falling. `Chick.step` claims each
 // of these.
 import ./branch { Along, Branch, Water, sodden, whole }
-import ./chick { Chick, Steer, dropped_from, grace, pace, stroke }
+import ./chick { Chick, Steer, dropped_from, grace, pace, stroke, strokes_to_bank }
 import ./tangle { Grip, Tangle, nest_along }
 
 // If the chick is on a branch, it's within the solid part of that branch's pink.
@@ -82,6 +82,16 @@ pub spec fn there_are_no_shortcuts(
         and (grip.along - nest_along).abs() <= 2 * pace(tangle.branches[grip.branch], chick.water)
     }
     else => true
+  }
+}
+
+// A swimmer that heads for a bank never passes the foot of a root, or leaves it, without climbing.
+pub spec fn roots_take_swimmers(tangle: Tangle, chick: Chick, steer: Steer, next: Chick) -> Bool {
+  :river(strokes) = chick.place else return true
+  ahead = strokes + steer.direction
+  if not (strokes.abs() < ahead.abs() <= strokes_to_bank) { return true }
+  next.grip() is not none or every branch in tangle.branches {
+    branch.wood != :root or (branch.base.x / stroke != strokes and branch.base.x / stroke != ahead)
   }
 }
 
