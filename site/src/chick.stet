@@ -113,7 +113,8 @@ fn swim(tangle: Tangle, strokes: Int, direction: Int) -> Place {
   next = strokes + direction
   if next.abs() <= strokes.abs() { return :river(next) }
   if next.abs() > strokes_to_bank { return :river(strokes) }
-  root = tangle.branches.find_where(it => it.wood == :root and it.base.x / stroke == next)
+  root =
+    tangle.branches.find_where(it => it.wood == :root and [strokes, next].has(it.base.x / stroke))
   if root is some(branch) { :perch(Grip { branch, along: 0 }, 0) } else { :river(next) }
 }
 

@@ -70,7 +70,9 @@ pub spec fn there_are_no_shortcuts(
   match (chick.place, next.place) {
     (:river(strokes), :river(later)) => later == strokes or later == strokes + steer.direction
     (:river(strokes), :perch(grip, _)) => {
-      grip.along == 0 and is_rooted_at(tangle.branches[grip.branch], strokes + steer.direction)
+      branch = tangle.branches[grip.branch]
+      grip.along == 0
+        and (is_rooted_at(branch, strokes) or is_rooted_at(branch, strokes + steer.direction))
     }
     (:river(_), _) => false
     (:perch(grip, _), :river(strokes)) => {
