@@ -1,0 +1,48 @@
+// Checks that the bars at the top and the bottom of the page don't hide what the camera frames.
+import test_tabs { BrowserTab, css, open_blank_tab, wait }
+import ./inks { ink_in_window }
+
+fn open_on_phone(width: Int, height: Int, thicket: Str) -> BrowserTab {
+  tab = open_blank_tab()
+  tab.add_touch_screen()
+  tab.resize(width, height)
+  tab.visit("/")
+  tab.set_frame_rate(10)
+  tab.click("Thickets")
+  tab.click(thicket)
+  wait(5s)
+  tab
+}
+
+// The chick floats with its head and back out of the water, so those show if the river does.
+fn expect_river_above_bottom_bar(tab: BrowserTab) {
+  middle = tab.bounding_box(css("canvas")).width / 2.0
+  boxes = tab.bounding_boxes(css("footer .slip, footer button"))
+  edge = boxes.map(box => box.y).min() else panic("the bottom bar is empty")
+  reds = List.filled_by(9, step => tab.color_at(css("canvas"), middle - F64(step), edge - 1.0).r)
+
+  // Bare paper has 247 of red, and the river about half as much.
+  expect reds.sum() / reds.size < 170
+}
+
+// The nest is the highest thing that's printed in the middle of the map.
+fn expect_nest_below_top_bar(tab: BrowserTab) {
+  middle = tab.bounding_box(css("canvas")).width / 2.0
+  bar = tab.bounding_box(css("header"))
+  var nest = 0.0
+  while ink_in_window(tab, middle, nest) == :paper { nest += 1.0 }
+  expect nest > bar.y + bar.height
+}
+
+test "on a small phone, the advice doesn't hide the chick" with test_tabs {
+  set_time_limit(120s)
+  expect_river_above_bottom_bar(open_on_phone(320, 568, "1. Fresh Out"))
+}
+
+test "on a small phone, the gauges don't hide the top of the map" with test_tabs {
+  set_time_limit(120s)
+  tab = open_on_phone(320, 568, "7. The Whole Tangle")
+  tab.click("Map")
+  wait(2s)
+  expect_nest_below_top_bar(tab)
+}
