@@ -1,4 +1,5 @@
 // Checks that the bars at the top and the bottom of the page don't hide what the camera frames.
+import random
 import test_tabs { BrowserTab, css, open_blank_tab, wait }
 import ./inks { ink_in_window }
 
@@ -45,4 +46,24 @@ test "on a small phone, the gauges don't hide the top of the map" with test_tabs
   tab.click("Map")
   wait(2s)
   expect_nest_below_top_bar(tab)
+}
+
+test "in a window of any size, the bars leave the chick and the whole map in sight" with test_tabs {
+  set_time_limit(240s)
+
+  // One has advice that can take three lines, and the other is the tallest lesson.
+  tab = open_on_phone(390, 700, each("2. The Thinnest Twig", "7. The Whole Tangle"))
+  var rng = random.new(1)
+  var sizes: List<(Int, Int)> = [(320, 454), (375, 553), (480, 320), (568, 320), (641, 570)]
+  for _ in 0..4 { sizes.push((rng.between(360, 1000), rng.between(400, 800))) }
+  for (width, height) in sizes {
+    tab.resize(width, height)
+    wait(1500ms)
+    expect_river_above_bottom_bar(tab)
+    tab.press("m")
+    wait(2s)
+    expect_river_above_bottom_bar(tab)
+    expect_nest_below_top_bar(tab)
+    tab.press("m")
+  }
 }
