@@ -1,10 +1,12 @@
 // The state of the page, and the loop that moves it on.
 import browser
+import page
 import storage
 import ./chick { Steer, ticks_per_second }
 import ./climb { Climb }
 import ./controls { Controls, Source }
 import ./parents
+import ./print/camera { Clearing }
 import ./print/greenery { Greenery }
 import ./print/press { Press }
 import ./print/scene { Framing, Scene }
@@ -143,8 +145,17 @@ fn draw(edit press: Press, seconds: F64) {
     @backdrop = Greenery.around(@attempt.thicket.tangle, press, screen)
   }
 
-  @picture.advance(@attempt, framing(), screen, seconds)
+  @picture.advance(@attempt, framing(), screen, clearing(screen), seconds)
   if @backdrop is some(backdrop) { @picture.draw(edit press, @attempt, backdrop, screen) }
+}
+
+// The bars' heights depend on how their text wraps. In a short window, a hint floats free of its bar.
+fn clearing(screen: Spot) -> Clearing {
+  below = [".bottom-bar", ".bottom-bar .slip"].filter_map(selector => page.rect(selector)?.y)
+  Clearing {
+    top: page.rect(".top-bar").map(bar => bar.y + bar.height) else 0.0,
+    bottom: below.min() else screen.y,
+  }
 }
 
 fn framing() -> Framing {

@@ -7,6 +7,9 @@ const narrowest_wide_window = 640.0
 // `zoom` is how many of the window's pixels there are to one of the print's.
 pub data Camera { center: Spot = Spot {}, zoom: F64 = 1.0 }
 
+// The rows of the window that the page's bars leave uncovered, in pixels from its top.
+pub data Clearing { top: F64, bottom: F64 }
+
 // Frames the chick low in the window, with the whole of the next storey above it.
 pub fn Camera.following(chick: Spot, screen: Spot) -> Camera {
   zoom = min(screen.x / 720.0, screen.y / 860.0)
@@ -16,6 +19,12 @@ pub fn Camera.following(chick: Spot, screen: Spot) -> Camera {
     center: Spot((chick.x * 0.7).clamp(-slack, slack), min(chick.y - 150.0, -seen.y * 0.24)),
     zoom,
   }
+}
+
+// Looks lower if the bottom bar would hide the chick, or what it's standing on.
+pub fn Camera.uncovering(self, chick: Spot, screen: Spot, clearing: Clearing) -> Camera {
+  hidden = @on_screen(chick + Spot(0.0, 30.0), screen).y - clearing.bottom
+  Camera { ..self, center: @center + Spot(0.0, max(hidden, 0.0) / @zoom) }
 }
 
 // The title's card takes the left of a wide window, and the bottom of a narrow one.
@@ -31,12 +40,13 @@ pub fn Camera.beside_title(chick: Spot, screen: Spot) -> Camera {
 }
 
 // This leaves room for the bar at the top of the window, and the buttons at the bottom.
-pub fn Camera.whole_thicket(nest: Spot, screen: Spot) -> Camera {
+pub fn Camera.whole_thicket(nest: Spot, screen: Spot, clearing: Clearing) -> Camera {
+  // In a window that the bars fill, the map still has to have a size.
+  top = clearing.top.clamp(screen.y * 0.12, screen.y * 0.4)
+  bottom = clearing.bottom.clamp(screen.y * 0.6, screen.y * 0.88)
   height = 170.0 - nest.y
-  Camera {
-    center: Spot(0.0, -height * 0.47),
-    zoom: min(screen.x / 1200.0, screen.y * 0.76 / height),
-  }
+  zoom = min(screen.x / 1200.0, (bottom - top) / height)
+  Camera { center: Spot(0.0, (screen.y - top - bottom) / (2.0 * zoom) - height * 0.47), zoom }
 }
 
 // The family goes in the top half of the window, above their verdict.

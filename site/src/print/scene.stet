@@ -3,7 +3,7 @@ import browser
 import ../chick { Chick, Steer, ticks_per_second }
 import ../climb { Climb, Happening }
 import ../tangle { Tangle }
-import ./camera { Camera }
+import ./camera { Camera, Clearing }
 import ./family
 import ./greenery { Greenery }
 import ./motion { Motion }
@@ -48,16 +48,23 @@ pub fn Scene.follow(edit self, climb: Climb, before: Chick, steer: Steer, happen
 }
 
 // Lets a frame's time pass. `screen` is the window's size.
-pub fn Scene.advance(edit self, climb: Climb, framing: Framing, screen: Spot, seconds: F64) {
+pub fn Scene.advance(
+  edit self,
+  climb: Climb,
+  framing: Framing,
+  screen: Spot,
+  clearing: Clearing,
+  seconds: F64,
+) {
   @time += seconds
   @motion.advance(seconds)
   @spray.advance(seconds)
   feet = @motion.feet(climb.thicket.tangle, climb.chick)
   nest = Spot.from_point(climb.thicket.tangle.nest())
   target = match framing {
-    :chick => Camera.following(feet, screen)
+    :chick => Camera.following(feet, screen).uncovering(feet, screen, clearing)
     :beside_title => Camera.beside_title(feet, screen)
-    :whole_thicket => Camera.whole_thicket(nest, screen)
+    :whole_thicket => Camera.whole_thicket(nest, screen, clearing)
     :nest => Camera.on_nest(nest, screen)
   }
 

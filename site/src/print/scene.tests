@@ -52,7 +52,8 @@ fn Viewer.pass_frame(edit self, steer: Steer?, pixel_ratio: F64 = coarse) {
     @scene.follow(@climb, before, steering, happening)
   }
 
-  @scene.advance(@climb, :chick, @screen, 0.1)
+  // These windows are tall enough that the bars don't move the camera.
+  @scene.advance(@climb, :chick, @screen, Clearing { top: 0.0, bottom: @screen.y }, 0.1)
 }
 
 fn Viewer.hold(edit self, steer: Steer, frames: Int) {
