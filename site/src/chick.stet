@@ -13,6 +13,7 @@ pub const strokes_to_bank = 400
 
 // How many ticks the chick can push against nothing before it falls.
 pub const grace = 84
+claim 10 * grace == 7 * ticks_per_second
 
 const dry_speed = 17
 const sodden_speed = 12
@@ -100,7 +101,14 @@ pub fn Chick.is_under_leaf(self, tangle: Tangle) -> Bool {
   @place is :perch(grip, _) and tangle.branches[grip.branch].has_leaf_over(grip.along)
 }
 
-pub fn dropped_from(point: Point) -> Place { :air(point.x / stroke, point.y, 0) }
+pub fn dropped_from(point: Point) -> Place {
+  // The promises about falling rely on this, so it's pinned to within a stroke of the point.
+  claim result is :air(strokes, height, 0)
+    and height == point.y
+    and (strokes * stroke - point.x).abs() < stroke
+
+  :air(point.x / stroke, point.y, 0)
+}
 
 fn fall(strokes: Int, height: Int, speed: Size, water: Water) -> Chick {
   faster = min(speed + 1, top_falling_speed)

@@ -149,7 +149,8 @@ fn draw(edit press: Press, seconds: F64) {
   if @backdrop is some(backdrop) { @picture.draw(edit press, @attempt, backdrop, screen) }
 }
 
-// The bars' heights depend on how their text wraps. In a short window, a hint floats free of its bar.
+// The bars' heights depend on how their text wraps. In a short window, a hint floats free of its
+// bar.
 fn clearing(screen: Spot) -> Clearing {
   below = [".bottom-bar", ".bottom-bar .slip"].filter_map(selector => page.rect(selector)?.y)
   Clearing {
