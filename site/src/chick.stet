@@ -45,10 +45,12 @@ pub fn Chick.step(self, tangle: Tangle, steer: Steer) -> Chick {
   claim if promises.is_borne(tangle, self) {
     promises.strides_are_steered(tangle, self, steer, result)
       and promises.pushing_gets_somewhere(tangle, self, steer, result)
+      and promises.nests_are_never_missed(tangle, self, result)
   }
 
   claim promises.there_are_no_shortcuts(tangle, self, steer, result)
   claim promises.roots_take_swimmers(tangle, self, steer, result)
+  claim promises.bases_lead_back(tangle, self, steer, result)
   claim promises.perched_chicks_drip(tangle, self, steer, result)
   claim promises.soakings_have_a_source(tangle, self, result)
   claim promises.falls_are_earned(tangle, self, steer, result)

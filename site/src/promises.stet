@@ -97,6 +97,25 @@ pub spec fn roots_take_swimmers(tangle: Tangle, chick: Chick, steer: Steer, next
   }
 }
 
+// A stride past a root's base ends in the river, and one past any other gets whatever hold is in
+// reach, unless it gets home.
+pub spec fn bases_lead_back(tangle: Tangle, chick: Chick, steer: Steer, next: Chick) -> Bool {
+  grip = chick.grip() else return true
+  branch = tangle.branches[grip.branch]
+  if not passes_base(branch, grip.along, chick.water, steer) or next.place == :nest { return true }
+  if branch.wood == :root { return next.place is :river(_) }
+  base = Grip { ..grip, along: 0 }
+  next.grip() == (tangle.crossing(base, chick.water) else base)
+}
+
+// No stride ever walks onto the nest, or over it, without getting the chick home.
+pub spec fn nests_are_never_missed(tangle: Tangle, chick: Chick, next: Chick) -> Bool {
+  from = chick.grip() else return true
+  to = next.grip() else return true
+  if from.branch != tangle.nest_branch() or to.branch != from.branch { return true }
+  not (from.along < nest_along <= to.along or to.along <= nest_along < from.along)
+}
+
 spec fn passes_tip(branch: Branch, along: Along, water: Water, steer: Steer) -> Bool {
   steer.direction == branch.heading() and along + pace(branch, water) > whole
 }
