@@ -11,6 +11,11 @@ pub fn Records.note(edit self, thicket: Int, ticks: Int) {
   // No best time is ever lost or made worse.
   claim every other, best in old @best_ticks { @best_ticks.get(other) is some(now) and now <= best }
 
+  // Nor does any other thicket get a time that wasn't earned.
+  claim every other: Int {
+    other == thicket or @best_ticks.get(other) == (old @best_ticks).get(other)
+  }
+
   @best_ticks[thicket] = min(ticks, @best_ticks.get(thicket) else ticks)
 }
 
