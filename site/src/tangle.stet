@@ -36,6 +36,19 @@ pub fn Tangle.crossing(self, end: Grip, water: Water) -> Grip? {
     }
   }
 
+  // Of all the holds, it's the nearest.
+  claim if result is some(hold) {
+    every index in 0..@branches.size {
+      index == end.branch
+        or none_nearer(
+          @branches[index],
+          feet,
+          water,
+          @branches[hold.branch].teal(hold.along).squared_distance(feet),
+        )
+    }
+  }
+
   from = @branches[end.branch]
   if end.along > from.limit(water) { return none }
   claw = from.pink(end.along, water)
@@ -45,6 +58,15 @@ pub fn Tangle.crossing(self, end: Grip, water: Water) -> Grip? {
       least == reach * reach + 1 and every earlier in 0..index {
         earlier == end.branch or not offers_hold(@branches[earlier], claw, water)
       }
+    }
+
+    invariant if nearest is some(best) {
+      best.branch < @branches.size
+        and least == @branches[best.branch].teal(best.along).squared_distance(claw)
+    }
+
+    invariant every earlier in 0..index {
+      earlier == end.branch or none_nearer(@branches[earlier], claw, water, least)
     }
 
     if index == end.branch { continue }
@@ -86,10 +108,20 @@ spec fn offers_hold(branch: Branch, claw: Point, water: Water) -> Bool {
   any hold in 0..=holds { is_sound_hold(branch, hold * hold_spacing, claw, water) }
 }
 
+spec fn none_nearer(branch: Branch, claw: Point, water: Water, squared_gap: Int) -> Bool {
+  every hold in 0..=holds {
+    not is_sound_hold(branch, hold * hold_spacing, claw, water)
+      or branch.teal(hold * hold_spacing).squared_distance(claw) >= squared_gap
+  }
+}
+
 // Of the holds that are in reach and can bear the chick, returns the nearest.
 fn nearest_hold(branch: Branch, claw: Point, water: Water) -> Along? {
   claim if result is some(along) { is_sound_hold(branch, along, claw, water) }
   claim if result is none { not offers_hold(branch, claw, water) }
+  claim if result is some(along) {
+    none_nearer(branch, claw, water, branch.teal(along).squared_distance(claw))
+  }
 
   var nearest: Along? = none, least = reach * reach + 1
   for hold in 0..branch.limit(water) / hold_spacing + 1 {
@@ -99,6 +131,11 @@ fn nearest_hold(branch: Branch, claw: Point, water: Water) -> Along? {
       least == reach * reach + 1 and every earlier in 0..hold {
         not is_sound_hold(branch, earlier * hold_spacing, claw, water)
       }
+    }
+
+    invariant if nearest is some(best) { least == branch.teal(best).squared_distance(claw) }
+    invariant every earlier in 0..hold {
+      branch.teal(earlier * hold_spacing).squared_distance(claw) >= least
     }
 
     along: Along = hold * hold_spacing
