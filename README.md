@@ -7,6 +7,16 @@ under you right now. You get lighter as you drip, so the pink rises and the rout
 There are seven thickets that each teach something, and then wild ones without end, which are
 shuffled from the same hand-drawn pieces. Your best times stay in your browser.
 
+## Open questions
+
+- **How exact is "exactly where the pink promised"?** The wood beyond the chick's feet carries nothing,
+  so it stays above its pink until the chick gets there. And a branch is drawn settling onto its pink
+  for 0.14 seconds after a crossing. The whole branch could snap to its pink at once instead.
+- **Should a root be climbable from the bank's side?** A chick that falls beyond one has to swim under
+  it to its foot, and then turn. Climbing from either side would stop it from swimming to the other root.
+- **Should "Show me a way" end the climb that's paused?** It does, without asking. It could come back to
+  that climb afterward.
+
 ## Playing
 
 | | |
@@ -16,7 +26,8 @@ shuffled from the same hand-drawn pieces. Your best times stay in your browser.
 | M | See the whole thicket, with the clock stopped. From there you can watch a way up |
 | R | Start over |
 
-The buttons on the screen do the same.
+The buttons on the screen do the same. Of all that's held down, the latest press steers. A, S and D go
+by their place on a QWERTY keyboard.
 
 - **A ring** marks a pink tip that reaches another branch's teal. Keep going, and you cross. At a tip
   with no ring you teeter for 0.7 seconds, and fall if you're still pushing.
@@ -49,13 +60,15 @@ page calls it 120 times a second with the keys that are held, and draws what it 
   sags lower. A chick on a branch is always on the solid part of the pink. As it dries, the pink
   never drops or gets shorter. How far a given weight bends a branch is only tested.
 - Proved: a tip has a ring exactly when it bears the chick, and another branch has a hold in reach
-  that bears it too. That the nearest such hold is chosen is only tested.
+  that bears it too. A crossing takes the nearest such hold.
 - Proved: while its branch has a ring, a chick that heads for the tip never stalls, teeters or falls.
   The stride that would pass the tip gets the hold that the ring stood for, unless it gets home.
 - Proved: the chick changes branch only by a ring or at a base, from less than a stride away. A stride
   is at most two pixels' share of a branch, or a 10,000th of it if that's more. The chick climbs out
-  only at the foot of a root, and gets home only from within two strides of the nest. That a root, a
-  base or the nest does let it through is only tested, except along a thicket's own route.
+  only at the foot of a root, and gets home only from within two strides of the nest.
+- Proved: those do let it through. A swimmer that heads for the bank climbs out at the first root's
+  foot, a base leads to the river or to any hold in reach, and no stride steps over the nest. How fast
+  the chick climbs, and that a branch's tip lies the way that the arrow points, are only tested.
 - Only tested: that the canvas shows those shapes and rings, with the chick standing on the bent
   branch. The tests read pixels back from the map, and from the view that's played in all the way
   up two climbs, one of them mirrored and on a phone's screen. After a crossing, the picture
@@ -87,8 +100,10 @@ page calls it 120 times a second with the keys that are held, and draws what it 
   been pushed outward there for 0.7 seconds without a break.
 
 It's also proved that a chick can't get home after dusk, and that noting a time never loses a best
-time or makes one worse. Saving those times, the controls, the hints, the gauges, and pausing when the
-window loses the focus are only tested. No test listens to the sound.
+time, makes one worse or changes another thicket's. A new press is proved to take over the steering,
+and a held key's repeats not to. Saving times, the rest of the controls, the hints, the gauges, keeping
+the chick and the map clear of the bars, and pausing when the window loses the focus are only tested.
+No test listens to the sound.
 
 ## Stet's parts
 

@@ -61,8 +61,9 @@ pub fn grow(number: ThicketNumber) -> Thicket { or_spare(plan_for(number).grow()
 
 const spare = Plan { storeys: [:both_banks, :lift, :relay, :two_ways] }
 
-// There are too many wild plans to try them all. Each thicket opens the next, so one that wouldn't
-// open would end the game for good. The spare is always the same, so one test shows that it grows.
+// There are too many wild plans for a test to try. Each thicket opens the next, so one that
+// wouldn't open would end the game for good. The spare is always the same, so one test shows that
+// it grows.
 fn or_spare(take tangle: Tangle) -> Thicket {
   if Thicket.from_tangle(tangle) is some(thicket) { return thicket }
   Thicket.from_tangle(spare.grow()) else panic("the spare thicket has no way home")
