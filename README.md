@@ -66,9 +66,10 @@ page calls it 120 times a second with the keys that are held, and draws what it 
 - Proved: the chick changes branch only by a ring or at a base, from less than a stride away. A stride
   is at most two pixels' share of a branch, or a 10,000th of it if that's more. The chick climbs out
   only at the foot of a root, and gets home only from within two strides of the nest.
-- Proved: those do let it through. A swimmer that heads for the bank climbs out at the first root's
-  foot, a base leads to the river or to any hold in reach, and no stride steps over the nest. How fast
-  the chick climbs, and that a branch's tip lies the way that the arrow points, are only tested.
+- Proved: those do let it through. A swimmer that heads for the bank never passes a root's foot without
+  climbing out. A root's base leads to the river, and any other base to the nearest hold in reach. No
+  stride steps over the nest. How fast the chick moves, and that it climbs the way that the arrow
+  points, are only tested.
 - Only tested: that the canvas shows those shapes and rings, with the chick standing on the bent
   branch. The tests read pixels back from the map, and from the view that's played in all the way
   up two climbs, one of them mirrored and on a phone's screen. After a crossing, the picture
