@@ -7,15 +7,12 @@ under you right now. You get lighter as you drip, so the pink rises and the rout
 There are seven thickets that each teach something, and then wild ones without end, which are
 shuffled from the same hand-drawn pieces. Your best times stay in your browser.
 
-## Open questions
+## Decided
 
-- **How exact is "exactly where the pink promised"?** The wood beyond the chick's feet carries nothing,
-  so it stays above its pink until the chick gets there. And a branch is drawn settling onto its pink
-  for 0.14 seconds after a crossing. The whole branch could snap to its pink at once instead.
-- **Should a root be climbable from the bank's side?** A chick that falls beyond one has to swim under
-  it to its foot, and then turn. Climbing from either side would stop it from swimming to the other root.
-- **Should "Show me a way" end the climb that's paused?** It does, without asking. It could come back to
-  that climb afterward.
+- **The bend** is exact from the base to the chick's feet, with 0.14 seconds to settle.
+- **A root** is climbed only by swimming toward its bank.
+- **Steering keys** go by their place, and win over M and R. On a layout such as Colemak, where R lies
+  on a steering key, use the button to start over.
 
 ## Playing
 
