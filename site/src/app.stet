@@ -7,6 +7,10 @@ import ./controls { steer_for_key }
 import ./game
 import ./hud
 import ./picker
+import ./sound
+
+// Nothing else can write a best time.
+claim never uses Storage.set except [game.save_time, sound.toggle]
 
 type Shortcut = map | start_over
 

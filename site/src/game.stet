@@ -3,7 +3,6 @@ import browser
 import page
 import storage
 import ./chick { Steer, ticks_per_second }
-import ./climb { Climb }
 import ./controls { Controls, Source }
 import ./parents
 import ./print/camera { Clearing }
@@ -14,6 +13,7 @@ import ./print/spot { Spot }
 import ./records { Records }
 import ./riverbank { ThicketNumber }
 import ./sound
+import ./stage { Mode, Stage }
 
 // A hidden tab gets no frames, so a gap that's longer than this many seconds is cut short.
 const longest_frame = 0.1
@@ -21,12 +21,10 @@ const longest_frame = 0.1
 // This one has a twig and a leaf, so it shows off the most behind the title.
 const title_thicket = 3
 
-// Behind the title, and while the player is watching, the chick follows the thicket's own route.
-pub type Mode = title | playing | watching
-
-pub var mode = Mode.title
+var stage = Stage(riverbank.grow(title_thicket), :title)
+pub live mode = @stage.mode
+pub live attempt = @stage.shown
 pub var number: ThicketNumber = title_thicket
-pub var attempt = Climb(riverbank.grow(title_thicket))
 pub var shows_map = false
 pub var is_picking = false
 pub var remark: Text? = none
@@ -48,12 +46,18 @@ pub fn play(number: ThicketNumber) {
   begin(number, :playing)
 }
 
-pub fn watch() { begin(@number, :watching) }
+pub fn watch() {
+  @stage.watch()
+  change_scene()
+}
 
 fn begin(number: ThicketNumber, mode: Mode) {
-  @attempt = Climb(if number == @number { @attempt.thicket } else { riverbank.grow(number) })
+  @stage = Stage(if number == @number { @attempt.thicket } else { riverbank.grow(number) }, mode)
   @number = number
-  @mode = mode
+  change_scene()
+}
+
+fn change_scene() {
   @shows_map = false
   @is_picking = false
   @remark = none
@@ -121,14 +125,19 @@ fn tick() {
   if @attempt.outcome() != :climbing { return }
   steering = @steer
   before = copy @attempt.chick
-  happening = @attempt.tick(steering)
+  happening = @stage.tick(steering)
   @picture.follow(@attempt, before, steering, happening)
   if @mode != :title { sound.follow(@attempt, before, steering, happening) }
   if happening is some(news) and parents.remark(@attempt, news) is some(line) { call_down(line) }
-  if happening == :arrived and @mode == :playing { save_time(@number, @attempt.ticks) }
+  if happening == :arrived and @stage.mode == :playing { save_time(@number, @stage) }
 }
 
-fn save_time(thicket: Int, ticks: Int) { @saved.change(it => it.note(thicket, ticks)) }
+fn save_time(thicket: Int, finished: Stage) {
+  // The sister's time is never saved as the player's.
+  proved require finished.mode == :playing
+
+  @saved.change(it => it.note(thicket, finished.shown.ticks))
+}
 
 action call_down(line: Text) {
   restart if running

@@ -1,0 +1,35 @@
+// Whose climb is on show, and what becomes of the player's while it isn't theirs.
+import ./chick { Steer }
+import ./climb { Climb, Happening }
+import ./thicket { Thicket }
+
+// Behind the title, and while the player is watching, the chick follows the thicket's own route.
+pub type Mode = title | playing | watching
+
+pub type Stage { pub readonly mode: Mode, pub readonly shown: Climb }
+
+pub fn Stage.new(take thicket: Thicket, mode: Mode) -> Stage {
+  claim result.mode == mode and result.players_climb() is none
+
+  Stage { mode, shown: Climb(thicket) }
+}
+
+// The climb that the player would be sorry to lose: its clock has started, and it isn't over.
+spec fn Stage.players_climb(self) -> Climb? {
+  if @mode != :playing { return none }
+  if @shown.ticks > 0 and @shown.outcome() == :climbing { @shown } else { none }
+}
+
+pub fn Stage.watch(edit self) {
+  claim @mode == :watching and identical(@players_climb(), old @players_climb())
+
+  @shown = Climb(@shown.thicket)
+  @mode = :watching
+}
+
+pub fn Stage.tick(edit self, steer: Steer) -> Happening? {
+  claim @mode == old @mode
+  claim if @mode != :playing { identical(@players_climb(), old @players_climb()) }
+
+  @shown.tick(steer)
+}
