@@ -32,6 +32,8 @@ by their place on a QWERTY keyboard.
 - **A rain-filled leaf** soaks you again, and never runs out.
 - **A fall** goes all the way to the river. The clock starts with your first stroke, and dusk ends
   the climb.
+- **"Show me a way"** keeps your climb, if its clock has started and it isn't over. "Back to my climb"
+  returns you to it, paused on the map. Starting over or choosing a thicket discards it.
 
 ## Running it
 
@@ -43,8 +45,8 @@ It's written in Stet, whose pages are experimental, and it has only been tried i
 
 The code is in site/src. The rules build up from `branch` through `tangle`, `chick` and `thicket` to
 `climb`, and `promises` has most of what's claimed about them. `storeys`, `plan` and `riverbank` grow
-the thickets, `scout` finds their routes, and `traps` shows that they have no trap. `game` has the
-page's state, and print/ draws the canvas.
+the thickets, `scout` finds their routes, and `traps` shows that they have no trap. `stage` says whose
+climb is on show, `game` has the page's state, and print/ draws the canvas.
 
 ## The rules that it keeps
 
@@ -96,6 +98,11 @@ page calls it 120 times a second with the keys that are held, and draws what it 
   stroke, each tick moves the clock by exactly one, and each fall is counted once.
 - Proved: the chick only falls from the end of the solid pink, on a branch with no ring, after it has
   been pushed outward there for 0.7 seconds without a break.
+
+**Watching a way up never changes your climb or your best times.**
+- Proved: a climb that's under way is kept exactly as it was, however long and however often you watch,
+  and going back restores it. The page never saves a time unless you're playing.
+- Only tested: that the buttons do those things, and that you come back to a paused map.
 
 It's also proved that a chick can't get home after dusk, and that noting a time never loses a best
 time, makes one worse or changes another thicket's. A new press is proved to take over the steering,

@@ -39,7 +39,13 @@ pub view Paused() {
 pub view Watching() {
   <p class="slip">"This is how your sister did it."</p>
   <div class="choices">
-    <button class="primary" autofocus on.click={game.play(game.number)}>"My turn"</button>
+    if game.has_kept_climb {
+      <button class="primary" autofocus on.click={game.go_back_to_climb()}>
+        "Back to my climb"
+      </button>
+    } else {
+      <button class="primary" autofocus on.click={game.play(game.number)}>"My turn"</button>
+    }
   </div>
 }
 

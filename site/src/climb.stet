@@ -34,6 +34,8 @@ pub fn Climb.outcome(self) -> Outcome {
   if @ticks == @thicket.dusk { :benighted } else { :climbing }
 }
 
+pub fn Climb.is_under_way(self) -> Bool { @ticks > 0 and @outcome() == :climbing }
+
 pub fn Climb.tick(edit self, steer: Steer) -> Happening? {
   // Nothing that the chick does, a fall included, breaks a branch or brings dusk on any faster.
   claim identical(@thicket, old @thicket)

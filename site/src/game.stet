@@ -24,6 +24,7 @@ const title_thicket = 3
 var stage = Stage(riverbank.grow(title_thicket), :title)
 pub live mode = @stage.mode
 pub live attempt = @stage.shown
+pub live has_kept_climb = @stage.kept is not none
 pub var number: ThicketNumber = title_thicket
 pub var shows_map = false
 pub var is_picking = false
@@ -41,14 +42,25 @@ var held = Controls()
 // The part of a tick that the last frame left over.
 var ticks_owed = 0.0
 
+// The picture and the ticks owed, as they were when the player left their climb to watch.
+var left_off = (Scene(), 0.0)
+
 pub fn play(number: ThicketNumber) {
   sound.wake()
   begin(number, :playing)
 }
 
 pub fn watch() {
+  if @mode == :playing { @left_off = (@picture, @ticks_owed) }
   @stage.watch()
   change_scene()
+}
+
+pub fn go_back_to_climb() {
+  @stage.go_back()
+  change_scene()
+  (@picture, @ticks_owed) = @left_off
+  @shows_map = true
 }
 
 fn begin(number: ThicketNumber, mode: Mode) {
@@ -90,7 +102,7 @@ task pause_on_blur {
 
     // A key that's let go in another window is never reported.
     @held = Controls()
-    if @mode == :playing and @outcome == :climbing and @attempt.ticks > 0 { @shows_map = true }
+    if @mode == :playing and @attempt.is_under_way() { @shows_map = true }
   }
 }
 

@@ -6,7 +6,13 @@ import ./thicket { Thicket }
 // Behind the title, and while the player is watching, the chick follows the thicket's own route.
 pub type Mode = title | playing | watching
 
-pub type Stage { pub readonly mode: Mode, pub readonly shown: Climb }
+pub type Stage {
+  pub readonly mode: Mode,
+  pub readonly shown: Climb,
+  // The player's own climb, while they watch.
+  pub readonly kept: Climb? = none,
+}
+  claim if @kept is some(kept) { @mode == :watching and kept.is_under_way() }
 
 pub fn Stage.new(take thicket: Thicket, mode: Mode) -> Stage {
   claim result.mode == mode and result.players_climb() is none
@@ -16,15 +22,27 @@ pub fn Stage.new(take thicket: Thicket, mode: Mode) -> Stage {
 
 // The climb that the player would be sorry to lose: its clock has started, and it isn't over.
 spec fn Stage.players_climb(self) -> Climb? {
-  if @mode != :playing { return none }
+  if @mode != :playing { return @kept }
   if @shown.ticks > 0 and @shown.outcome() == :climbing { @shown } else { none }
 }
 
 pub fn Stage.watch(edit self) {
   claim @mode == :watching and identical(@players_climb(), old @players_climb())
 
+  if @mode == :playing and @shown.is_under_way() { @kept = @shown }
   @shown = Climb(@shown.thicket)
   @mode = :watching
+}
+
+pub fn Stage.go_back(edit self) {
+  claim if old @kept is some(kept) {
+    @mode == :playing and identical(@shown, kept)
+  } else {
+    identical(self, old self)
+  }
+
+  @shown = @kept.take() else return
+  @mode = :playing
 }
 
 pub fn Stage.tick(edit self, steer: Steer) -> Happening? {
