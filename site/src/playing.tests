@@ -1,5 +1,6 @@
 // Helpers for the tests that play the page.
 import test_tabs { BrowserTab, css, open_blank_tab, role, wait }
+import ./riverbank { ThicketNumber }
 
 // Ten frames a second is the fewest at which the game keeps full speed. That and a small window
 // make the tests quick.
@@ -15,6 +16,14 @@ pub fn open_game() -> BrowserTab {
 pub fn drop_in() -> BrowserTab {
   tab = open_game()
   tab.click("Drop in")
+  wait(3s)
+  tab
+}
+
+pub fn drop_into(number: ThicketNumber) -> BrowserTab {
+  tab = open_game()
+  tab.click("Thickets")
+  tab.click("{number}. {riverbank.name(number)}")
   wait(3s)
   tab
 }
