@@ -1,7 +1,8 @@
 // Works out why the chick can't get on, so that the page can say so.
 import ./branch { Water, sodden, whole }
-import ./chick { Chick }
+import ./chick { Chick, Steer }
 import ./tangle { Grip, Tangle }
+import ./thicket { Thicket }
 
 // A hint comes this far before the end of a branch, which leaves time to stop.
 const warning = 1200
@@ -39,4 +40,24 @@ fn hint_at_tip(tangle: Tangle, grip: Grip, water: Water) -> Hint? {
   }
 
   :dead_end
+}
+
+// The page doesn't call this. It's the proof that from anywhere in the river, a chick that swims
+// the way that the hint's words say gets onto a root.
+pub fn follow_hints(thicket: Thicket, from_strokes: Int) -> Chick {
+  claim terminates
+  claim result.grip() is some(grip) and thicket.tangle.branches[grip.branch].wood == :root
+
+  var chick = Chick { place: :river(from_strokes), water: sodden }
+  while chick.place is :river(_) {
+    chick = chick.step(thicket.tangle, way_named_by(hint_for(thicket.tangle, chick)))
+  }
+
+  chick
+}
+
+fn way_named_by(hint: Hint?) -> Steer {
+  words = hint?.text else return :stay
+  if words.starts_with("Swim left") { return :left }
+  if words.starts_with("Swim right") { :right } else { :stay }
 }
