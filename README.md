@@ -32,6 +32,9 @@ by their place on a QWERTY keyboard.
 - **A rain-filled leaf** soaks you again, and never runs out.
 - **A fall** goes all the way to the river. The clock starts with your first stroke, and dusk ends
   the climb.
+- **In the river,** the hint goes by the foot of the nearest root, or the right-hand one on a tie. From
+  that foot's bank side it sends you under the root and back, and from anywhere else straight to it.
+  Until your first fall, the thicket's own advice shows there instead.
 - **"Show me a way"** keeps your climb, if its clock has started and it isn't over. "Back to my climb"
   returns you to it, paused on the map. Starting over or choosing a thicket discards it.
 
@@ -80,8 +83,9 @@ page calls it 120 times a second with the keys that are held, and draws what it 
 
 **Every thicket has a route to the nest.**
 - Checked whenever a thicket is grown: a search finds a route, which is replayed by the game's own
-  rules, and no tip comes near an earlier branch. It's proved that there's no `Thicket` that hasn't
-  passed both, and that dusk allows over three times as long as the route takes.
+  rules, no tip comes near an earlier branch, and every root's foot is short of the bank. It's proved
+  that there's no `Thicket` that hasn't passed all three, and that dusk allows over three times as
+  long as the route takes.
 - Proved: in any climb, a chick that's at the start, in the middle of the river, gets home by that
   route if a third of its daylight is left.
 - Proved: nowhere is a trap. From anywhere in any climb, pushing on to each tip and swimming back after
@@ -99,6 +103,11 @@ page calls it 120 times a second with the keys that are held, and draws what it 
 - Proved: the chick only falls from the end of the solid pink, on a branch with no ring, after it has
   been pushed outward there for 0.7 seconds without a break.
 
+**From anywhere in the river, doing what the hint says gets you onto a root.**
+- Proved: in any thicket, a chick that always swims the way that the hint's words say, left or right,
+  climbs out onto a root. Dusk may come first.
+- Only tested: that the page shows that hint, and when it says "under the root".
+
 **Watching a way up never changes your climb or your best times.**
 - Proved: a climb that's under way is kept exactly as it was, however long and however often you watch,
   and going back restores it. The page never saves a time unless you're playing.
@@ -106,7 +115,7 @@ page calls it 120 times a second with the keys that are held, and draws what it 
 
 It's also proved that a chick can't get home after dusk, and that noting a time never loses a best
 time, makes one worse or changes another thicket's. A new press is proved to take over the steering,
-and a held key's repeats not to. Saving times, the rest of the controls, the hints, the gauges, keeping
+and a held key's repeats not to. Saving times, the rest of the controls, the other hints, the gauges, keeping
 the chick and the map clear of the bars, and pausing when the window loses the focus are only tested.
 No test listens to the sound.
 

@@ -17,7 +17,7 @@ test "there's no hint while the way is clear" {
 }
 
 test "each way of being stuck has its own hint" {
-  expect hint_for(fork(), start) == :find_root
+  expect hint_for(fork(), start) == :swim_right
   expect hint(twig, 2000, sodden) == :weak_twig
   expect hint(cane, 9000, 900) == :too_heavy
   expect hint(cane, 9000, 900, tangle: Tangle { branches: fork().branches[..twig] }) == :too_light

@@ -18,10 +18,12 @@ pub type Thicket {
   claim @route.leads_home(@tangle)
   claim 3 * @route.ticks() < @dusk
   claim traps.leads_onward(@tangle)
+  claim traps.has_roots_in_river(@tangle)
 
-// Returns none if no way home can be found, or if its rings might lead round in a circle.
+// Returns none if no way home can be found, if its rings might lead round in a circle, or if a hint
+// might lead to a root that can't be climbed.
 pub fn Thicket.from_tangle(take tangle: Tangle) -> Thicket? {
-  if not traps.leads_onward(tangle) { return none }
+  if not traps.leads_onward(tangle) or not traps.has_roots_in_river(tangle) { return none }
   route = try scout.find_route(tangle, hesitation)
   if not route.leads_home(tangle) { return none }
   Thicket { dusk: daylight_for(route.ticks()), tangle, route }

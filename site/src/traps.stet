@@ -1,11 +1,17 @@
 // Why nowhere is a trap. A chick can always push on toward the tip of its branch, and there it
 // crosses or falls. So it could be stuck only if the rings led round in a circle.
 import ./branch { Branch, Water, sodden, whole }
-import ./chick { Chick, Steer, grace, start }
+import ./chick { Chick, Steer, grace, start, stroke, strokes_to_bank }
 import ./climb { Climb }
 import ./point { Point }
 import ./promises
 import ./tangle { Grip, Tangle, hold_spacing, holds, reach }
+
+// Checks that there's a root, and that no root's foot is too near a bank to be swum over.
+pub fn has_roots_in_river(tangle: Tangle) -> Bool {
+  tangle.branches.any(it => it.wood == :root)
+    and tangle.branches.all(it => it.wood != :root or (it.base.x / stroke).abs() < strokes_to_bank)
+}
 
 // Checks that no tip comes near a branch that's earlier in the list, which rules out a circle.
 pub fn leads_onward(tangle: Tangle) -> Bool {

@@ -26,3 +26,12 @@ test "from a bough that leads nowhere, the way out is by the river" {
   while climb.chick.grip()?.branch != low_bough { _ = climb.tick(:right) }
   expect escape(climb) == start
 }
+
+test "a tangle with a root that starts at the bank is refused, though it has a way home" {
+  var tangle = fork()
+  tangle.branches.insert(0, straight(:root, (-560, 0), (-700, 100)))
+  expect leads_onward(tangle) and find_route(tangle, 30)?.leads_home(tangle) == true
+  expect Thicket.from_tangle(tangle) is none
+  tangle.branches[0] = straight(:root, (-559, 0), (-700, 100))
+  expect Thicket.from_tangle(tangle) is not none
+}
