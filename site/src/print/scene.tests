@@ -1,7 +1,7 @@
 // Reads the view that's played in back off the canvas.
 import json
 import math { tau }
-import test_tabs { BrowserTab, wait }
+import test_tabs { BoundingBox, BrowserTab, css, wait }
 import ../branch { whole }
 import ../playing { open_game }
 import ../point { Point, pixel }
@@ -16,15 +16,15 @@ const coarse = 0.25
 
 // The camera never rests in this view. So a test keeps a climb and a scene of its own in step with
 // the page's, to know where in the window to look.
-type Viewer {
-  tab: BrowserTab,
+pub type Viewer {
+  pub readonly tab: BrowserTab,
   screen: Spot,
-  climb: Climb,
+  pub readonly climb: Climb,
   scene: Scene = Scene(),
   pixel_ratio: F64 = coarse,
 }
 
-fn Viewer.new(number: ThicketNumber, width: Int, height: Int) -> Viewer {
+pub fn Viewer.new(number: ThicketNumber, width: Int, height: Int) -> Viewer {
   var records = Records {}
   for earlier in 1..number { records.note(earlier, 9000) }
   tab = open_game()
@@ -56,18 +56,45 @@ fn Viewer.pass_frame(edit self, steer: Steer?, pixel_ratio: F64 = coarse) {
   @scene.advance(@climb, :chick, @screen, Clearing { top: 0.0, bottom: @screen.y }, 0.1)
 }
 
-fn Viewer.hold(edit self, steer: Steer, frames: Int) {
+pub fn Viewer.hold(edit self, steer: Steer, frames: Int) {
   if steer != :stay { @tab.key_down(steer.name) }
   for _ in 1..frames { @pass_frame(steer) }
   @pass_frame(steer, pixel_ratio: 1.0)
   if steer != :stay { @tab.key_up(steer.name) }
 }
 
-fn Viewer.in_window(self, spot: Spot) -> Spot {
+// Resizes the window while the climb stands still, and waits for the camera to come to rest.
+pub fn Viewer.settle(edit self, framing: Framing, width: Int, height: Int) {
+  @screen = Spot(F64(width), F64(height))
+  @tab.resize(width, height, pixel_ratio: coarse)
+  wait(2500ms)
+  @pixel_ratio = 2.0
+  @tab.resize(width, height, pixel_ratio: @pixel_ratio)
+  wait(100ms)
+  (header, footer) = (@tab.bounding_box(css("header")), @tab.bounding_box(css("footer")))
+  clearing = Clearing { top: header.y + header.height, bottom: footer.y }
+  @scene.advance(@climb, framing, @screen, clearing, 2.6)
+}
+
+// Whether these places in the window are all inside it, with nothing over them or between them.
+pub fn Viewer.is_uncovered(self, places: [Spot]) -> Bool {
+  (xs, ys) = (places.map(it => it.x).sorted(), places.map(it => it.y).sorted())
+  box = BoundingBox {
+    x: xs[0],
+    y: ys[0],
+    width: xs[xs.size - 1] - xs[0],
+    height: ys[ys.size - 1] - ys[0],
+  }
+
+  places.all(it => 0.0 <= it.x <= @screen.x and 0.0 <= it.y <= @screen.y)
+    and not @tab.bounding_boxes(css(".slip, button")).any(cover => cover.overlaps(box))
+}
+
+pub fn Viewer.in_window(self, spot: Spot) -> Spot {
   (@scene.camera else panic("there's been no frame yet")).on_screen(spot, @screen)
 }
 
-fn Viewer.ink_at(self, spot: Spot) -> Seen {
+pub fn Viewer.ink_at(self, spot: Spot) -> Seen {
   seen = @in_window(spot)
   ink_in_window(@tab, seen.x, seen.y)
 }

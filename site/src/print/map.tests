@@ -1,0 +1,87 @@
+// Reads the map back off the canvas. Its marks are measured in the window's pixels.
+import math { tau }
+import test_tabs
+import ../branch { whole }
+import ./inks { Seen, ink_in_window }
+import ./scene { Viewer }
+import ./spot { Spot }
+
+with test_tabs
+
+fn is_inked(viewer: Viewer, ink: Seen, center: Spot, offsets: [Spot]) -> Bool {
+  offsets.all(offset => ink_in_window(viewer.tab, center.x + offset.x, center.y + offset.y) == ink)
+}
+
+fn around(radius: F64, count: Int) -> List<Spot> {
+  List.filled_by(count, index => Spot.polar(tau * (F64(index) + 0.5) / F64(count), radius))
+}
+
+// Looks for a circle that's from 14 to 27 pixels across.
+fn has_ring(viewer: Viewer, center: Spot) -> Bool {
+  List
+    .filled_by(14, step => 7.0 + 0.5 * F64(step))
+    .any(radius => is_inked(viewer, :dark, center, around(radius, 8)))
+}
+
+// Looks for four arms that reach the corners of a square 10 pixels across.
+fn has_cross(viewer: Viewer, center: Spot) -> Bool {
+  is_inked(viewer, :dark, center, around(3.5, 4) + around(7.1, 4))
+}
+
+fn expect_marks(viewer: Viewer) {
+  (tangle, water) = (viewer.climb.thicket.tangle, viewer.climb.chick.water)
+  for index, branch in tangle.branches {
+    limit = branch.limit(water)
+    end = viewer.in_window(Spot.from_point(branch.pink(limit, water)))
+    expect has_ring(viewer, end) == (tangle.way_on(index, water) is not none)
+    expect limit == whole or has_cross(viewer, end)
+  }
+}
+
+// Looks just above and below the chick for a patch of solid pink, which no ring has.
+fn expect_chick_marked(viewer: Viewer) {
+  feet = Spot.from_point(viewer.climb.chick.feet(viewer.climb.thicket.tangle))
+  near = [-60.0, 0.0].map(y => viewer.in_window(feet + Spot(0.0, y)))
+  places =
+    [-24.0, -18.0].map(y => near[0] + Spot(0.0, y)) + [18.0, 24.0].map(y => near[1] + Spot(0.0, y))
+  mark =
+    places.first_where(place => is_inked(viewer, :pink, place, around(2.0, 4) + around(5.0, 8)))
+  expect mark is some(place) and viewer.is_uncovered(around(15.0, 4).map(it => place + it))
+}
+
+// The parents stand on the nest's branch. Nothing of them is printed above the box that's checked.
+fn expect_family_in_sight(viewer: Viewer) {
+  tangle = viewer.climb.thicket.tangle
+  nest = Spot.from_point(tangle.nest())
+  perch = Spot.from_point(tangle.branches[tangle.nest_branch()].teal(9600))
+  side = if perch.x > nest.x { 1.0 } else { -1.0 }
+  top_corner = viewer.in_window(perch + Spot(95.0 * side, -176.0))
+  bottom_corner = viewer.in_window(nest + Spot(-66.0 * side, 28.0))
+  expect viewer.is_uncovered([top_corner, bottom_corner])
+  row = List.filled_by(60, step => Spot((bottom_corner.x - top_corner.x) * F64(step) / 60.0, -1.0))
+  expect is_inked(viewer, :paper, top_corner, row)
+}
+
+fn tallest_lessons_map() -> Viewer {
+  (width, height) = each((1280, 800), (390, 700))
+  var viewer = Viewer(7, width, height)
+  viewer.hold(:stay, 50)
+  viewer.tab.click("Map")
+  viewer.settle(:whole_thicket, width, height)
+  viewer
+}
+
+test "on the tallest lesson's map, the rings and the crosses are big enough to see" {
+  set_time_limit(120s)
+  expect_marks(tallest_lessons_map())
+}
+
+test "on the tallest lesson's map, the chick is marked" {
+  set_time_limit(120s)
+  expect_chick_marked(tallest_lessons_map())
+}
+
+test "on the tallest lesson's map, no bar covers a parent" {
+  set_time_limit(120s)
+  expect_family_in_sight(tallest_lessons_map())
+}
