@@ -1,5 +1,6 @@
 // Reads the map back off the canvas. Its marks are measured in the window's pixels.
 import math { tau }
+import random
 import test_tabs
 import ../branch { whole }
 import ./inks { Seen, ink_in_window }
@@ -84,4 +85,30 @@ test "on the tallest lesson's map, the chick is marked" {
 test "on the tallest lesson's map, no bar covers a parent" {
   set_time_limit(120s)
   expect_family_in_sight(tallest_lessons_map())
+}
+
+test "a map can be read at any stage of a climb, in a window of any size" {
+  set_time_limit(240s)
+
+  // These are the lowest thicket, which is mirrored, and the tallest of the first 150.
+  number = each(2, 8)
+  var viewer = Viewer(number, 390, 700), rng = random.new(number)
+  viewer.tab.click("Map")
+  viewer.tab.click("Show me a way")
+  var sizes: List<(Int, Int)> = [(568, 320), (320, 568)]
+  for _ in 0..3 { sizes.push((rng.between(360, 1000), rng.between(400, 800))) }
+  sizes.push((568, 320))
+  for index, (width, height) in sizes {
+    // The first map has the chick in the river, and the last has it in the nest.
+    ticks = max(viewer.climb.thicket.route.ticks() * index / (sizes.size - 1), 1)
+    while viewer.climb.ticks < ticks { viewer.pass_frame(none) }
+    viewer.tab.press("m")
+    viewer.settle(:whole_thicket, width, height)
+    expect_marks(viewer)
+    expect_chick_marked(viewer)
+    expect_family_in_sight(viewer)
+    viewer.tab.press("m")
+  }
+
+  expect viewer.climb.outcome() == :home
 }

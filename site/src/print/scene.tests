@@ -37,7 +37,7 @@ pub fn Viewer.new(number: ThicketNumber, width: Int, height: Int) -> Viewer {
 }
 
 // Lets a tenth of a second pass. With no `steer`, the chick follows the thicket's route.
-fn Viewer.pass_frame(edit self, steer: Steer?, pixel_ratio: F64 = coarse) {
+pub fn Viewer.pass_frame(edit self, steer: Steer?, pixel_ratio: F64 = coarse) {
   if pixel_ratio != @pixel_ratio {
     @tab.resize(@screen.x.to_int_clamped(), @screen.y.to_int_clamped(), pixel_ratio: pixel_ratio)
     @pixel_ratio = pixel_ratio
