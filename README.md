@@ -32,6 +32,8 @@ by their place on a QWERTY keyboard.
 - **A rain-filled leaf** soaks you again, and never runs out.
 - **A fall** goes all the way to the river. The clock starts with your first stroke, and dusk ends
   the climb.
+- **On the map,** a ring is at least 14 pixels across and a cross at least 10, however tall the
+  thicket. A pink arrow points at the chick, and the whole family is clear of the bars.
 - **In the river,** the hint goes by the foot of the nearest root, or the right-hand one on a tie. From
   that foot's bank side it sends you under the root and back, and from anywhere else straight to it.
   Until your first fall, the thicket's own advice shows there instead.
@@ -112,6 +114,11 @@ page calls it 120 times a second with the keys that are held, and draws what it 
 - Proved: a climb that's under way is kept exactly as it was, however long and however often you watch,
   and going back restores it. The page never saves a time unless you're playing.
 - Only tested: that the buttons do those things, and that you come back to a paused map.
+
+**The map has a ring exactly where the climb has one.**
+- Only tested: the same code draws both, and the tests read each tip back from both and compare it with
+  the rule above. They measure the map's rings and crosses too, and look for its arrow and the family,
+  all the way up a low thicket and a tall one, in windows of many sizes.
 
 It's also proved that a chick can't get home after dusk, and that noting a time never loses a best
 time, makes one worse or changes another thicket's. A new press is proved to take over the steering,

@@ -1,8 +1,11 @@
 // Which part of the print the window shows.
-import ./spot { Spot }
+import ./spot { Area, Spot }
 
 // style.css changes its layout at the same width.
 const narrowest_wide_window = 640.0
+
+// What's framed keeps this far from the bars, which clears their shadows.
+const margin = 6.0
 
 // `zoom` is how many of the window's pixels there are to one of the print's.
 pub data Camera { center: Spot = Spot {}, zoom: F64 = 1.0 }
@@ -40,19 +43,42 @@ pub fn Camera.beside_title(chick: Spot, screen: Spot) -> Camera {
 }
 
 // This leaves room for the bar at the top of the window, and the buttons at the bottom.
-pub fn Camera.whole_thicket(nest: Spot, screen: Spot, clearing: Clearing) -> Camera {
-  // In a window that the bars fill, the map still has to have a size.
-  top = clearing.top.clamp(screen.y * 0.12, screen.y * 0.4)
-  bottom = clearing.bottom.clamp(screen.y * 0.6, screen.y * 0.88)
+pub fn Camera.whole_thicket(nest: Spot, family: Area, screen: Spot, clearing: Clearing) -> Camera {
   height = 170.0 - nest.y
-  zoom = min(screen.x / 1200.0, (bottom - top) / height)
-  Camera { center: Spot(0.0, (screen.y - top - bottom) / (2.0 * zoom) - height * 0.47), zoom }
+  zoom = min(screen.x / 1200.0, screen.y * 0.76 / height)
+  down_to_river = Area { ..family, bottom_right: Spot(family.bottom_right.x, height * 0.03) }
+  Camera { center: Spot(0.0, -height * 0.47), zoom }.showing(
+    down_to_river,
+    clearing.between_bars(screen),
+    screen,
+  )
 }
 
 // The family goes in the top half of the window, above their verdict.
 pub fn Camera.on_nest(nest: Spot, screen: Spot) -> Camera {
   zoom = min(screen.x / 680.0, screen.y / 520.0)
   Camera { center: nest + Spot(0.0, 0.02 * screen.y / zoom), zoom }
+}
+
+// Backs away and moves over, by as little as will bring a part of the print into a part of the
+// window.
+fn Camera.showing(self, subject: Area, room: Area, screen: Spot) -> Camera {
+  zoom = min(@zoom, zoom_to_fit(subject, room))
+  least = subject.bottom_right - (room.bottom_right - screen / 2.0) / zoom
+  most = subject.top_left - (room.top_left - screen / 2.0) / zoom
+  Camera {
+    center: Spot(min(max(@center.x, least.x), most.x), min(max(@center.y, least.y), most.y)),
+    zoom,
+  }
+}
+
+// In a window that the bars fill, the print still has to have a size.
+fn zoom_to_fit(subject: Area, room: Area) -> F64 {
+  min(max(room.size().x, 40.0) / subject.size().x, max(room.size().y, 40.0) / subject.size().y)
+}
+
+fn Clearing.between_bars(self, screen: Spot) -> Area {
+  Area { top_left: Spot(0.0, @top + margin), bottom_right: Spot(screen.x, @bottom - margin) }
 }
 
 pub fn Camera.toward(self, other: Camera, share: F64) -> Camera {

@@ -3,10 +3,14 @@ import browser
 import ../tangle { Tangle }
 import ./press { Press }
 import ./shapes { add_leaf, circle, oval }
-import ./spot { Spot, scatter }
+import ./spot { Area, Spot, scatter }
 
 // How many seconds into a scene the hawk passes over the nest.
 pub const hawk_strikes = 1.2
+
+// How far along the nest's branch the parents stand.
+const outer_perch = 9600
+const inner_perch = 7400
 
 // A parent faces right, with its feet at the origin.
 const tail = "M-14 -46L-92 22Q-84 46 -58 48L-2 -20Z"
@@ -21,11 +25,21 @@ const eyelid = "M-3 -8H10V-1.5H-3Z"
 
 const hawk = "M62 0L46 -10L26 -12C34 -50 14 -104 -18 -132L-16 -108L-32 -122L-26 -96L-42 -106L-32 -80L-44 -84C-26 -56 -22 -32 -26 -10L-84 -24Q-94 0 -84 24L-26 10C-22 32 -26 56 -44 84L-32 80L-42 106L-26 96L-32 122L-16 108L-18 132C14 104 34 50 26 12L46 10Z"
 
+// This holds the nest, the chick in it, and both parents from crest to tail.
+pub fn area(tangle: Tangle) -> Area {
+  nest = Spot.from_point(tangle.nest())
+  perch = Spot.from_point(tangle.branches[tangle.nest_branch()].teal(outer_perch))
+  Area {
+    top_left: Spot(min(perch.x - 95.0, nest.x - 70.0), perch.y - 176.0),
+    bottom_right: Spot(max(perch.x + 95.0, nest.x + 70.0), nest.y + 30.0),
+  }
+}
+
 // The parents turn their heads to keep an eye on the chick, which is at `chick`.
 pub fn draw_parents(press: Press, tangle: Tangle, chick: Spot, time: F64) {
   branch = tangle.branches[tangle.nest_branch()]
   facing = -F64(branch.heading())
-  for along in [9600, 7400] {
+  for along in [outer_perch, inner_perch] {
     at = Spot.from_point(branch.teal(along)) + Spot(0.0, -4.0)
     if not press.shows(at, 200.0) { continue }
     sight = chick - at + Spot(0.0, 70.0)

@@ -39,14 +39,21 @@ fn expect_marks(viewer: Viewer) {
   }
 }
 
+// The pink turns dark where it overprints a branch or a ring, but it's still the most of the patch.
+fn has_pink_patch(viewer: Viewer, center: Spot) -> Bool {
+  inks = (around(2.0, 4) + around(4.0, 8) + around(5.5, 12)).map(
+    it => ink_in_window(viewer.tab, center.x + it.x, center.y + it.y)
+  )
+  inks.all(ink => ink is :pink | :dark) and 2 * inks.count(ink => ink == :pink) > inks.size
+}
+
 // Looks just above and below the chick for a patch of solid pink, which no ring has.
 fn expect_chick_marked(viewer: Viewer) {
   feet = Spot.from_point(viewer.climb.chick.feet(viewer.climb.thicket.tangle))
   near = [-60.0, 0.0].map(y => viewer.in_window(feet + Spot(0.0, y)))
   places =
     [-24.0, -18.0].map(y => near[0] + Spot(0.0, y)) + [18.0, 24.0].map(y => near[1] + Spot(0.0, y))
-  mark =
-    places.first_where(place => is_inked(viewer, :pink, place, around(2.0, 4) + around(5.0, 8)))
+  mark = places.first_where(place => has_pink_patch(viewer, place))
   expect mark is some(place) and viewer.is_uncovered(around(15.0, 4).map(it => place + it))
 }
 

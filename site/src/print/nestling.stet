@@ -5,12 +5,15 @@ import ../branch { sodden }
 import ../chick { Chick }
 import ./motion { Motion }
 import ./press { Press }
-import ./shapes { add_leaf, box, circle, line, tapered }
+import ./shapes { add_leaf, box, circle, enlarged, line, tapered }
 import ./spot { Spot }
 
 const belly = Spot(-5.0, -27.0)
 const shoulder = Spot(3.0, -29.0)
 const head_and_neck = "M-16 20Q-7 14 -9 4A10.5 10.5 0 1 1 9 -5Q19 -3 20 5L7 7Q3 12 -3 25Z"
+
+// This points down at the origin, and is measured in the window's pixels.
+const arrow = "M0 -4L-15 -23H-7V-36H7V-23H15Z"
 
 pub fn draw(press: Press, at: Spot, chick: Chick, motion: Motion, time: F64) {
   wetness = F64(chick.water) / F64(sodden)
@@ -39,6 +42,17 @@ pub fn draw(press: Press, at: Spot, chick: Chick, motion: Motion, time: F64) {
     draw_head(press, Spot(18.0, -54.0 + 5.0 * wetness) - lurch * 0.6, wetness, is_alarmed, time)
     draw_body(press, belly + lurch, wetness)
     draw_wing(press, shoulder + lurch, near_hand)
+  })
+}
+
+// Points out the chick on the map, from above its head or from below its feet. Pink overprints, so
+// this hides nothing.
+pub fn draw_arrow(press: Press, feet: Spot, is_below: Bool, zoom: F64) {
+  (at, tilt) = if is_below { (feet, pi) } else { (feet + Spot(0.0, -60.0), 0.0) }
+  shape = enlarged(arrow, 1.0 / zoom)
+  press.placed(at, 1.0, tilt, () => {
+    press.fill(:pink, shape)
+    press.stroke(:both, 2.0 / zoom, shape)
   })
 }
 

@@ -22,6 +22,7 @@ pub type Framing = chick | beside_title | whole_thicket | nest
 
 pub type Scene {
   camera: Camera? = none,
+  is_map: Bool = false,
   motion: Motion = Motion(),
   spray: Spray = Spray(),
   time: F64 = 0.0,
@@ -57,6 +58,7 @@ pub fn Scene.advance(
   seconds: F64,
 ) {
   @time += seconds
+  @is_map = framing == :whole_thicket
   @motion.advance(seconds)
   @spray.advance(seconds)
   feet = @motion.feet(climb.thicket.tangle, climb.chick)
@@ -64,7 +66,8 @@ pub fn Scene.advance(
   target = match framing {
     :chick => Camera.following(feet, screen).uncovering(feet, screen, clearing)
     :beside_title => Camera.beside_title(feet, screen)
-    :whole_thicket => Camera.whole_thicket(nest, screen, clearing)
+    :whole_thicket =>
+      Camera.whole_thicket(nest, family.area(climb.thicket.tangle), screen, clearing)
     :nest => Camera.on_nest(nest, screen)
   }
 
@@ -73,13 +76,17 @@ pub fn Scene.advance(
 }
 
 pub fn Scene.draw(self, edit press: Press, climb: Climb, backdrop: Greenery, screen: Spot) {
-  press.load_sheet(@camera else return, screen, min(window.device_pixel_ratio, 2.0))
+  camera = @camera else return
+  press.load_sheet(camera, screen, min(window.device_pixel_ratio, 2.0))
   backdrop.draw(press)
   scenery.draw_sky(press, climb.lateness())
   @draw_branches(press, climb.thicket.tangle, climb.chick)
   @draw_birds(press, climb.thicket.tangle, climb.chick)
   scenery.draw_river(press, @time)
   @spray.draw(press)
+  if @is_map {
+    @draw_map_marks(press, climb.thicket.tangle, climb.chick, camera.zoom)
+  }
 }
 
 fn Scene.draw_branches(self, press: Press, tangle: Tangle, chick: Chick) {
@@ -91,7 +98,7 @@ fn Scene.draw_branches(self, press: Press, tangle: Tangle, chick: Chick) {
 
   rain_leaf.draw_all(press, tangle, chick, @time)
   wood.draw_bent(press, tangle, chick, @motion.settled())
-  wood.draw_marks(press, tangle, chick.water)
+  if not @is_map { wood.draw_marks(press, tangle, chick.water, none) }
 }
 
 fn Scene.draw_birds(self, press: Press, tangle: Tangle, chick: Chick) {
@@ -100,4 +107,12 @@ fn Scene.draw_birds(self, press: Press, tangle: Tangle, chick: Chick) {
   nestling.draw(press, feet, chick, @motion, @time)
   family.draw_nest(press, tangle)
   family.draw_hawk(press, tangle, @time)
+}
+
+// These go over everything else, since on a small map the chick or the river could hide a ring.
+fn Scene.draw_map_marks(self, press: Press, tangle: Tangle, chick: Chick, zoom: F64) {
+  wood.draw_marks(press, tangle, chick.water, zoom)
+  feet = @motion.feet(tangle, chick)
+  is_high_up = feet.y < Spot.from_point(tangle.nest()).y / 2.0
+  nestling.draw_arrow(press, feet, is_high_up, zoom)
 }

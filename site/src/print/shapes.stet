@@ -23,6 +23,12 @@ pub fn box(from: Spot, to: Spot) -> Path2D {
   shape
 }
 
+pub fn enlarged(outline: Str, scale: F64) -> Path2D {
+  shape = Path2D()
+  shape.add_path(Path2D(outline), a: scale, d: scale)
+  shape
+}
+
 // A line through `spine` whose width changes evenly from one end to the other.
 pub fn tapered(spine: [Spot], first_width: F64, last_width: F64) -> Path2D {
   last = spine.size - 1

@@ -20,5 +20,9 @@ pub fn Spot.normal(self) -> Spot { Spot(-@y, @x) / max(@length(), 0.001) }
 
 pub fn Spot.toward(self, other: Spot, share: F64) -> Spot { self + (other - self) * share }
 
+pub data Area { top_left: Spot, bottom_right: Spot }
+
+pub fn Area.size(self) -> Spot { @bottom_right - @top_left }
+
 // A number from 0 up to 1 that looks random, but is always the same for the same seed.
 pub fn scatter(seed: Int) -> F64 { ((F64(seed) * 12.9898).sin() * 43758.5453).floor_mod(1.0) }

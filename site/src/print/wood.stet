@@ -5,7 +5,7 @@ import ../branch { Along, Branch, Water, Wood, whole }
 import ../chick { Chick }
 import ../tangle { Tangle }
 import ./press { Ink, Press }
-import ./shapes { add_leaf, circle, line, tapered }
+import ./shapes { add_leaf, circle, enlarged, line, tapered }
 import ./spot { Spot, scatter }
 
 const segments = 24
@@ -62,29 +62,41 @@ fn draw_loaded(press: Press, ink: Ink, tangle: Tangle, chick: Chick, share: F64)
   })
 }
 
+// A ring is the mark that a printer uses to line up two inks. A mark is `across` of the print's
+// pixels wide, and on the map it's never under `least` of the window's.
+table Mark | across: F64 | least: F64 | outline: Str {
+  ring     | 26.0        | 15.0       | "M-13 0a13 13 0 1 0 26 0a13 13 0 1 0 -26 0M0 -19v9M0 19v-9M-19 0h9M19 0h-9"
+  cross    | 14.0        | 11.0       | "M-7 -7L7 7M7 -7L-7 7"
+}
+
 // Puts a ring on each pink tip that leads on, and a cross where each twig would give way.
-pub fn draw_marks(press: Press, tangle: Tangle, water: Water) {
+// `map_zoom` is none except on the map.
+pub fn draw_marks(press: Press, tangle: Tangle, water: Water, map_zoom: F64?) {
+  var marks = List<(Mark, Spot)>()
   for index, branch in tangle.branches {
     limit = branch.limit(water)
     end = pink(branch, limit, water)
     if not press.shows(end, 30.0) { continue }
     if limit < whole {
-      draw_mark(press, end, "M-7 -7L7 7M7 -7L-7 7")
+      marks.push((:cross, end))
     } else if tangle.way_on(index, water) is some(hold) {
       press.stroke(:both, 2.6, line([end, teal(tangle.branches[hold.branch], hold.along)]))
-      draw_mark(press, end, register_mark)
+      marks.push((:ring, end))
     }
   }
-}
 
-// This is the ring that a printer uses to line up two inks.
-const register_mark = "M-13 0a13 13 0 1 0 26 0a13 13 0 1 0 -26 0M0 -19v9M0 19v-9M-19 0h9M19 0h-9"
-
-fn draw_mark(press: Press, at: Spot, outline: Str) {
-  press.placed(at, 1.0, 0.0, () => {
-    press.stroke(:paper, 6.0, Path2D(outline))
-    press.stroke(:both, 2.6, Path2D(outline))
-  })
+  // Marks can overlap on the map, so all of their rims of paper go down before any ink.
+  for (ink, width) in [(Ink.paper, 6.0), (Ink.both, 2.6)] {
+    for (mark, at) in marks {
+      scale = map_zoom.map(zoom => max(mark.least / (mark.across * zoom), 1.0)) else 1.0
+      press.placed(
+        at,
+        1.0,
+        0.0,
+        () => press.stroke(ink, width * scale, enlarged(mark.outline, scale)),
+      )
+    }
+  }
 }
 
 fn teal(branch: Branch, along: Along) -> Spot { Spot.from_point(branch.teal(along)) }
