@@ -57,10 +57,11 @@ pub fn Viewer.pass_frame(edit self, steer: Steer?, pixel_ratio: F64 = coarse) {
 }
 
 pub fn Viewer.hold(edit self, steer: Steer, frames: Int) {
-  if steer != :stay { @tab.key_down(steer.name) }
+  key = if steer == :shake { "down" } else { steer.name }
+  if steer != :stay { @tab.key_down(key) }
   for _ in 1..frames { @pass_frame(steer) }
   @pass_frame(steer, pixel_ratio: 1.0)
-  if steer != :stay { @tab.key_up(steer.name) }
+  if steer != :stay { @tab.key_up(key) }
 }
 
 // Resizes the window while the climb stands still, and waits for the camera to come to rest.

@@ -1,0 +1,78 @@
+// Checks that a closing card and the family that it speaks for are both in sight.
+import test_tabs { css, wait }
+import ./chick { Steer }
+import ./print/scene { Viewer }
+import ./print/spot { Spot }
+
+with test_tabs
+
+// These are the corners of a square round a face, or round the nest.
+fn corners(viewer: Viewer, center: Spot, half: F64) -> List<Spot> {
+  [-half, half].map(offset => viewer.in_window(center + Spot(offset, offset)))
+}
+
+// The places are worked out by hand from family.stet and nestling.stet. Reading the back of each
+// parent's head shows that the print is where this test takes it to be.
+fn expect_family_in_sight(viewer: Viewer) {
+  tangle = viewer.climb.thicket.tangle
+  branch = tangle.branches[tangle.nest_branch()]
+  facing = -F64(branch.heading())
+  for along in [9600, 7400] {
+    head = Spot.from_point(branch.teal(along)) + Spot(24.0 * facing, -114.0)
+    expect viewer.ink_at(head + Spot(-8.5 * facing, 7.0)) == :dark
+    expect viewer.is_uncovered(corners(viewer, head, 25.0))
+  }
+
+  // This takes in the chick too, if it's home. It's big enough to see.
+  nest = corners(viewer, Spot.from_point(tangle.nest()) + Spot(0.0, -36.0), 66.0)
+  expect viewer.is_uncovered(nest) and nest[1].x - nest[0].x > 50.0
+}
+
+fn expect_card_in_sight(viewer: Viewer, width: Int, height: Int) {
+  tab = viewer.tab
+  (card, bar) = (tab.bounding_box(css(".verdict")), tab.bounding_box(css("header")))
+  expect card.x >= 0.0 and card.x + card.width <= F64(width)
+  expect card.y >= bar.y + bar.height and card.y + card.height <= F64(height)
+  parts = tab.bounding_boxes(css(".verdict :is(h2, q, dt, dd, button)"))
+  for index, part in parts {
+    expect part.x >= card.x and part.x + part.width <= card.x + card.width
+    expect part.y >= card.y and part.y + part.height <= card.y + card.height
+    expect not parts[..index].any(other => other.overlaps(part))
+  }
+}
+
+fn expect_ending_in_sight(edit viewer: Viewer, width: Int, height: Int) {
+  viewer.settle(:nest, width, height)
+  expect_family_in_sight(viewer)
+  expect_card_in_sight(viewer, width, height)
+}
+
+// Each hold is in tenths of a second.
+fn play(edit viewer: Viewer, holds: [(Steer, Int)]) {
+  for (steer, frames) in holds { viewer.hold(steer, frames) }
+}
+
+fn at_dusk() -> Viewer {
+  var viewer = Viewer(1, 568, 320)
+  play(edit viewer, [(:stay, 30), (:left, 2), (:stay, 2)])
+  viewer.tab.resize(568, 320, pixel_ratio: 0.25)
+  wait(70s)
+  expect viewer.tab.is_visible("Dusk got there first")
+  viewer
+}
+
+test "on a small phone held sideways, the homecoming shows beside its card" {
+  set_time_limit(120s)
+  var viewer = Viewer(1, 568, 320)
+  play(edit viewer, [
+    (:stay, 30), (:right, 27), (:left, 45), (:shake, 25), (:right, 30), (:left, 30),
+  ])
+  expect viewer.tab.count(css(".verdict :is(q, dd, button)")) == 1 + 4 + 2
+  expect_ending_in_sight(edit viewer, 568, 320)
+}
+
+test "on a small phone held sideways, the parents show beside the card at dusk" {
+  set_time_limit(120s)
+  var viewer = at_dusk()
+  expect_ending_in_sight(edit viewer, 568, 320)
+}
