@@ -1,4 +1,5 @@
 // Checks that a closing card and the family that it speaks for are both in sight.
+import random
 import test_tabs { css, wait }
 import ./chick { Steer }
 import ./print/scene { Viewer }
@@ -75,4 +76,32 @@ test "on a small phone held sideways, the parents show beside the card at dusk" 
   set_time_limit(120s)
   var viewer = at_dusk()
   expect_ending_in_sight(edit viewer, 568, 320)
+}
+
+// This thicket is mirrored and has the longest name, and this climb earns the longest verdict.
+fn home_with_most_words() -> Viewer {
+  var viewer = Viewer(2, 568, 320)
+  play(edit viewer, [
+    (:stay, 30), (:right, 13), (:shake, 45), (:right, 12), (:left, 21), (:right, 8),
+  ])
+  play(edit viewer, [(:left, 22), (:shake, 31), (:right, 18), (:left, 12), (:right, 9)])
+  expect viewer.tab.is_visible("Your sister did it faster, and she was an egg.")
+  viewer
+}
+
+test "in any window from a small phone's up, either card and the family are both in sight" {
+  set_time_limit(240s)
+  var viewer = if each(true, false) { home_with_most_words() } else { at_dusk() }
+  var rng = random.new(1)
+
+  // These are the smallest, and those on each side of where style.css changes its layout.
+  var sizes: List<(Int, Int)> = [
+    (568, 320), (320, 568), (641, 320), (568, 480), (568, 481), (640, 561), (641, 561),
+  ]
+  for _ in 0..3 {
+    sizes.push((rng.between(568, 1400), rng.between(320, 700)))
+    sizes.push((rng.between(320, 568), rng.between(568, 900)))
+  }
+
+  for (width, height) in sizes { expect_ending_in_sight(edit viewer, width, height) }
 }
