@@ -37,6 +37,8 @@ by their place on a QWERTY keyboard.
 - **In the river,** the hint goes by the foot of the nearest root, or the right-hand one on a tie. From
   that foot's bank side it sends you under the root and back, and from anywhere else straight to it.
   Until your first fall, the thicket's own advice shows there instead.
+- **At the end,** the nest and the family's faces show above the closing card or beside it, in any
+  window from 568x320 or 320x568 up.
 - **"Show me a way"** keeps your climb, if its clock has started and it isn't over. "Back to my climb"
   returns you to it, paused on the map. Starting over or choosing a thicket discards it.
 
@@ -123,7 +125,7 @@ page calls it 120 times a second with the keys that are held, and draws what it 
 It's also proved that a chick can't get home after dusk, and that noting a time never loses a best
 time, makes one worse or changes another thicket's. A new press is proved to take over the steering,
 and a held key's repeats not to. Saving times, the rest of the controls, the other hints, the gauges, keeping
-the chick and the map clear of the bars, and pausing when the window loses the focus are only tested.
+the chick, the map and the family clear of the bars and cards, and pausing when the window loses the focus are only tested.
 No test listens to the sound.
 
 ## Stet's parts

@@ -158,6 +158,12 @@ button svg { width: 1.3rem; height: 1.3rem }
   .pads button:last-child { margin-left: auto }
 }
 
+/* In a shorter one, there's no room for the family above a closing card, so they go on its left. */
+@media (max-height: 480px) and (min-width: 480px) {
+  .verdict { justify-self: end; gap: 0.35rem; width: 20rem; line-height: 1.25 }
+  .verdict button { padding: 0 0.7rem }
+}
+
 @media (prefers-reduced-motion: reduce) {
   .title h1 { animation: none }
 }

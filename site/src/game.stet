@@ -177,6 +177,7 @@ fn clearing(screen: Spot) -> Clearing {
   Clearing {
     top: page.rect(".top-bar").map(bar => bar.y + bar.height) else 0.0,
     bottom: below.min() else screen.y,
+    card_left: page.rect(".verdict")?.x else 0.0,
   }
 }
 

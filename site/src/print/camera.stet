@@ -4,14 +4,15 @@ import ./spot { Area, Spot }
 // style.css changes its layout at the same width.
 const narrowest_wide_window = 640.0
 
-// What's framed keeps this far from the bars, which clears their shadows.
+// What's framed keeps this far from the window's sides, and from the bars with their shadows.
 const margin = 6.0
 
 // `zoom` is how many of the window's pixels there are to one of the print's.
 pub data Camera { center: Spot = Spot {}, zoom: F64 = 1.0 }
 
-// The rows of the window that the page's bars leave uncovered, in pixels from its top.
-pub data Clearing { top: F64, bottom: F64 }
+// The rows of the window that the page's bars leave uncovered, in pixels from its top. A closing
+// card also leaves the columns up to `card_left`.
+pub data Clearing { top: F64, bottom: F64, card_left: F64 = 0.0 }
 
 // Frames the chick low in the window, with the whole of the next storey above it.
 pub fn Camera.following(chick: Spot, screen: Spot) -> Camera {
@@ -54,10 +55,18 @@ pub fn Camera.whole_thicket(nest: Spot, family: Area, screen: Spot, clearing: Cl
   )
 }
 
-// The family goes in the top half of the window, above their verdict.
-pub fn Camera.on_nest(nest: Spot, screen: Spot) -> Camera {
+// The family goes above their verdict, or beside it if they'd be bigger there.
+pub fn Camera.on_nest(nest: Spot, family: Area, screen: Spot, clearing: Clearing) -> Camera {
+  above = clearing.between_bars(screen)
+  beside = Area { ..above, bottom_right: Spot(clearing.card_left - margin, screen.y) }
   zoom = min(screen.x / 680.0, screen.y / 520.0)
-  Camera { center: nest + Spot(0.0, 0.02 * screen.y / zoom), zoom }
+  room = if min(zoom_to_fit(family, beside), zoom) > zoom_to_fit(family, above) {
+    beside
+  } else {
+    above
+  }
+
+  Camera { center: nest + Spot(0.0, 0.02 * screen.y / zoom), zoom }.showing(family, room, screen)
 }
 
 // Backs away and moves over, by as little as will bring a part of the print into a part of the
@@ -78,7 +87,10 @@ fn zoom_to_fit(subject: Area, room: Area) -> F64 {
 }
 
 fn Clearing.between_bars(self, screen: Spot) -> Area {
-  Area { top_left: Spot(0.0, @top + margin), bottom_right: Spot(screen.x, @bottom - margin) }
+  Area {
+    top_left: Spot(margin, @top + margin),
+    bottom_right: Spot(screen.x - margin, @bottom - margin),
+  }
 }
 
 pub fn Camera.toward(self, other: Camera, share: F64) -> Camera {

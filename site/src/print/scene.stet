@@ -63,12 +63,12 @@ pub fn Scene.advance(
   @spray.advance(seconds)
   feet = @motion.feet(climb.thicket.tangle, climb.chick)
   nest = Spot.from_point(climb.thicket.tangle.nest())
+  home = family.area(climb.thicket.tangle)
   target = match framing {
     :chick => Camera.following(feet, screen).uncovering(feet, screen, clearing)
     :beside_title => Camera.beside_title(feet, screen)
-    :whole_thicket =>
-      Camera.whole_thicket(nest, family.area(climb.thicket.tangle), screen, clearing)
-    :nest => Camera.on_nest(nest, screen)
+    :whole_thicket => Camera.whole_thicket(nest, home, screen, clearing)
+    :nest => Camera.on_nest(nest, home, screen, clearing)
   }
 
   eagerness = if climb.chick.place is :air(_, _, _) { 9.0 } else { 4.0 }

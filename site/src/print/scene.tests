@@ -73,7 +73,8 @@ pub fn Viewer.settle(edit self, framing: Framing, width: Int, height: Int) {
   @tab.resize(width, height, pixel_ratio: @pixel_ratio)
   wait(100ms)
   (header, footer) = (@tab.bounding_box(css("header")), @tab.bounding_box(css("footer")))
-  clearing = Clearing { top: header.y + header.height, bottom: footer.y }
+  card_left = if framing == :nest { @tab.bounding_box(css(".verdict")).x } else { 0.0 }
+  clearing = Clearing { top: header.y + header.height, bottom: footer.y, card_left }
   @scene.advance(@climb, framing, @screen, clearing, 2.6)
 }
 
