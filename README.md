@@ -126,7 +126,8 @@ It's also proved that a chick can't get home after dusk, and that noting a time 
 time, makes one worse or changes another thicket's. A new press is proved to take over the steering,
 and a held key's repeats not to. Saving times, the rest of the controls, the other hints, the gauges, keeping
 the chick, the map and the family clear of the bars and cards, and pausing when the window loses the focus are only tested.
-No test listens to the sound.
+No test can listen to the sound. One checks which sounds the game asks for instead, and that it asks
+for none while it's muted.
 
 ## Stet's parts
 

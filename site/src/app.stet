@@ -9,8 +9,13 @@ import ./hud
 import ./picker
 import ./sound
 
+with sound.Audio = sound.WebAudio {}
+
 // Nothing else can write a best time.
 claim never uses Storage.set except [game.save_time, sound.toggle]
+
+// No sound can go round the check for Mute.
+claim never uses sound.Audio except [sound.play]
 
 type Shortcut = map | start_over
 

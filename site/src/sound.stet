@@ -5,19 +5,19 @@ import storage
 import ./chick { Chick, Steer }
 import ./climb { Climb, Happening }
 
-type Voice = pure | reedy | hiss
+pub type Voice = pure | reedy | hiss
 
-table Sound | voice: Voice | from_hertz: F64 | to_hertz: F64 | seconds: F64 | volume: F64 {
-  drip      | :pure        | 700.0           | 1500.0        | 0.07         | 0.05
-  claw      | :hiss        | 2600.0          | 1500.0        | 0.04         | 0.09
-  rustle    | :hiss        | 900.0           | 3000.0        | 0.09         | 0.14
-  twang     | :reedy       | 190.0           | 95.0          | 0.25         | 0.2
-  splash    | :hiss        | 1800.0          | 200.0         | 0.8          | 0.6
-  pour      | :hiss        | 600.0           | 2400.0        | 0.6          | 0.35
-  peep      | :reedy       | 1300.0          | 2000.0        | 0.16         | 0.12
-  wail      | :reedy       | 1900.0          | 400.0         | 0.9          | 0.12
-  cheer     | :reedy       | 800.0           | 2200.0        | 0.45         | 0.14
-  groan     | :reedy       | 220.0           | 70.0          | 1.2          | 0.25
+pub table Sound | voice: Voice | from_hertz: F64 | to_hertz: F64 | seconds: F64 | volume: F64 {
+  drip          | :pure        | 700.0           | 1500.0        | 0.07         | 0.05
+  claw          | :hiss        | 2600.0          | 1500.0        | 0.04         | 0.09
+  rustle        | :hiss        | 900.0           | 3000.0        | 0.09         | 0.14
+  twang         | :reedy       | 190.0           | 95.0          | 0.25         | 0.2
+  splash        | :hiss        | 1800.0          | 200.0         | 0.8          | 0.6
+  pour          | :hiss        | 600.0           | 2400.0        | 0.6          | 0.35
+  peep          | :reedy       | 1300.0          | 2000.0        | 0.16         | 0.12
+  wail          | :reedy       | 1900.0          | 400.0         | 0.9          | 0.12
+  cheer         | :reedy       | 800.0           | 2200.0        | 0.45         | 0.14
+  groan         | :reedy       | 220.0           | 70.0          | 1.2          | 0.25
 }
 
 table sound_of(happening: Happening) -> Sound {
@@ -28,6 +28,17 @@ table sound_of(happening: Happening) -> Sound {
   :slipped   => :wail
   :arrived   => :cheer
   :dusk_fell => :groan
+}
+
+// A page test can't listen, so it hears of each sound through this.
+pub port Audio {
+  start(sound: Sound, pitch: F64)
+}
+
+pub data WebAudio {}
+
+pub WebAudio is Audio {
+  fn start(self, sound: Sound, pitch: F64) { synthesize(sound, pitch) }
 }
 
 type Speaker { context: AudioContext, noise: AudioBuffer }
@@ -60,6 +71,10 @@ pub fn follow(climb: Climb, before: Chick, steer: Steer, happening: Happening?) 
 
 fn play(sound: Sound, pitch: F64 = 1.0) {
   if not @is_on { return }
+  Audio.start(sound, pitch)
+}
+
+fn synthesize(sound: Sound, pitch: F64) {
   Speaker { context, noise } = @speaker else return
   (now, end) = (context.current_time, context.current_time + sound.seconds)
   fade = GainNode(context)

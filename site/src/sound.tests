@@ -1,5 +1,5 @@
-import test_tabs
-import ./playing { drop_in }
+import test_tabs { BrowserTab, wait }
+import ./playing { drop_in, drop_into, hold }
 
 test "muting is remembered" with test_tabs {
   set_time_limit(120s)
@@ -9,4 +9,34 @@ test "muting is remembered" with test_tabs {
   tab.click("Drop in")
   tab.click("Unmute")
   expect tab.is_visible("Mute")
+}
+
+shared type Listener { heard: List<Sound> = [] }
+
+Listener is Audio {
+  fn start(edit self, sound: Sound, _pitch: F64) { @heard.push(sound) }
+}
+
+fn fall_off_twig_and_climb_out(tab: BrowserTab) {
+  hold(tab, "right", 3s)
+  hold(tab, "left", 3500ms)
+  hold(tab, "right", 1500ms)
+}
+
+test "no sound starts while the game is muted, and they come back with Unmute"
+    with test_tabs, Audio = Listener {} {
+  set_time_limit(120s)
+  tab = drop_into(2)
+  tab.click("Mute")
+  Audio.heard.clear()
+  fall_off_twig_and_climb_out(tab)
+  expect Audio.heard == []
+
+  tab.click("Unmute")
+  tab.click("Start over")
+  wait(3s)
+  expect Audio.heard == [:splash]
+  fall_off_twig_and_climb_out(tab)
+  expect Audio.heard.filter(it => it is not :drip | :claw)
+    == [:splash, :twang, :twang, :peep, :wail, :splash, :twang]
 }
