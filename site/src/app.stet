@@ -15,7 +15,7 @@ with sound.Audio = sound.WebAudio {}
 claim never uses Storage.set except [game.save_time, sound.toggle]
 
 // No sound can go round the check for Mute.
-claim never uses sound.Audio except [sound.play]
+claim never uses sound.synthesize except [sound.play]
 
 type Shortcut = map | start_over
 
