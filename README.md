@@ -58,8 +58,8 @@ climb is on show, `game` has the page's state, and print/ draws the canvas.
 ## The rules that it keeps
 
 The proofs are about calls that return. They don't show that nothing panics. They reach as far as
-`Climb.tick`, which the page calls and which is proved to move the chick by the rules below. That the
-page calls it 120 times a second with the keys that are held, and draws what it says, is only tested.
+`Climb.tick`, which is proved to move the chick by the rules below. That the page has `stage` call it
+120 times a second with the keys that are held, and draws what it says, is only tested.
 
 **Branches bend exactly where the pink promised.**
 - Proved: from its base to the chick's feet, a branch lies exactly on its pink, and none of it ever
@@ -75,7 +75,7 @@ page calls it 120 times a second with the keys that are held, and draws what it 
 - Proved: those do let it through. A swimmer that heads for the bank never passes a root's foot without
   climbing out. A root's base leads to the river, and any other base to the nearest hold in reach. No
   stride steps over the nest. How fast the chick moves, and that it climbs the way that the arrow
-  points, are only tested.
+  key points, are only tested.
 - Only tested: that the canvas shows those shapes and rings, with the chick standing on the bent
   branch. The tests read pixels back from the map, and from the view that's played in all the way
   up two climbs, one of them mirrored and on a phone's screen. After a crossing, the picture
@@ -124,8 +124,10 @@ page calls it 120 times a second with the keys that are held, and draws what it 
 
 It's also proved that a chick can't get home after dusk, and that noting a time never loses a best
 time, makes one worse or changes another thicket's. A new press is proved to take over the steering,
-and a held key's repeats not to. Saving times, the rest of the controls, the other hints, the gauges, keeping
-the chick, the map and the family clear of the bars and cards, and pausing when the window loses the focus are only tested.
+and a held key's repeats not to. Saving times, the rest of the controls, the other hints, the gauges,
+keeping the chick, the map and the family clear of the bars and cards, and pausing when the window
+loses the focus are only tested.
+
 No test can listen to the sound. One checks which sounds the game asks for instead, and that it asks
 for none while it's muted.
 
