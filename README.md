@@ -5,7 +5,9 @@ dusk. The thicket is printed in two inks. Teal is each branch at rest, and pink 
 under you right now. You get lighter as you drip, so the pink rises and the routes change.
 
 There are seven thickets that each teach something, and then wild ones without end, which are
-shuffled from the same hand-drawn pieces. Your best times stay in your browser.
+shuffled from the same hand-drawn pieces. The deep thickets are a second series, with three ways home
+each: three that are laid out by hand, and then wild ones without end. Your best times stay in your
+browser.
 
 ## Decided
 
@@ -28,12 +30,15 @@ by their place on a QWERTY keyboard.
 
 - **A ring** marks a pink tip that reaches another branch's teal. Keep going, and you cross. At a tip
   with no ring you teeter for 0.7 seconds, and fall if you're still pushing.
+- **A starred ring** depends on your weight. A ring is plain only if its tip reaches the same branch
+  at every weight, so a twig's is always starred.
 - **A cross** marks how far a twig will bear you.
 - **A rain-filled leaf** soaks you again, and never runs out.
 - **A fall** goes all the way to the river. The clock starts with your first stroke, and dusk ends
   the climb.
 - **On the map,** a ring is at least 14 pixels across and a cross at least 10, however tall the
-  thicket. A pink arrow points at the chick, and the whole family is clear of the bars.
+  thicket. A pink arrow points at the chick, and the whole family is clear of the bars. In a window
+  up to 480 pixels high the bars move aside, and a tall thicket gets three quarters of the height.
 - **In the river,** the hint goes by the foot of the nearest root, or the right-hand one on a tie. From
   that foot's bank side it sends you under the root and back, and from anywhere else straight to it.
   Until your first fall, the thicket's own advice shows there instead.
@@ -41,6 +46,28 @@ by their place on a QWERTY keyboard.
   window from 568x320 or 320x568 up.
 - **"Show me a way"** keeps your climb, if its clock has started and it isn't over. "Back to my climb"
   returns you to it, paused on the map. Starting over or choosing a thicket discards it.
+
+### Deep thickets
+
+A climb is of one of three kinds, counted from when the chick last came out of the river. So a fall,
+or backing down a root, wipes the slate while the clock runs on.
+
+| | |
+|-|-|
+| Dry | No leaf has soaked the chick |
+| Wet | A leaf has, and the gauge has never got down to "Fluffy" |
+| Mixed | Anything else |
+
+- **Every deep thicket** is at least as tall as thicket 4, opens within a second, and has a way home
+  of each kind with no fall. The wet and dry ways share at most a quarter of either's branches, and
+  at least two tips fork between them. The mixed way is the sister's, and takes at most nine tenths
+  as long as either of the others. Dusk allows over three times the slowest way's time.
+- **You have a best time for each kind,** and any kind finishes the thicket. The closing card names
+  the climb's kind and shows your best for it. "Your sister's" is always her mixed time.
+- **"Go deeper"** opens the first deep thicket that you haven't finished. The picker lists them as far
+  as the first unfinished wild one, and "Next thicket" stays in its series.
+- **"Show me a way"** starts with the sister's, and has a button for each way. A kept climb remembers
+  its leaves and how dry it has been.
 
 ## Running it
 
