@@ -19,6 +19,13 @@ test "the first thicket can be climbed with the arrow keys, and leads to the sec
   expect tab.texts(css("h1")) == ["2. The Thinnest Twig"]
 }
 
+test "the first advice says that the pink has to rise before there's a ring" {
+  set_time_limit(120s)
+  expect drop_in().texts(role(:status)) == [
+    "Swim right to the root. As you drip, the pink rises. Where its tip reaches teal, a ring shows you can cross.",
+  ]
+}
+
 test "the map stops the clock and the dripping" {
   set_time_limit(120s)
   tab = drop_in()

@@ -13,7 +13,7 @@ data Lesson { name: Text, advice: Text, plan: Plan }
 const lessons: List<Lesson> = [
   Lesson {
     name: "Fresh Out",
-    advice: "Swim right to the root. Where a pink tip reaches teal, a ring shows you can cross.",
+    advice: "Swim right to the root. As you drip, the pink rises. Where its tip reaches teal, a ring shows you can cross.",
     plan: Plan { storeys: [:cane_bank, :two_ways] },
   },
   Lesson {
