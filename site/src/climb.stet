@@ -1,6 +1,7 @@
 // One try at a thicket, against the clock.
 import ./branch { sodden }
 import ./chick { Chick, Steer, dropped_from, start, ticks_per_second }
+import ./kinds { Glimpse, Kind, Slate }
 import ./promises
 import ./route { Route }
 import ./thicket { Thicket }
@@ -16,7 +17,12 @@ pub type Climb {
   // The clock starts with the chick's first stroke, so there's time to read the thicket first.
   pub readonly ticks: Int = 0,
   pub readonly falls: Int = 0,
+  slate: Slate = Slate {},
+  // The chick at each moment since it was last in the river. Only the proofs keep this.
+  pub readonly trail: ProofOnly<List<Glimpse>> = proof_only([]),
 }
+  claim @slate.was_soaked == @trail.any(it => it.is_under_leaf)
+  claim @slate.was_fluffy == @trail.any(it => kinds.is_fluffy(it.water))
   claim promises.is_borne(@thicket.tangle, @chick)
   claim 0 <= @ticks <= @thicket.dusk
   claim if @chick.place == :nest { @ticks < @thicket.dusk }
@@ -36,6 +42,12 @@ pub fn Climb.outcome(self) -> Outcome {
 
 pub fn Climb.is_under_way(self) -> Bool { @ticks > 0 and @outcome() == :climbing }
 
+pub fn Climb.kind(self) -> Kind {
+  claim result == kinds.kind_of(@trail)
+
+  @slate.kind()
+}
+
 pub fn Climb.tick(edit self, steer: Steer) -> Happening? {
   // Nothing that the chick does, a fall included, breaks a branch or brings dusk on any faster.
   claim identical(@thicket, old @thicket)
@@ -53,6 +65,12 @@ pub fn Climb.tick(edit self, steer: Steer) -> Happening? {
   spec is_timed = old @ticks > 0 or (old @chick.place is :river(_) and steer is :left | :right)
   claim (@ticks > old @ticks) == (is_timed and old @outcome() == :climbing)
 
+  // The trail misses no moment, and only the river wipes it.
+  claim if old @outcome() == :climbing and @ticks < @thicket.dusk {
+    now = Glimpse { is_under_leaf: @chick.is_under_leaf(@thicket.tangle), water: @chick.water }
+    if @chick.place is :river(_) { @trail.is_empty() } else { @trail == old @trail + [now] }
+  }
+
   // The page saves a time when it hears of an arrival, and shows the number of falls.
   claim (result == :arrived) == (old @chick.place != :nest and @chick.place == :nest)
   claim @falls
@@ -64,6 +82,9 @@ pub fn Climb.tick(edit self, steer: Steer) -> Happening? {
   if @ticks == @thicket.dusk { return :dusk_fell }
   before = copy @chick
   @chick = before.step(@thicket.tangle, steer)
+  @slate = @slate.after(@thicket.tangle, @chick)
+  spec now = Glimpse { is_under_leaf: @chick.is_under_leaf(@thicket.tangle), water: @chick.water }
+  @trail = proof_only(if @chick.place is :river(_) { [] } else { @trail + [now] })
   happening = @change_since(before)
   if happening == :slipped { @falls += 1 }
   happening
