@@ -1,5 +1,6 @@
 // A route is a list of things to do with the controls.
 import ./chick { Chick, Steer, start }
+import ./kinds { Kind, Slate }
 import ./tangle { Tangle }
 
 pub data Move { steer: Steer, ticks: Size }
@@ -24,4 +25,16 @@ pub fn Route.leads_home(self, tangle: Tangle) -> Bool {
   var chick = start
   for tick in 0..@ticks() { chick = chick.step(tangle, @steer_at(tick)) }
   chick.place == :nest
+}
+
+// Whether the route, played in the same way, gets home with no fall by a climb of this kind.
+pub fn Route.is_way_home(self, tangle: Tangle, kind: Kind) -> Bool {
+  var chick = start, slate = Slate {}, has_fallen = false
+  for tick in 0..@ticks() {
+    chick = chick.step(tangle, @steer_at(tick))
+    slate = slate.after(tangle, chick)
+    has_fallen = has_fallen or chick.place is :air(_, _, _)
+  }
+
+  chick.place == :nest and slate.kind() == kind and not has_fallen
 }

@@ -1,6 +1,7 @@
 // Searches a tangle for a quick way home. Nothing relies on the search being right, since a
 // Thicket replays whatever it finds.
 import ./chick { Chick, Steer, start }
+import ./kinds { Kind, is_fluffy }
 import ./route { Move, Route }
 import ./tangle { Tangle }
 
@@ -9,8 +10,9 @@ const shake_ticks = 25
 // A place that the search has got to, and the moves that led there from an earlier stop.
 type Stop { chick: Chick, ticks: Int = 0, previous: Int? = none, moves: List<Move> = [] }
 
-// The scout waits `hesitation` ticks whenever it changes what it's doing, as a person would.
-pub fn find_route(tangle: Tangle, hesitation: Size) -> Route? {
+// The scout waits `hesitation` ticks whenever it changes what it's doing, as a person would. It
+// avoids whatever would rule out a climb of this `kind`, and nothing rules out a mixed one.
+pub fn find_route(tangle: Tangle, hesitation: Size, kind: Kind = :mixed) -> Route? {
   var stops: List<Stop> = [Stop { chick: start }]
   var queue = Heap<(Int, Int)>(), seen = Set<(Int, Int, Int)>()
   queue.push((0, 0), (a, b) => a < b)
@@ -20,13 +22,22 @@ pub fn find_route(tangle: Tangle, hesitation: Size) -> Route? {
     if seen.has(roughly(stop.chick)) { continue }
     seen.add(roughly(stop.chick))
     for steer in [Steer.left, Steer.right, Steer.shake] {
-      next = go_on(tangle, stop, steer, hesitation)
+      next = go_on(tangle, stop, steer, hesitation, kind)
+      if rules_out(tangle, next.chick, kind) { continue }
       queue.push((next.ticks, stops.size), (a, b) => a < b)
       stops.push(Stop { ..next, previous: index })
     }
   }
 
   none
+}
+
+fn rules_out(tangle: Tangle, chick: Chick, kind: Kind) -> Bool {
+  match kind {
+    :wet => is_fluffy(chick.water)
+    :dry => chick.is_under_leaf(tangle)
+    :mixed => false
+  }
 }
 
 // Chicks that are about as wet and in about the same place count as one, which keeps the search
@@ -36,7 +47,7 @@ fn roughly(chick: Chick) -> (Int, Int, Int) {
   (grip.branch, grip.along / 250, chick.water / (shake_ticks * Steer.shake.drips))
 }
 
-fn go_on(tangle: Tangle, from: Stop, steer: Steer, hesitation: Size) -> Stop {
+fn go_on(tangle: Tangle, from: Stop, steer: Steer, hesitation: Size, kind: Kind) -> Stop {
   var chick = from.chick, moves = List<Move>()
   if from.moves.last() is some(last) and last.steer != steer {
     chick = hold(tangle, chick, :stay, hesitation)
@@ -46,7 +57,7 @@ fn go_on(tangle: Tangle, from: Stop, steer: Steer, hesitation: Size) -> Stop {
   (end, ticks) = if steer == :shake {
     (hold(tangle, chick, :shake, shake_ticks), Size(shake_ticks))
   } else {
-    run_to_next_choice(tangle, chick, steer)
+    run_to_next_choice(tangle, chick, steer, kind)
   }
 
   moves.push(Move { steer, ticks })
@@ -60,9 +71,10 @@ fn hold(tangle: Tangle, from: Chick, steer: Steer, ticks: Size) -> Chick {
 }
 
 // There's a choice to make at each end of a branch, on reaching a new one, and under a leaf.
-fn run_to_next_choice(tangle: Tangle, from: Chick, steer: Steer) -> (Chick, Size) {
+fn run_to_next_choice(tangle: Tangle, from: Chick, steer: Steer, kind: Kind) -> (Chick, Size) {
   var chick = from, ticks: Size = 0
   loop {
+    if rules_out(tangle, chick, kind) { return (chick, ticks) }
     next = chick.step(tangle, steer)
     is_crossing = next.grip()?.branch != chick.grip()?.branch
     is_blocked = next.is_teetering() or next.place == chick.place

@@ -1,6 +1,7 @@
 // A thicket is a tangle that's known to have a way home before dusk, and no trap. The page plays
 // nothing else.
 import ./chick { ticks_per_second }
+import ./kinds { Kind }
 import ./route { Route }
 import ./scout
 import ./tangle { Tangle }
@@ -9,9 +10,13 @@ import ./traps
 // The route pauses for a quarter of a second at each turn, so a sharp player can beat it.
 const hesitation = ticks_per_second / 4
 
+// A deep thicket has these as well as the sister's route, which is its mixed way.
+data OtherWays { wet: Route, dry: Route }
+
 pub type Thicket {
   pub readonly tangle: Tangle,
   pub readonly route: Route,
+  other_ways: OtherWays? = none,
   // How many ticks of daylight a climb gets.
   pub readonly dusk: Int,
 }
@@ -19,6 +24,15 @@ pub type Thicket {
   claim 3 * @route.ticks() < @dusk
   claim traps.leads_onward(@tangle)
   claim traps.has_roots_in_river(@tangle)
+  claim if @other_ways is some(ways) {
+    ways.wet.is_way_home(@tangle, :wet)
+      and ways.dry.is_way_home(@tangle, :dry)
+      and @route.is_way_home(@tangle, :mixed)
+  }
+  claim if @other_ways is some(ways) {
+    10 * @route.ticks() <= 9 * min(ways.wet.ticks(), ways.dry.ticks())
+      and 3 * max(ways.wet.ticks(), ways.dry.ticks()) < @dusk
+  }
 
 // Returns none if no way home can be found, if its rings might lead round in a circle, or if a hint
 // might lead to a root that can't be climbed.
@@ -27,6 +41,31 @@ pub fn Thicket.from_tangle(take tangle: Tangle) -> Thicket? {
   route = try scout.find_route(tangle, hesitation)
   if not route.leads_home(tangle) { return none }
   Thicket { dusk: daylight_for(route.ticks()), tangle, route }
+}
+
+// Also returns none unless there's a way home of each kind, and the mixed one is clearly quickest.
+pub fn Thicket.deep_from_tangle(take tangle: Tangle) -> Thicket? {
+  claim if result is some(thicket) { thicket.is_deep() }
+
+  mixed = (try Thicket.from_tangle(tangle)).route
+  wet = try scout.find_route(tangle, hesitation, kind: :wet)
+  dry = try scout.find_route(tangle, hesitation, kind: :dry)
+  if not wet.is_way_home(tangle, :wet) or not dry.is_way_home(tangle, :dry) { return none }
+  if not mixed.is_way_home(tangle, :mixed) { return none }
+  if 10 * mixed.ticks() > 9 * min(wet.ticks(), dry.ticks()) { return none }
+  dusk = daylight_for(max(wet.ticks(), dry.ticks()))
+  Thicket { tangle, route: mixed, other_ways: OtherWays { wet, dry }, dusk }
+}
+
+pub fn Thicket.is_deep(self) -> Bool { @other_ways is not none }
+
+// A thicket that isn't deep has only the sister's route to show.
+pub fn Thicket.way(self, kind: Kind) -> read Route {
+  match (@other_ways, kind) {
+    (some(ways), :wet) => ways.wet
+    (some(ways), :dry) => ways.dry
+    else => @route
+  }
 }
 
 // This leaves time to stop and think, and to fall once or twice. It's a round number of seconds.

@@ -1,3 +1,5 @@
+import ./chick { Steer, start }
+import ./plan { Plan }
 import ./route { Move }
 import ./samples { cane, fork, twig }
 
@@ -25,4 +27,38 @@ test "a route of 12 seconds gets 70 of daylight" { expect daylight_for(12 * 120)
 test "a route steers by each move in turn" {
   route = Route { moves: [Move { steer: :left, ticks: 2 }, Move { steer: :shake, ticks: 1 }] }
   expect [0, 1, 2, 3].map(tick => route.steer_at(tick)) == [:left, :left, :shake, :stay]
+}
+
+// The twigs keep a chick dry, and the leaf's cane needs it heavy.
+fn two_ways_up() -> Tangle { Plan { storeys: [:both_banks, :second_bath] }.grow() }
+
+test "a search finds the kind of way that it's asked for, which is of no other kind" {
+  kind = each(Kind.wet, Kind.dry)
+  route = scout.find_route(two_ways_up(), hesitation, kind: kind) else panic("no route")
+  expect Kind.all.filter(other => route.is_way_home(two_ways_up(), other)) == [kind]
+}
+
+test "there's no wet way over a twig, and no dry way under a leaf" {
+  expect scout.find_route(fork(), hesitation, kind: each(Kind.wet, Kind.dry)) is none
+}
+
+test "a route that gets home after a fall isn't a way home" {
+  route = scout.find_route(fork(), hesitation) else panic("no route")
+  var chick = start, blunder = List<Move>()
+  for steer in [Steer.right, Steer.left] {
+    while if steer == :right { chick.place is not :air(_, _, _) } else { chick != start } {
+      chick = chick.step(fork(), steer)
+      blunder.push(Move { steer, ticks: 1 })
+    }
+  }
+
+  after_fall = Route { moves: blunder + route.moves }
+  expect route.is_way_home(fork(), :mixed) and after_fall.leads_home(fork())
+  expect not after_fall.is_way_home(fork(), :mixed)
+}
+
+test "a tangle isn't deep if it lacks a way, or if mixing them saves no time" {
+  tangle = each(fork(), two_ways_up())
+  expect Thicket.from_tangle(tangle)?.is_deep() == false
+  expect Thicket.deep_from_tangle(tangle) is none
 }
