@@ -28,6 +28,7 @@ table as_drawn(storey: Storey) -> List<List<Int>> {
   :halfway                 => [[1], [2], [3], [4]]
   :relay                   => [[1], [2], [3], [4], [5]]
   :crown                   => [[]]
+  else                     => panic("deep_storeys.tests has the deep ones")
 }
 
 fn expect_as_drawn(plan: Plan) {

@@ -5,7 +5,10 @@
 //
 // Its branches are listed in the order that they're climbed. A thicket is refused if a tip comes
 // near an earlier branch.
+//
+// A deep thicket's storeys fit together in another way, which deep_storeys.stet describes.
 import ./branch { Along, Bow, Branch, Wood }
+import ./deep_storeys
 import ./point { Point }
 
 pub type Storey =
@@ -19,9 +22,22 @@ pub type Storey =
   | halfway
   | relay
   | crown
+  | split_bank
+  | waterspout
+  | swag
+  | stairs
+  | backtrack
+  | false_floor
+  | cloudburst
+  | wet_top
+  | dry_top
 
 // These can go anywhere between a bank and the crown.
 pub const middles: List<Storey> = [:two_ways, :second_bath, :needless_bath, :lift, :halfway, :relay]
+
+// These go between the split bank and a top. Each list is named for its storeys' quicker arm.
+pub const wet_middles: List<Storey> = [:waterspout, :swag, :stairs]
+pub const dry_middles: List<Storey> = [:backtrack, :false_floor, :cloudburst]
 
 pub fn Storey.branches(self) -> List<Branch> {
   match self {
@@ -35,6 +51,15 @@ pub fn Storey.branches(self) -> List<Branch> {
     :halfway => halfway
     :relay => relay
     :crown => [bough((-240, -20), (0, 55), (250, 85))]
+    :split_bank => deep_storeys.split_bank
+    :waterspout => deep_storeys.waterspout
+    :swag => deep_storeys.swag
+    :stairs => deep_storeys.stairs
+    :backtrack => deep_storeys.backtrack
+    :false_floor => deep_storeys.false_floor
+    :cloudburst => deep_storeys.cloudburst
+    :wet_top => deep_storeys.wet_top
+    :dry_top => deep_storeys.dry_top
   }
 }
 
@@ -100,21 +125,21 @@ const relay: List<Branch> = [
   bough((470, 355), (320, 432), (150, 520)),
 ]
 
-type Pixels = (Int, Int)
+pub type Pixels = (Int, Int)
 
-fn root(base: Pixels, middle: Pixels, tip: Pixels) -> Branch {
-  sketch(:root, base, middle, tip, Bow { down: 9 }, none)
+pub fn root(base: Pixels, middle: Pixels, tip: Pixels, leaf: Along? = none) -> Branch {
+  sketch(:root, base, middle, tip, Bow { down: 9 }, leaf)
 }
 
-fn bough(base: Pixels, middle: Pixels, tip: Pixels, leaf: Along? = none) -> Branch {
+pub fn bough(base: Pixels, middle: Pixels, tip: Pixels, leaf: Along? = none) -> Branch {
   sketch(:bough, base, middle, tip, Bow { down: 13 }, leaf)
 }
 
-fn cane(base: Pixels, middle: Pixels, tip: Pixels, bow: Bow, leaf: Along? = none) -> Branch {
+pub fn cane(base: Pixels, middle: Pixels, tip: Pixels, bow: Bow, leaf: Along? = none) -> Branch {
   sketch(:cane, base, middle, tip, bow, leaf)
 }
 
-fn twig(base: Pixels, middle: Pixels, tip: Pixels, bow: Bow) -> Branch {
+pub fn twig(base: Pixels, middle: Pixels, tip: Pixels, bow: Bow) -> Branch {
   sketch(:twig, base, middle, tip, bow, none)
 }
 
