@@ -61,8 +61,8 @@ pub const stairs: List<Branch> = [
 pub const backtrack: List<Branch> = [
   twig((150, -20), (-110, -5), (-340, 150), Bow { across: -20, down: 60 }),
   dry_fork((-470, 70), (-250, 270), 580, leaf: 600),
-  bough((-120, -165), (180, -140), (470, -50), leaf: 8400),
-  cane((540, -85), (270, 40), (0, 290), Bow { across: -50, down: 170 }),
+  bough((-120, -165), (180, -140), (470, -50)),
+  cane((540, -85), (270, 40), (0, 290), Bow { across: -50, down: 170 }, leaf: 3200),
   bough((-120, 120), (150, 195), (385, 335)),
   wet_fork((545, 295), (305, 385), 580, leaf: 600),
 ]
@@ -78,12 +78,13 @@ pub const false_floor: List<Branch> = [
   dry_fork((-510, 90), (-280, 300), 630, leaf: 600),
 ]
 
-// The wet arm's first cane sweeps past its neighbor if the chick is sodden, or nearly dry.
+// The wet arm's first cane sweeps past its neighbor if the chick is sodden, or nearly dry. Its
+// last leaf is behind the chick again.
 pub const cloudburst: List<Branch> = [
   bough((-120, -160), (160, -145), (450, -90)),
   bough((515, -115), (230, -25), (-60, 140), leaf: 5000),
-  cane((-125, 115), (190, 190), (440, 420), Bow { across: 40, down: 210 }),
-  wet_fork((545, 232), (310, 390), 640, leaf: 5000),
+  cane((-125, 115), (155, 205), (365, 465), Bow { across: 30, down: 210 }),
+  wet_fork((545, 232), (310, 390), 640, leaf: 600),
   twig((150, -22), (-70, -18), (-270, 70), Bow { across: -15, down: 50 }),
   twig((-225, 20), (-315, 180), (-345, 350), Bow { across: -10, down: 60 }),
   dry_fork((-490, 290), (-265, 420), 640, leaf: 600),

@@ -8,7 +8,7 @@ import ./thicket { Thicket }
 
 pub type ThicketNumber = Int where it >= 1
 
-data Lesson { name: Text, advice: Text, plan: Plan }
+pub data Lesson { name: Text, advice: Text, plan: Plan }
 
 const lessons: List<Lesson> = [
   Lesson {
