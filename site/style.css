@@ -123,10 +123,13 @@ button svg { width: 1.3rem; height: 1.3rem }
 .picker { width: min(24rem, 92vw); padding: 1.25rem }
 .picker::backdrop { background: rgb(0 138 140 / 0.35) }
 .picker h2 { font-size: 1.5rem; font-weight: 900; color: var(--teal) }
+.picker h3 { margin: 0; font-size: 1.15rem; font-weight: 900; color: var(--teal) }
 .picker ol { display: grid; gap: 0.4rem; margin: 0.8rem 0; padding: 0; list-style: none }
 .picker li { margin: 0 }
 .picker li button { justify-content: space-between; width: 100%; box-shadow: none }
 .picker small { font-weight: 400; color: inherit }
+.picker .deep button { display: grid; grid-template-columns: repeat(3, 1fr); gap: 0 0.4rem; padding-block: 0.35rem; text-align: start }
+.picker .deep span { grid-column: 1 / -1 }
 
 @media (pointer: coarse), (max-width: 640px) {
   .pads { width: 100%; justify-content: space-between }

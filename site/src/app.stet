@@ -34,7 +34,7 @@ fn press_key(event: KeyEvent) {
   } else if not event.repeat and @listener.press(event, commands) is some(shortcut) {
     match shortcut {
       :map => game.toggle_map()
-      :start_over => game.play(game.number)
+      :start_over => game.play(game.address)
     }
   }
 }

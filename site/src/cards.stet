@@ -1,4 +1,5 @@
 // The cards that come before, between and after climbs.
+import ./address { Address }
 import ./game
 import ./parents
 import ./words
@@ -20,8 +21,15 @@ pub view Title() {
       </li>
     </ul>
     <div class="choices">
-      <button class="primary" autofocus on.click={game.play(game.bests.next_unclimbed(1))}>
+      <button
+        class="primary"
+        autofocus
+        on.click={game.play(Address.on_riverbank(game.bests.next_unclimbed(1)))}
+      >
         "Drop in"
+      </button>
+      <button on.click={game.play(Address.deep(game.deep_bests.next_unclimbed(1)))}>
+        "Go deeper"
       </button>
       <button on.click={game.set_picking(true)}>"Thickets"</button>
     </div>
@@ -44,18 +52,24 @@ pub view Watching() {
         "Back to my climb"
       </button>
     } else {
-      <button class="primary" autofocus on.click={game.play(game.number)}>"My turn"</button>
+      <button class="primary" autofocus on.click={game.play(game.address)}>"My turn"</button>
     }
   </div>
 }
 
 pub view Home() {
   <section class="slip verdict">
-    <h2>"Home before dusk"</h2>
+    <h2>
+      if game.attempt.thicket.is_deep() {
+        "Home by the {game.attempt.kind().name} way"
+      } else {
+        "Home before dusk"
+      }
+    </h2>
     <q>{parents.verdict(game.attempt)}</q>
     <dl>
       <div><dt>"Your time"</dt><dd>{words.duration(game.attempt.ticks)}</dd></div>
-      if game.bests.best_ticks.get(game.number) is some(best) {
+      if game.best_here is some(best) {
         <div><dt>"Your best"</dt><dd>{words.duration(best)}</dd></div>
       }
       <div>
@@ -64,10 +78,10 @@ pub view Home() {
       <div><dt>"Falls"</dt><dd>"{game.attempt.falls}"</dd></div>
     </dl>
     <div class="choices">
-      <button class="primary" autofocus on.click={game.play(game.number + 1)}>
+      <button class="primary" autofocus on.click={game.play(game.address.next())}>
         "Next thicket"
       </button>
-      <button on.click={game.play(game.number)}>"Climb it again"</button>
+      <button on.click={game.play(game.address)}>"Climb it again"</button>
     </div>
   </section>
 }
@@ -77,7 +91,7 @@ pub view Benighted() {
     <h2>"Dusk got there first"</h2>
     <q>{parents.verdict(game.attempt)}</q>
     <div class="choices">
-      <button class="primary" autofocus on.click={game.play(game.number)}>"Try again"</button>
+      <button class="primary" autofocus on.click={game.play(game.address)}>"Try again"</button>
       <button on.click={game.watch()}>"Show me a way"</button>
     </div>
   </section>

@@ -2,6 +2,7 @@
 import browser
 import page
 import storage
+import ./address { Address }
 import ./chick { Steer, ticks_per_second }
 import ./controls { Controls, Source }
 import ./parents
@@ -10,8 +11,7 @@ import ./print/greenery { Greenery }
 import ./print/press { Press }
 import ./print/scene { Framing, Scene }
 import ./print/spot { Spot }
-import ./records { Records }
-import ./riverbank { ThicketNumber }
+import ./records { DeepRecords, Records }
 import ./sound
 import ./stage { Mode, Stage }
 
@@ -19,13 +19,13 @@ import ./stage { Mode, Stage }
 const longest_frame = 0.1
 
 // This one has a twig and a leaf, so it shows off the most behind the title.
-const title_thicket = 3
+const title_thicket = Address.on_riverbank(3)
 
-var stage = Stage(riverbank.grow(title_thicket), :title)
+var stage = Stage(title_thicket.grow(), :title)
 pub live mode = @stage.mode
 pub live attempt = @stage.shown
 pub live has_kept_climb = @stage.kept is not none
-pub var number: ThicketNumber = title_thicket
+pub var address = title_thicket
 pub var shows_map = false
 pub var is_picking = false
 pub var remark: Text? = none
@@ -34,6 +34,14 @@ pub live steer = if @mode == :playing { @held.steer() } else { @attempt.guided_s
 
 live saved = storage.slot("records", Records {})
 pub live bests = @saved.value
+live deep_saved = storage.slot("deep_records", DeepRecords {})
+pub live deep_bests = @deep_saved.value
+
+// In a deep thicket, this is the best for the kind of climb that's on show.
+pub live best_here = match @address.series {
+  :riverbank => @bests.best_ticks.get(@address.number)
+  :deep => @deep_bests.best_ticks.get((@address.number, @attempt.kind()))
+}
 
 var backdrop: Greenery? = none
 var picture = Scene()
@@ -45,9 +53,9 @@ var ticks_owed = 0.0
 // The picture and the ticks owed, as they were when the player left their climb to watch.
 var left_off = (Scene(), 0.0)
 
-pub fn play(number: ThicketNumber) {
+pub fn play(thicket: Address) {
   sound.wake()
-  begin(number, :playing)
+  begin(thicket, :playing)
 }
 
 pub fn watch() {
@@ -63,9 +71,9 @@ pub fn go_back_to_climb() {
   @shows_map = true
 }
 
-fn begin(number: ThicketNumber, mode: Mode) {
-  @stage = Stage(if number == @number { @attempt.thicket } else { riverbank.grow(number) }, mode)
-  @number = number
+fn begin(thicket: Address, mode: Mode) {
+  @stage = Stage(if thicket == @address { @attempt.thicket } else { thicket.grow() }, mode)
+  @address = thicket
   change_scene()
 }
 
@@ -110,7 +118,7 @@ task replay_title {
   run while @mode == :title and @outcome == :home and not @is_picking
 
   await sleep(3s)
-  begin(@number, :title)
+  begin(@address, :title)
 }
 
 pub fn run(canvas: HTMLCanvasElement) {
@@ -141,14 +149,17 @@ fn tick() {
   @picture.follow(@attempt, before, steering, happening)
   if @mode != :title { sound.follow(@attempt, before, steering, happening) }
   if happening is some(news) and parents.remark(@attempt, news) is some(line) { call_down(line) }
-  if happening == :arrived and @stage.mode == :playing { save_time(@number, @stage) }
+  if happening == :arrived and @stage.mode == :playing { save_time(@address, @stage) }
 }
 
-fn save_time(thicket: Int, finished: Stage) {
+fn save_time(thicket: Address, finished: Stage) {
   // The sister's time is never saved as the player's.
   proved require finished.mode == :playing
 
-  @saved.change(it => it.note(thicket, finished.shown.ticks))
+  match thicket.series {
+    :riverbank => @saved.change(it => it.note(thicket.number, finished.shown.ticks))
+    :deep => @deep_saved.change(it => it.note(thicket.number, finished.shown))
+  }
 }
 
 action call_down(line: Text) {

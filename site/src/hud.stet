@@ -3,7 +3,6 @@ import icons { Icon }
 import ./chick { Steer }
 import ./game
 import ./hints { hint_for }
-import ./riverbank
 import ./sound
 import ./words
 
@@ -12,7 +11,7 @@ pub view TopBar() {
   live percent_wet = (game.attempt.wetness() * 100.0).round()
 
   <header class="top-bar">
-    <h1 class="slip">"{game.number}. {riverbank.name(game.number)}"</h1>
+    <h1 class="slip">{game.address.title()}</h1>
     <div class="slip gauges">
       <p class="wetness">
         {words.wetness(game.attempt.chick.water)}
@@ -41,7 +40,7 @@ view Tools() {
       aria-label="Start over"
       data-tip="Start over"
       data-tip-keys="R"
-      on.click={game.play(game.number)}
+      on.click={game.play(game.address)}
     >
       <Icon name={icons.rotate_ccw}/>
     </button>
@@ -65,7 +64,7 @@ pub view Advice() {
 
   <div role="status">
     if @is_new {
-      <p class="slip">{riverbank.advice(game.number)}</p>
+      <p class="slip">{game.address.advice()}</p>
     } else if @hint is some(hint) {
       <p class="slip">{hint.text}</p>
     }

@@ -1,4 +1,5 @@
 // The three kinds of climb, and what has to be remembered of a climb to tell which it is.
+import json { Json }
 import ./branch { Water }
 import ./chick { Chick }
 import ./tangle { Tangle }
@@ -9,6 +10,8 @@ pub table Kind | label: Str {
   dry          | "Dry"
   mixed        | "Mixed"
 }
+
+pub Kind is Json
 
 // What has happened to the chick since it last came out of the river.
 pub data Slate { was_soaked: Bool = false, was_fluffy: Bool = false }

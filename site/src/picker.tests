@@ -10,7 +10,8 @@ test "a best time outlasts a reload, and the title goes on to the next thicket" 
   climb_home(tab)
   tab.reload()
   tab.click("Thickets")
-  expect tab.texts(css(".picker li"))[..2] == ["1. Fresh Out 14.2 s", "2. The Thinnest Twig"]
+  expect tab.texts(css(".picker .riverbank li"))[..2]
+    == ["1. Fresh Out 14.2 s", "2. The Thinnest Twig"]
   tab.press("escape")
   tab.click("Drop in")
   expect tab.texts(css("h1")) == ["2. The Thinnest Twig"]
@@ -24,16 +25,17 @@ test "watching the way up earns no time, and the keys don't steer it" {
   hold(tab, "left", 18s)
   expect clock(tab) == "Dusk in 0:57"
   tab.click("Thickets")
-  expect tab.texts(css(".picker li")).first() == "1. Fresh Out"
+  expect tab.texts(css(".picker .riverbank li")).first() == "1. Fresh Out"
 }
 
 test "each wild thicket that's climbed opens the next" {
   set_time_limit(120s)
   tab = open_game()
   tab.click("Thickets")
-  expect tab.texts(css(".picker li"))[7..] == ["8. Wild Thicket"]
+  expect tab.texts(css(".picker .riverbank li"))[7..] == ["8. Wild Thicket"]
   tab.store(:local, "records", `{"best_ticks":[[8,6000]]}`)
-  expect tab.texts(css(".picker li"))[7..] == ["8. Wild Thicket 50.0 s", "9. Wild Thicket"]
+  expect tab.texts(css(".picker .riverbank li"))[7..]
+    == ["8. Wild Thicket 50.0 s", "9. Wild Thicket"]
   tab.click("9. Wild Thicket")
   expect tab.texts(css("h1")) == ["9. Wild Thicket"] and tab.count(css(".picker")) == 0
 }
@@ -63,10 +65,12 @@ test "the list stays open when the chick behind the title has just got home" {
 
 fn expect_list_to_wait(tab: BrowserTab) {
   tab.click("Thickets")
-  (choices, time) = (tab.texts(css(".picker li")), clock(tab))
+  (choices, time) = (tab.texts(css(".picker .riverbank li")), clock(tab))
   tab.set_frame_rate(1)
   wait(5s)
-  expect choices.size == 8 and tab.texts(css(".picker li")) == choices and clock(tab) == time
+  expect choices.size == 8
+    and tab.texts(css(".picker .riverbank li")) == choices
+    and clock(tab) == time
   tab.set_frame_rate(10)
   tab.click("Close")
 }

@@ -1,5 +1,7 @@
-// The player's best time in each thicket.
+// The player's best time in each thicket, and for each kind of climb in a deep one.
 import json { Json }
+import ./climb { Climb }
+import ./kinds { Kind }
 import ./riverbank { ThicketNumber }
 
 pub data Records { best_ticks: Map<Int, Int> = Map() }
@@ -23,6 +25,34 @@ pub fn Records.note(edit self, thicket: Int, ticks: Int) {
 pub fn Records.next_unclimbed(self, first: ThicketNumber) -> ThicketNumber {
   var number = first
   while @best_ticks.has(number) { number += 1 }
+  number
+}
+
+// These are saved apart from the others, so nothing that happens in one series can touch the
+// other's times.
+pub data DeepRecords { best_ticks: Map<(Int, Kind), Int> = Map() }
+pub DeepRecords is Json
+
+pub fn DeepRecords.note(edit self, thicket: Int, climb: Climb) {
+  spec earned = (thicket, kinds.kind_of(climb.trail))
+  claim @best_ticks.get(earned) == min(climb.ticks, old @best_ticks.get(earned) else climb.ticks)
+
+  // No best time is ever lost or made worse.
+  claim every other, best in old @best_ticks { @best_ticks.get(other) is some(now) and now <= best }
+
+  // Nor does any other kind of climb, or any other thicket, get a time that wasn't earned.
+  claim every other: (Int, Kind) {
+    other == earned or @best_ticks.get(other) == (old @best_ticks).get(other)
+  }
+
+  key = (thicket, climb.kind())
+  @best_ticks[key] = min(climb.ticks, @best_ticks.get(key) else climb.ticks)
+}
+
+// The first deep thicket, from `first` on, that hasn't been finished by any kind of climb.
+pub fn DeepRecords.next_unclimbed(self, first: ThicketNumber) -> ThicketNumber {
+  var number = first
+  while Kind.all.any(kind => @best_ticks.has((number, kind))) { number += 1 }
   number
 }
 

@@ -1,0 +1,152 @@
+// Plays the deep thickets on the page.
+import json
+import test_tabs { BrowserTab, css, wait }
+import ./chick { Chick, Steer, start }
+import ./climb { Climb }
+import ./kinds { Kind }
+import ./pilot { Pilot }
+import ./playing { open_game }
+import ./records { DeepRecords }
+import ./deeps
+import ./words
+
+with test_tabs
+
+const unclimbed = "Wet – Dry – Mixed –"
+
+pub fn go_deeper(tab: BrowserTab) -> Pilot {
+  tab.click("Go deeper")
+  Pilot(tab)
+}
+
+pub fn saved_ticks(tab: BrowserTab) -> List<Int?> {
+  saved = tab.stored(:local, "deep_records")
+    .map(text => json.decode<DeepRecords>(text) catch _ { panic("unreadable") })
+  Kind.all.map(kind => (saved else DeepRecords {}).best_ticks.get((1, kind)))
+}
+
+fn store_finishes(tab: BrowserTab, finishes: [(Int, Kind)]) {
+  records = DeepRecords { best_ticks: Map.of(finishes, finish => (finish, 6000)) }
+  tab.store(:local, "deep_records", json.encode(records))
+}
+
+fn listed(tab: BrowserTab) -> (List<Text>, List<Text>) {
+  (tab.texts(css(".picker .riverbank li")), tab.texts(css(".picker .deep li")))
+}
+
+test "with nothing saved, the picker lists eight thickets and four deep ones" {
+  tab = open_game()
+  tab.click("Thickets")
+  (riverbank, deep) = listed(tab)
+  expect riverbank.size == 8 and tab.is_visible("Deep thickets")
+  expect deep == [
+    "Deep 1. The Parting {unclimbed}",
+    "Deep 2. One Step Back {unclimbed}",
+    "Deep 3. The False Floor {unclimbed}",
+    "Deep 4. Wild Tangle {unclimbed}",
+  ]
+}
+
+test "finishing a wild thicket by any kind lists the next of its own series, and no other" {
+  set_time_limit(120s)
+  tab = open_game()
+  tab.click("Thickets")
+  tab.store(:local, "records", `{"best_ticks":[[8,6000]]}`)
+  expect (listed(tab).0.size, listed(tab).1.size) == (9, 4)
+  tab.store(:local, "records", `{"best_ticks":[]}`)
+  for kind in Kind.all {
+    store_finishes(tab, [(4, kind)])
+    expect listed(tab).0.size == 8 and listed(tab).1[4..] == ["Deep 5. Wild Tangle {unclimbed}"]
+  }
+
+  tab.click("Deep 5. Wild Tangle {unclimbed}")
+  expect tab.texts(css("h1")) == ["Deep 5. Wild Tangle"]
+}
+
+test "going deeper opens the first deep thicket that isn't finished" {
+  tab = open_game()
+  store_finishes(tab, [(1, :dry), (2, :wet), (4, :mixed)])
+  tab.click("Go deeper")
+  expect tab.texts(css("h1")) == ["Deep 3. The False Floor"]
+}
+
+test "a time that was saved before there were deep thickets is still there, and only there" {
+  tab = open_game()
+  tab.store(:local, "records", `{"best_ticks":[[1,1704]]}`)
+  tab.reload()
+  tab.click("Thickets")
+  expect listed(tab).0[0] == "1. Fresh Out 14.2 s"
+  expect listed(tab).1[0] == "Deep 1. The Parting {unclimbed}"
+}
+
+test "each way up Deep 1 earns a best of its own kind, which outlasts a reload" {
+  set_time_limit(600s)
+  thicket = deeps.grow(1)
+  tab = open_game()
+  var pilot = go_deeper(tab), earned: List<Int?> = [none, none, none]
+  sisters = words.duration(thicket.route.ticks())
+  for index, kind in Kind.all {
+    pilot.follow(thicket.way(kind))
+    time = words.duration(thicket.way(kind).ticks())
+    expect tab.texts(css("h2")) == ["Home by the {kind.name} way"]
+    expect tab.texts(css("dl div"))
+      == ["Your time {time}", "Your best {time}", "Your sister's {sisters}", "Falls 0"]
+    earned[index] = thicket.way(kind).ticks()
+    expect saved_ticks(tab) == earned
+    if kind == :mixed { break }
+    tab.click("Climb it again")
+    pilot = Pilot(tab)
+  }
+
+  tab.click("Next thicket")
+  expect tab.texts(css("h1")) == ["Deep 2. One Step Back"]
+  expect tab.stored(:local, "records") is none
+  tab.reload()
+  tab.click("Thickets")
+  expect listed(tab).1[0] == "Deep 1. The Parting Wet 34.1 s Dry 27.6 s Mixed 23.7 s"
+}
+
+// Steers the page's chick, and a copy of its climb, until the copy's chick is as wanted.
+fn steer_until(edit pilot: Pilot, edit climb: Climb, steer: Steer, is_done: fn(Chick) -> Bool) {
+  var ticks = 0
+  while not is_done(climb.chick) {
+    expect climb.outcome() == :climbing
+    _ = climb.tick(steer)
+    ticks += 1
+  }
+
+  pilot.hold(steer, ticks)
+}
+
+test "after a leaf and then the river, the dry way is a dry climb, timed from the first stroke" {
+  set_time_limit(600s)
+  tab = open_game()
+  (falls, dry_best) = each((1, 9000), (0, 3000))
+  records = DeepRecords {
+    best_ticks: Map.of(
+      [(Kind.wet, 9001), (Kind.dry, dry_best), (Kind.mixed, 9002)],
+      ((kind, ticks)) => ((1, kind), ticks),
+    ),
+  }
+
+  var pilot = go_deeper(tab), climb = Climb(deeps.grow(1))
+  tab.store(:local, "deep_records", json.encode(records))
+  while climb.chick != start { _ = climb.tick(:stay) }
+  tangle = copy climb.thicket.tangle
+  steer_until(edit pilot, edit climb, :right, chick => chick.is_under_leaf(tangle))
+  expect climb.kind() == :wet
+  if falls == 1 {
+    // At this weight the first cane's tip is between its two neighbors.
+    steer_until(edit pilot, edit climb, :right, chick => chick.grip()?.branch == 1)
+    steer_until(edit pilot, edit climb, :shake, chick => chick.water < 1450)
+  }
+
+  steer_until(edit pilot, edit climb, :left, chick => chick == start)
+  pilot.follow(climb.thicket.way(:dry))
+  ticks = climb.ticks + climb.thicket.way(:dry).ticks()
+  expect tab.texts(css("h2")) == ["Home by the dry way"]
+  expect tab.texts(css("dd"))
+    == [ticks, min(ticks, dry_best), climb.thicket.route.ticks()].map(it => words.duration(it))
+      + ["{falls}"]
+  expect saved_ticks(tab) == [9001, min(ticks, dry_best), 9002]
+}
