@@ -73,6 +73,20 @@ pub fn Branch.has_leaf_over(self, along: Along) -> Bool {
   @leaf is some(leaf) and (along - leaf).abs() <= leaf_spread
 }
 
+// A quick way to rule a branch out, by its height alone.
+pub fn Branch.is_far_from(self, point: Point, gap: Size) -> Bool {
+  bulge = (2 * @middle.y - @base.y - @tip.y).abs() / 2 + 2
+  (point.y < min(@base.y, @tip.y) - bulge - gap or point.y > max(@base.y, @tip.y) + bulge + gap)
+    and is_modest(@base)
+    and is_modest(@middle)
+    and is_modest(@tip)
+    and is_modest(point)
+}
+
+// Every thicket is far inside this. It lets a proof speak of distances that are never worked out,
+// since those can't overflow.
+fn is_modest(point: Point) -> Bool { point.x.abs() < 1_000_000 and point.y.abs() < 1_000_000 }
+
 pub fn Branch.length(self) -> Int { @base.distance(@middle) + @middle.distance(@tip) }
 
 // This is 1 for a branch that grows to the right, and -1 for one that grows to the left.
@@ -103,6 +117,38 @@ pub proof fn prints_creep_together(branch: Branch, along: Along, drier: Water, w
   require drier <= wetter
   claim branch.pink(along, wetter).y <= branch.pink(along, drier).y <= branch.teal(along).y
   claim branch.limit(wetter) <= branch.limit(drier)
+}
+
+// A branch that's been ruled out has no teal within the gap.
+pub proof fn far_branches_stay_far(branch: Branch, point: Point, gap: Size, along: Along) {
+  require branch.is_far_from(point, gap)
+  claim branch.teal(along) returns _ and branch.teal(along).squared_distance(point) returns _
+  claim branch.teal(along).squared_distance(point) > gap * gap
+
+  parabolas_keep_near_their_ends(branch.base.x, branch.middle.x, branch.tip.x, along)
+  parabolas_keep_near_their_ends(branch.base.y, branch.middle.y, branch.tip.y, along)
+  spec offset = branch.teal(along).minus(point)
+  prove offset.x.abs() < 5_000_000 and gap < offset.y.abs() < 5_000_000
+  prove 0 <= offset.x * offset.x <= 25_000_000_000_000
+  prove gap * gap < offset.y * offset.y <= 25_000_000_000_000
+}
+
+proof fn parabolas_keep_near_their_ends(first: Int, middle: Int, last: Int, along: Along) {
+  require first.abs() < 1_000_000 and middle.abs() < 1_000_000 and last.abs() < 1_000_000
+
+  spec bulge = (2 * middle - first - last).abs() / 2 + 2
+  claim on_parabola(first, middle, last, along) returns _
+  claim min(first, last) - bulge
+    <= on_parabola(first, middle, last, along)
+    <= max(first, last) + bulge
+
+  spec (rise, arch) = (last - first, 4 * middle - 2 * (first + last))
+  spec swell = (whole - along) * along
+  prove 0 <= 4 * swell <= whole * whole
+  prove 4 * (arch * swell).abs() <= arch.abs() * whole * whole
+  prove min(rise, 0) * whole <= rise * along <= max(rise, 0) * whole
+  prove (arch * (whole - along)).abs() <= arch.abs() * whole
+  prove (rise * whole + arch * (whole - along)) * along == rise * along * whole + arch * swell
 }
 
 // No part of a branch ever sags lower than its pink, wherever the chick stands.

@@ -31,7 +31,10 @@ pub fn Pilot.hold(edit self, steer: Steer, ticks: Int) {
   if steer != :stay { @tab.key_down(key) }
   wait(100ms * (ticks / 12))
   var left = ticks % 12
-  while left > 0 { left -= @pass_frame(if left >= 3 { 25 } else { 5 }) }
+  while left > 0 {
+    left -= @pass_frame(if left >= 3 { 25 } else { 5 })
+  }
+
   if steer != :stay { @tab.key_up(key) }
 }
 

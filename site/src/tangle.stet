@@ -1,5 +1,5 @@
 // A set of branches, and where the end of one meets another.
-import ./branch { Along, Branch, Water, whole }
+import ./branch { Along, Branch, Water, far_branches_stay_far, whole }
 import ./point { Point, pixel }
 
 // How far a wing claw reaches.
@@ -121,6 +121,16 @@ fn nearest_hold(branch: Branch, claw: Point, water: Water) -> Along? {
   claim if result is none { not offers_hold(branch, claw, water) }
   claim if result is some(along) {
     none_nearer(branch, claw, water, branch.teal(along).squared_distance(claw))
+  }
+
+  if branch.is_far_from(claw, reach) {
+    prove every hold in 0..=holds {
+      not is_sound_hold(branch, hold * hold_spacing, claw, water)
+    } by {
+      far_branches_stay_far(branch, claw, reach, hold * hold_spacing)
+    }
+
+    return none
   }
 
   var nearest: Along? = none, least = reach * reach + 1
