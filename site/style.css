@@ -73,6 +73,15 @@ button svg { width: 1.3rem; height: 1.3rem }
 .swatch.pink { background: var(--pink); rotate: 14deg }
 .swatch.ring { justify-self: center; width: 1.4rem; height: 1.4rem; border: 3px solid var(--both) }
 
+.swatch.star {
+  justify-self: center;
+  border-radius: 0;
+  width: 2.1rem;
+  height: 2.1rem;
+  background: radial-gradient(closest-side, var(--paper) 36%, var(--both) 38%);
+  clip-path: polygon(100% 50%, 78% 61%, 85% 85%, 61% 78%, 50% 100%, 39% 78%, 15% 85%, 22% 61%, 0% 50%, 22% 39%, 15% 15%, 39% 22%, 50% 0%, 61% 22%, 85% 15%, 78% 39%);
+}
+
 .top-bar { display: grid; grid-template-columns: 1fr auto 1fr; gap: 0.6rem; align-items: center }
 .top-bar h1 { justify-self: start; font-size: 1.05rem; font-weight: 700; line-height: 1.5 }
 .tools { display: flex; justify-self: end; gap: 0.55rem }
@@ -140,6 +149,8 @@ button svg { width: 1.3rem; height: 1.3rem }
   main { gap: 0.5rem; padding: 0.6rem 0.7rem 0.8rem }
   .title { gap: 0.6rem; padding: 0.9rem 1rem; font-size: 0.85rem }
   .title h1 { font-size: 1.9rem }
+  .title .choices { gap: 0.5rem }
+  .title button { padding: 0 0.45rem }
   .top-bar h1, .gauges, .bottom-bar { font-size: 0.85rem }
   .verdict { gap: 0.5rem; padding: 0.6rem 0.6rem 0.9rem }
   .verdict h2 { font-size: 1.3rem }

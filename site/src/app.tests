@@ -65,6 +65,11 @@ test "a pad is let go even if the mouse has slid off it" {
   expect not is_pressed(tab, "Left")
 }
 
+test "the title explains both kinds of ring" {
+  expect open_game().texts(css(".legend li"))[2..]
+    == ["A ring means that you can cross.", "A starred ring depends on your weight."]
+}
+
 test "the game's keys do nothing to the title" {
   tab = open_game()
   tab.press("r")

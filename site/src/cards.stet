@@ -19,6 +19,10 @@ pub view Title() {
       <li>
         <span class="swatch ring"></span><span><b>"A ring"</b>" means that you can cross."</span>
       </li>
+      <li>
+        <span class="swatch star"></span>
+        <span><b>"A starred ring"</b>" depends on your weight."</span>
+      </li>
     </ul>
     <div class="choices">
       <button

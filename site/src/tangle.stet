@@ -1,5 +1,5 @@
 // A set of branches, and where the end of one meets another.
-import ./branch { Along, Branch, Water, far_branches_stay_far, whole }
+import ./branch { Along, Branch, Water, far_branches_stay_far, sodden, whole }
 import ./point { Point, pixel }
 
 // How far a wing claw reaches.
@@ -96,6 +96,24 @@ pub fn Tangle.way_on(self, branch: Size, water: Water) -> Grip? {
   }
 
   @crossing(Grip { branch, along: whole }, water)
+}
+
+// Whether a tip reaches the same branch at every weight, which makes its ring a plain one.
+pub fn Tangle.is_steady(self, branch: Size) -> Bool {
+  target = (@way_on(branch, sodden) else return false).branch
+  var hold = @way_on(branch, 0) else return false
+  for water in 1..=sodden {
+    if hold.branch != target { return false }
+
+    // More weight never adds a hold. So if the tip hasn't moved, the nearest is still the nearest
+    // for as long as it bears the chick.
+    has_moved = @branches[branch].pink(whole, water) != @branches[branch].pink(whole, water - 1)
+    if has_moved or hold.along > @branches[hold.branch].limit(water) {
+      hold = @way_on(branch, water) else return false
+    }
+  }
+
+  true
 }
 
 spec fn is_sound_hold(branch: Branch, along: Along, claw: Point, water: Water) -> Bool {

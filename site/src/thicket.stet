@@ -19,6 +19,8 @@ pub type Thicket {
   other_ways: OtherWays? = none,
   // How many ticks of daylight a climb gets.
   pub readonly dusk: Int,
+  // `Tangle.is_steady` for each branch, since that's too slow to ask in every frame.
+  pub readonly steady_tips: List<Bool>,
 }
   claim @route.leads_home(@tangle)
   claim 3 * @route.ticks() < @dusk
@@ -40,21 +42,23 @@ pub fn Thicket.from_tangle(take tangle: Tangle) -> Thicket? {
   if not traps.leads_onward(tangle) or not traps.has_roots_in_river(tangle) { return none }
   route = try scout.find_route(tangle, hesitation)
   if not route.leads_home(tangle) { return none }
-  Thicket { dusk: daylight_for(route.ticks()), tangle, route }
+  steady_tips = List.filled_by(tangle.branches.size, branch => tangle.is_steady(branch))
+  Thicket { dusk: daylight_for(route.ticks()), tangle, route, steady_tips }
 }
 
 // Also returns none unless there's a way home of each kind, and the mixed one is clearly quickest.
 pub fn Thicket.deep_from_tangle(take tangle: Tangle) -> Thicket? {
   claim if result is some(thicket) { thicket.is_deep() }
 
-  mixed = (try Thicket.from_tangle(tangle)).route
+  thicket = try Thicket.from_tangle(tangle)
+  mixed = thicket.route
   wet = try scout.find_route(tangle, hesitation, kind: :wet)
   dry = try scout.find_route(tangle, hesitation, kind: :dry)
   if not wet.is_way_home(tangle, :wet) or not dry.is_way_home(tangle, :dry) { return none }
   if not mixed.is_way_home(tangle, :mixed) { return none }
   if 10 * mixed.ticks() > 9 * min(wet.ticks(), dry.ticks()) { return none }
   dusk = daylight_for(max(wet.ticks(), dry.ticks()))
-  Thicket { tangle, route: mixed, other_ways: OtherWays { wet, dry }, dusk }
+  Thicket { ..thicket, other_ways: OtherWays { wet, dry }, dusk }
 }
 
 pub fn Thicket.is_deep(self) -> Bool { @other_ways is not none }

@@ -24,6 +24,13 @@ fn has_ring(viewer: Viewer, center: Spot) -> Bool {
     .any(radius => is_inked(viewer, :dark, center, around(radius, 8)))
 }
 
+// Looks for a star's eight points, beyond where a ring would be.
+fn has_star(viewer: Viewer, center: Spot) -> Bool {
+  size = max(viewer.zoom(), 15.0 / 26.0)
+  points = List.filled_by(8, index => Spot.polar(tau * F64(index) / 8.0, 23.0 * size))
+  is_inked(viewer, :dark, center, points + around(14.5 * size, 8))
+}
+
 // Looks for four arms that reach the corners of a square 10 pixels across.
 fn has_cross(viewer: Viewer, center: Spot) -> Bool {
   is_inked(viewer, :dark, center, around(3.5, 4) + around(7.1, 4))
@@ -35,6 +42,7 @@ fn expect_marks(viewer: Viewer) {
     limit = branch.limit(water)
     end = viewer.in_window(Spot.from_point(branch.pink(limit, water)))
     expect has_ring(viewer, end) == (tangle.way_on(index, water) is not none)
+    expect has_star(viewer, end) == (has_ring(viewer, end) and not tangle.is_steady(index))
     expect limit == whole or has_cross(viewer, end)
   }
 }
@@ -82,6 +90,40 @@ fn tallest_lessons_map() -> Viewer {
 test "on the tallest lesson's map, the rings and the crosses are big enough to see" {
   set_time_limit(120s)
   expect_marks(tallest_lessons_map())
+}
+
+// The branches whose tips have plain rings, and those whose rings are starred.
+fn rings(viewer: Viewer) -> (List<Int>, List<Int>) {
+  var plain = List<Int>(), starred = List<Int>()
+  for index, branch in viewer.climb.thicket.tangle.branches {
+    tip = viewer.in_window(Spot.from_point(branch.pink(whole, viewer.climb.chick.water)))
+    if has_star(viewer, tip) {
+      starred.push(index)
+    } else if has_ring(viewer, tip) {
+      plain.push(index)
+    }
+  }
+
+  (plain, starred)
+}
+
+test "the tallest lesson's map starts with 12 plain rings, and a star on its topmost cane" {
+  set_time_limit(120s)
+  viewer = tallest_lessons_map()
+  (plain, starred) = rings(viewer)
+  topmost_cane = viewer.climb.thicket.tangle.branches.find_last_where(it => it.wood == :cane)
+  expect plain.size == 12 and starred.size == 1 and starred.first() == topmost_cane
+}
+
+test "halfway up the first cane, its ring is starred and the other four are plain" {
+  set_time_limit(120s)
+  var viewer = Viewer(1, 390, 700)
+  viewer.hold(:stay, 30)
+  viewer.hold(:right, 27)
+  viewer.hold(:left, 30)
+  viewer.tab.click("Map")
+  viewer.settle(:whole_thicket, 390, 700)
+  expect rings(viewer) == ([0, 2, 4, 5], [1])
 }
 
 test "on the tallest lesson's map, the chick is marked" {

@@ -45,15 +45,18 @@ pub fn draw(press: Press, at: Spot, chick: Chick, motion: Motion, time: F64) {
   })
 }
 
-// Points out the chick on the map, from above its head or from below its feet. Pink overprints, so
-// this hides nothing.
-pub fn draw_arrow(press: Press, feet: Spot, is_below: Bool, zoom: F64) {
-  (at, tilt) = if is_below { (feet, pi) } else { (feet + Spot(0.0, -60.0), 0.0) }
-  shape = enlarged(arrow, 1.0 / zoom)
-  press.placed(at, 1.0, tilt, () => {
-    press.fill(:pink, shape)
-    press.stroke(:both, 2.0 / zoom, shape)
-  })
+// Points out the chick on the map, from above its head or from below its feet.
+pub fn arrow_at(feet: Spot, is_below: Bool, zoom: F64) -> Path2D {
+  (at, scale) = if is_below { (feet, -1.0 / zoom) } else { (feet + Spot(0.0, -60.0), 1.0 / zoom) }
+  shape = Path2D()
+  shape.add_path(Path2D(arrow), a: scale, d: scale, e: at.x, f: at.y)
+  shape
+}
+
+// Pink overprints, so this hides nothing.
+pub fn draw_arrow(press: Press, shape: Path2D, zoom: F64) {
+  press.fill(:pink, shape)
+  press.stroke(:both, 2.0 / zoom, shape)
 }
 
 // A claw drags back along the branch for half of a stride, and then swings forward through the air.

@@ -2,6 +2,7 @@
 import browser
 import random
 import ./camera { Camera }
+import ./shapes { box }
 import ./spot { Spot }
 
 const paper_color = "#f7f0df"
@@ -124,6 +125,16 @@ pub fn Press.placed(self, at: Spot, facing: F64, tilt: F64, draw: fn()) {
   @pen.translate(at.x, at.y)
   @pen.scale(facing, 1)
   @pen.rotate(tilt)
+  draw()
+  @pen.restore()
+}
+
+// Runs `draw`, and keeps its ink out of `shape`.
+pub fn Press.sparing(self, shape: Path2D, draw: fn()) {
+  rest = box(@top_left, @bottom_right)
+  rest.add_path(shape)
+  @pen.save()
+  @pen.clip(rest, :evenodd)
   draw()
   @pen.restore()
 }

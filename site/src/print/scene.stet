@@ -3,6 +3,7 @@ import browser
 import ../chick { Chick, Steer, ticks_per_second }
 import ../climb { Climb, Happening }
 import ../tangle { Tangle }
+import ../thicket { Thicket }
 import ./camera { Camera, Clearing }
 import ./family
 import ./greenery { Greenery }
@@ -80,16 +81,17 @@ pub fn Scene.draw(self, edit press: Press, climb: Climb, backdrop: Greenery, scr
   press.load_sheet(camera, screen, min(window.device_pixel_ratio, 2.0))
   backdrop.draw(press)
   scenery.draw_sky(press, climb.lateness())
-  @draw_branches(press, climb.thicket.tangle, climb.chick)
+  @draw_branches(press, climb.thicket, climb.chick)
   @draw_birds(press, climb.thicket.tangle, climb.chick)
   scenery.draw_river(press, @time)
   @spray.draw(press)
   if @is_map {
-    @draw_map_marks(press, climb.thicket.tangle, climb.chick, camera.zoom)
+    @draw_map_marks(press, climb.thicket, climb.chick, camera.zoom)
   }
 }
 
-fn Scene.draw_branches(self, press: Press, tangle: Tangle, chick: Chick) {
+fn Scene.draw_branches(self, press: Press, thicket: Thicket, chick: Chick) {
+  tangle = thicket.tangle
   wood.draw_teal(press, tangle)
   wood.draw_pink(press, tangle, chick.water)
   if @motion.let_go is some(earlier) {
@@ -98,7 +100,7 @@ fn Scene.draw_branches(self, press: Press, tangle: Tangle, chick: Chick) {
 
   rain_leaf.draw_all(press, tangle, chick, @time)
   wood.draw_bent(press, tangle, chick, @motion.settled())
-  if not @is_map { wood.draw_marks(press, tangle, chick.water, none) }
+  if not @is_map { wood.draw_marks(press, thicket, chick.water, none, Path2D()) }
 }
 
 fn Scene.draw_birds(self, press: Press, tangle: Tangle, chick: Chick) {
@@ -110,9 +112,11 @@ fn Scene.draw_birds(self, press: Press, tangle: Tangle, chick: Chick) {
 }
 
 // These go over everything else, since on a small map the chick or the river could hide a ring.
-fn Scene.draw_map_marks(self, press: Press, tangle: Tangle, chick: Chick, zoom: F64) {
-  wood.draw_marks(press, tangle, chick.water, zoom)
+fn Scene.draw_map_marks(self, press: Press, thicket: Thicket, chick: Chick, zoom: F64) {
+  tangle = thicket.tangle
   feet = @motion.feet(tangle, chick)
   is_high_up = feet.y < Spot.from_point(tangle.nest()).y / 2.0
-  nestling.draw_arrow(press, feet, is_high_up, zoom)
+  arrow = nestling.arrow_at(feet, is_high_up, zoom)
+  wood.draw_marks(press, thicket, chick.water, zoom, arrow)
+  nestling.draw_arrow(press, arrow, zoom)
 }

@@ -96,6 +96,8 @@ pub fn Viewer.in_window(self, spot: Spot) -> Spot {
   (@scene.camera else panic("there's been no frame yet")).on_screen(spot, @screen)
 }
 
+pub fn Viewer.zoom(self) -> F64 { (@scene.camera else panic("there's been no frame yet")).zoom }
+
 pub fn Viewer.ink_at(self, spot: Spot) -> Seen {
   seen = @in_window(spot)
   ink_in_window(@tab, seen.x, seen.y)
@@ -168,6 +170,12 @@ fn Viewer.expect_rings(self) {
     )
     expect rim.all(spot => @ink_at(spot) == :dark)
       == (tangle.way_on(index, @climb.chick.water) is not none)
+    points = List.filled_by(
+      8,
+      eighths => Spot.from_point(tip) + Spot.polar(F64(eighths) * tau / 8.0, 19.0),
+    )
+    expect points.all(spot => @ink_at(spot) == :dark)
+      == (tangle.way_on(index, @climb.chick.water) is not none and not tangle.is_steady(index))
   }
 }
 

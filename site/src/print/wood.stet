@@ -4,6 +4,7 @@ import math { pi }
 import ../branch { Along, Branch, Water, Wood, whole }
 import ../chick { Chick }
 import ../tangle { Tangle }
+import ../thicket { Thicket }
 import ./press { Ink, Press }
 import ./shapes { add_leaf, circle, enlarged, line, tapered }
 import ./spot { Spot, scatter }
@@ -69,26 +70,32 @@ table Mark | across: F64 | least: F64 | outline: Str {
   cross    | 14.0        | 11.0       | "M-7 -7L7 7M7 -7L-7 7"
 }
 
+// A ring that depends on the chick's weight has a solid star round it, with this many points.
+const star_points = 8
+
 // Puts a ring on each pink tip that leads on, and a cross where each twig would give way.
-// `map_zoom` is none except on the map.
-pub fn draw_marks(press: Press, tangle: Tangle, water: Water, map_zoom: F64?) {
-  var marks = List<(Mark, Spot)>()
+// `map_zoom` is none except on the map. A star is only outlined where the map's `arrow` will go,
+// since pink doesn't show on solid ink.
+pub fn draw_marks(press: Press, thicket: Thicket, water: Water, map_zoom: F64?, arrow: Path2D) {
+  tangle = thicket.tangle
+  var marks = List<(Mark, Spot)>(), starred = List<Spot>()
   for index, branch in tangle.branches {
     limit = branch.limit(water)
     end = pink(branch, limit, water)
-    if not press.shows(end, 30.0) { continue }
+    if not press.shows(end, 40.0) { continue }
     if limit < whole {
       marks.push((:cross, end))
     } else if tangle.way_on(index, water) is some(hold) {
       press.stroke(:both, 2.6, line([end, teal(tangle.branches[hold.branch], hold.along)]))
       marks.push((:ring, end))
+      if not thicket.steady_tips[index] { starred.push(end) }
     }
   }
 
   // Marks can overlap on the map, so all of their rims of paper go down before any ink.
   for (ink, width) in [(Ink.paper, 6.0), (Ink.both, 2.6)] {
     for (mark, at) in marks {
-      scale = map_zoom.map(zoom => max(mark.least / (mark.across * zoom), 1.0)) else 1.0
+      scale = mark.scale(map_zoom)
       press.placed(
         at,
         1.0,
@@ -97,6 +104,25 @@ pub fn draw_marks(press: Press, tangle: Tangle, water: Water, map_zoom: F64?) {
       )
     }
   }
+
+  for at in starred { draw_star(press, at, Mark.ring.scale(map_zoom), arrow) }
+}
+
+fn Mark.scale(self, map_zoom: F64?) -> F64 {
+  map_zoom.map(zoom => max(@least / (@across * zoom), 1.0)) else 1.0
+}
+
+fn draw_star(press: Press, at: Spot, scale: F64, arrow: Path2D) {
+  star = line(List.filled_by(2 * star_points, corner => {
+    radius = if corner % 2 == 0 { 24.0 } else { 15.0 }
+    at + Spot.polar(pi * F64(corner) / F64(star_points), radius * scale)
+  }))
+
+  star.close_path()
+  press.stroke(:both, 2.0 * scale, star)
+
+  // The inside of the ring is left clear too, so that the tip still shows through.
+  press.sparing(arrow, () => press.sparing(circle(at, 10.0 * scale), () => press.fill(:both, star)))
 }
 
 fn teal(branch: Branch, along: Along) -> Spot { Spot.from_point(branch.teal(along)) }
