@@ -78,6 +78,7 @@ button svg { width: 1.3rem; height: 1.3rem }
   border-radius: 0;
   width: 2.1rem;
   height: 2.1rem;
+  margin-block: -0.2rem;
   background: radial-gradient(closest-side, var(--paper) 36%, var(--both) 38%);
   clip-path: polygon(100% 50%, 78% 61%, 85% 85%, 61% 78%, 50% 100%, 39% 78%, 15% 85%, 22% 61%, 0% 50%, 22% 39%, 15% 15%, 39% 22%, 50% 0%, 61% 22%, 85% 15%, 78% 39%);
 }
@@ -149,8 +150,9 @@ button svg { width: 1.3rem; height: 1.3rem }
   main { gap: 0.5rem; padding: 0.6rem 0.7rem 0.8rem }
   .title { gap: 0.6rem; padding: 0.9rem 1rem; font-size: 0.85rem }
   .title h1 { font-size: 1.9rem }
-  .title .choices { gap: 0.5rem }
-  .title button { padding: 0 0.45rem }
+  .title .choices { gap: 0.4rem }
+  .title button { flex: auto; padding: 0 0.2rem }
+  .legend { gap: 0.25rem }
   .top-bar h1, .gauges, .bottom-bar { font-size: 0.85rem }
   .verdict { gap: 0.5rem; padding: 0.6rem 0.6rem 0.9rem }
   .verdict h2 { font-size: 1.3rem }
@@ -176,6 +178,23 @@ button svg { width: 1.3rem; height: 1.3rem }
 @media (max-height: 480px) and (min-width: 480px) {
   .verdict { justify-self: end; gap: 0.35rem; width: 20rem; line-height: 1.25 }
   .verdict button { padding: 0 0.7rem }
+}
+
+/* A tall thicket's map needs the whole height of such a window, so the bars go down its left. */
+@media (max-height: 480px) {
+  .on-map .top-bar, .on-map .bottom-bar { width: clamp(7.5rem, 36vw, 12.5rem) }
+  .on-map .top-bar { grid-template-columns: minmax(0, 1fr); gap: 0.5rem }
+  .on-map .top-bar h1 { justify-self: stretch; line-height: 1.1 }
+  .on-map .top-bar .slip { padding: 0.35rem 0.5rem }
+  .on-map .gauges { grid-area: auto; flex-direction: column; gap: 0; line-height: 1.35 }
+  .on-map .wetness { grid-template-columns: 5.2em 1fr }
+  .on-map .tools { display: grid; grid-template-columns: repeat(4, 1fr); gap: 0.45rem; justify-self: stretch }
+  .on-map .choices { display: grid; grid-template-columns: 1fr; gap: 0.5rem; width: 100% }
+  .on-map .tools button, .on-map .choices button { width: auto; padding: 0; white-space: normal }
+}
+
+@media (max-height: 480px) and (max-width: 479px) {
+  .on-map .tools { grid-template-columns: 1fr 1fr }
 }
 
 @media (prefers-reduced-motion: reduce) {

@@ -40,7 +40,12 @@ fn press_key(event: KeyEvent) {
 }
 
 view Page() {
-  <main class="light" on.keydown={press_key(event)} on.keyup={game.release(:key(event.code))}>
+  <main
+    class="light"
+    class.on-map={game.shows_map}
+    on.keydown={press_key(event)}
+    on.keyup={game.release(:key(event.code))}
+  >
     <canvas role="img" aria-label="The thicket" on.mount={await game.run(element)}></canvas>
     if game.mode == :title {
       <cards.Title/>

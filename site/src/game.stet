@@ -182,8 +182,12 @@ fn draw(edit press: Press, seconds: F64) {
 }
 
 // The bars' heights depend on how their text wraps. In a short window, a hint floats free of its
-// bar.
+// bar, and on the map style.css moves both bars to the left.
 fn clearing(screen: Spot) -> Clearing {
+  if page.rect(".top-bar") is some(bar) and bar.x + bar.width < screen.x / 2.0 {
+    return Clearing { top: 0.0, bottom: screen.y, left: bar.x + bar.width }
+  }
+
   below = [".bottom-bar", ".bottom-bar .slip"].filter_map(selector => page.rect(selector)?.y)
   Clearing {
     top: page.rect(".top-bar").map(bar => bar.y + bar.height) else 0.0,

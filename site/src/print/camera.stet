@@ -7,18 +7,22 @@ const narrowest_wide_window = 640.0
 // What's framed keeps this far from the window's sides, and from the bars with their shadows.
 const margin = 6.0
 
+// No branch is further than this from the middle of the river.
+const half_width = 590.0
+
 // `zoom` is how many of the window's pixels there are to one of the print's.
 pub data Camera { center: Spot = Spot {}, zoom: F64 = 1.0 }
 
 // The rows of the window that the page's bars leave uncovered, in pixels from its top. A closing
-// card also leaves the columns up to `card_left`.
-pub data Clearing { top: F64, bottom: F64, card_left: F64 = 0.0 }
+// card also leaves the columns up to `card_left`. Bars that have moved aside cover those up to
+// `left`.
+pub data Clearing { top: F64, bottom: F64, left: F64 = 0.0, card_left: F64 = 0.0 }
 
 // Frames the chick low in the window, with the whole of the next storey above it.
 pub fn Camera.following(chick: Spot, screen: Spot) -> Camera {
   zoom = min(screen.x / 720.0, screen.y / 860.0)
   seen = screen / zoom
-  slack = max(590.0 - seen.x / 2.0, 0.0)
+  slack = max(half_width - seen.x / 2.0, 0.0)
   Camera {
     center: Spot((chick.x * 0.7).clamp(-slack, slack), min(chick.y - 150.0, -seen.y * 0.24)),
     zoom,
@@ -43,9 +47,23 @@ pub fn Camera.beside_title(chick: Spot, screen: Spot) -> Camera {
   Camera { ..camera, center: camera.center + Spot(-card.x, card.y) / (2.0 * camera.zoom) }
 }
 
-// This leaves room for the bar at the top of the window, and the buttons at the bottom.
+// This leaves room for the bar at the top of the window, and the buttons at the bottom. If they
+// have moved aside, the thicket fills the rest of the window.
 pub fn Camera.whole_thicket(nest: Spot, family: Area, screen: Spot, clearing: Clearing) -> Camera {
   height = 170.0 - nest.y
+  if clearing.left > 0.0 {
+    thicket = Area {
+      top_left: Spot(-half_width, family.top_left.y),
+      bottom_right: Spot(half_width, height * 0.03),
+    }
+
+    return Camera { center: Spot(0.0, -height * 0.5) }.showing(
+      thicket,
+      clearing.between_bars(screen),
+      screen,
+    )
+  }
+
   zoom = min(screen.x / 1200.0, screen.y * 0.76 / height)
   down_to_river = Area { ..family, bottom_right: Spot(family.bottom_right.x, height * 0.03) }
   Camera { center: Spot(0.0, -height * 0.47), zoom }.showing(
@@ -88,7 +106,7 @@ fn zoom_to_fit(subject: Area, room: Area) -> F64 {
 
 fn Clearing.between_bars(self, screen: Spot) -> Area {
   Area {
-    top_left: Spot(margin, @top + margin),
+    top_left: Spot(@left + margin, @top + margin),
     bottom_right: Spot(screen.x - margin, @bottom - margin),
   }
 }

@@ -1,6 +1,9 @@
 // Checks that the bars at the top and the bottom of the page don't hide what the camera frames.
 import random
 import test_tabs { BrowserTab, css, open_blank_tab, wait }
+import ../branch { sodden, whole }
+import ../plan { Plan }
+import ../storeys { Storey }
 import ./inks { ink_in_window }
 
 fn open_on_phone(width: Int, height: Int, thicket: Str) -> BrowserTab {
@@ -62,8 +65,23 @@ test "in a window of any size, the bars leave the chick and the whole map in sig
     expect_river_above_bottom_bar(tab)
     tab.press("m")
     wait(2s)
-    expect_river_above_bottom_bar(tab)
-    expect_nest_below_top_bar(tab)
+
+    // In a shorter window the bars are beside the map, which map.tests checks at these sizes.
+    if height > 480 {
+      expect_river_above_bottom_bar(tab)
+      expect_nest_below_top_bar(tab)
+    }
+
     tab.press("m")
+  }
+}
+
+test "no branch reaches beyond the width that the camera allows for" {
+  for branch in Plan { storeys: Storey.all, width: 108 }.grow().branches {
+    for along in 0..=whole by 500 {
+      for point in [branch.teal(along), branch.pink(along, sodden)] {
+        expect Spot.from_point(point).x.abs() <= half_width
+      }
+    }
   }
 }

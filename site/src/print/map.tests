@@ -1,7 +1,8 @@
 // Reads the map back off the canvas. Its marks are measured in the window's pixels.
 import math { tau }
 import random
-import test_tabs
+import test_tabs { css }
+import ../address { Series }
 import ../branch { whole }
 import ./inks { Seen, ink_in_window }
 import ./scene { Viewer }
@@ -27,8 +28,8 @@ fn has_ring(viewer: Viewer, center: Spot) -> Bool {
 // Looks for a star's eight points, beyond where a ring would be.
 fn has_star(viewer: Viewer, center: Spot) -> Bool {
   size = max(viewer.zoom(), 15.0 / 26.0)
-  points = List.filled_by(8, index => Spot.polar(tau * F64(index) / 8.0, 23.0 * size))
-  is_inked(viewer, :dark, center, points + around(14.5 * size, 8))
+  points = List.filled_by(8, index => Spot.polar(tau * F64(index) / 8.0, 19.0 * size))
+  is_inked(viewer, :dark, center, points + around(13.5 * size, 8))
 }
 
 // Looks for four arms that reach the corners of a square 10 pixels across.
@@ -61,18 +62,24 @@ fn expect_chick_marked(viewer: Viewer) {
   near = [-60.0, 0.0].map(y => viewer.in_window(feet + Spot(0.0, y)))
   places =
     [-24.0, -18.0].map(y => near[0] + Spot(0.0, y)) + [18.0, 24.0].map(y => near[1] + Spot(0.0, y))
-  mark = places.first_where(place => has_pink_patch(viewer, place))
-  expect mark is some(place) and viewer.is_uncovered(around(15.0, 4).map(it => place + it))
+  in_sight = places.filter(place => viewer.is_uncovered(around(15.0, 4).map(it => place + it)))
+  expect in_sight.any(place => has_pink_patch(viewer, place))
 }
 
-// The parents stand on the nest's branch. Nothing of them is printed above the box that's checked.
-fn expect_family_in_sight(viewer: Viewer) {
+// Two corners of a box round the nest, and the parents who stand on its branch.
+fn family_box(viewer: Viewer) -> (Spot, Spot) {
   tangle = viewer.climb.thicket.tangle
   nest = Spot.from_point(tangle.nest())
   perch = Spot.from_point(tangle.branches[tangle.nest_branch()].teal(9600))
   side = if perch.x > nest.x { 1.0 } else { -1.0 }
   top_corner = viewer.in_window(perch + Spot(95.0 * side, -176.0))
   bottom_corner = viewer.in_window(nest + Spot(-66.0 * side, 28.0))
+  (top_corner, bottom_corner)
+}
+
+// Nothing of the parents is printed above the box that's checked.
+fn expect_family_in_sight(viewer: Viewer) {
+  (top_corner, bottom_corner) = family_box(viewer)
   expect viewer.is_uncovered([top_corner, bottom_corner])
   row = List.filled_by(60, step => Spot((bottom_corner.x - top_corner.x) * F64(step) / 60.0, -1.0))
   expect is_inked(viewer, :paper, top_corner, row)
@@ -160,4 +167,74 @@ test "a map can be read at any stage of a climb, in a window of any size" {
   }
 
   expect viewer.climb.outcome() == :home
+}
+
+// Reads up from the top of the outer parent's head to the last of its crest.
+fn top_of_parents(viewer: Viewer) -> F64 {
+  tangle = viewer.climb.thicket.tangle
+  branch = tangle.branches[tangle.nest_branch()]
+  head = viewer.in_window(
+    Spot.from_point(branch.teal(9600)) + Spot(-16.0 * F64(branch.heading()), -114.0)
+  )
+  expect ink_in_window(viewer.tab, head.x, head.y) != :paper
+  var top = head.y
+  while ink_in_window(viewer.tab, head.x, top - 0.5) != :paper { top -= 0.5 }
+  top
+}
+
+fn expect_branches_uncovered(viewer: Viewer) {
+  var places = List<Spot>()
+  for branch in viewer.climb.thicket.tangle.branches {
+    for along in 0..=whole by 1000 {
+      for point in [branch.teal(along), branch.pink(along, viewer.climb.chick.water)] {
+        places.push(viewer.in_window(Spot.from_point(point)))
+      }
+    }
+  }
+
+  expect viewer.is_uncovered(places)
+}
+
+fn expect_bars_in_sight(viewer: Viewer, width: Int, height: Int) {
+  boxes = viewer.tab.bounding_boxes(css(".slip, button"))
+  expect boxes.size == 2 + 4 + 2
+  for index, box in boxes {
+    expect box.x >= 0.0 and box.x + box.width <= F64(width) and box.y + box.height <= F64(height)
+    expect not boxes[..index].any(other => other.overlaps(box))
+  }
+
+  expect not viewer.tab.overflows_horizontally(css(".gauges"))
+}
+
+test "in a short window the bars move aside, and a tall map gets three quarters of the height" {
+  set_time_limit(240s)
+
+  // The first is the lowest thicket, and the last has the longest name.
+  (series, number, is_tall) =
+    each((Series.riverbank, 2, false), (Series.riverbank, 7, true), (Series.deep, 3, true))
+  var viewer = Viewer(number, 568, 320, series: series)
+  viewer.hold(:stay, 55)
+  viewer.tab.click("Map")
+  for (width, height) in [(568, 320), (480, 320), (320, 454), (480, 480), (844, 390), (1000, 480)] {
+    viewer.settle(:whole_thicket, width, height)
+    waterline = viewer.in_window(Spot {})
+    expect not is_tall or waterline.y - top_of_parents(viewer) >= 0.75 * F64(height)
+
+    // Bare paper has 247 of red, and the river about half as much. This reads down a slant, since
+    // a level row could lie along a glint.
+    river = List.filled_by(
+      9,
+      step => viewer.tab.color_at(
+        css("canvas"),
+        waterline.x - 8.0 * F64(step),
+        waterline.y + 2.0 + F64(step),
+      ).r,
+    )
+    expect river.sum() / river.size < 170
+    expect_marks(viewer)
+    expect_chick_marked(viewer)
+    expect viewer.is_uncovered([family_box(viewer).0, family_box(viewer).1])
+    expect_branches_uncovered(viewer)
+    expect_bars_in_sight(viewer, width, height)
+  }
 }

@@ -2,6 +2,7 @@
 import json
 import math { tau }
 import test_tabs { BoundingBox, BrowserTab, css, wait }
+import ../address { Address, Series }
 import ../branch { whole }
 import ../playing { open_game }
 import ../point { Point, pixel }
@@ -24,7 +25,14 @@ pub type Viewer {
   pixel_ratio: F64 = coarse,
 }
 
-pub fn Viewer.new(number: ThicketNumber, width: Int, height: Int) -> Viewer {
+// Of the deep thickets, this can open the first four.
+pub fn Viewer.new(
+  number: ThicketNumber,
+  width: Int,
+  height: Int,
+  series: Series = :riverbank,
+) -> Viewer {
+  address = Address { series, number }
   var records = Records {}
   for earlier in 1..number { records.note(earlier, 9000) }
   tab = open_game()
@@ -32,8 +40,8 @@ pub fn Viewer.new(number: ThicketNumber, width: Int, height: Int) -> Viewer {
   tab.store(:local, "records", json.encode(records))
   wait(500ms)
   tab.click("Thickets")
-  tab.click("{number}. {riverbank.name(number)}")
-  Viewer { tab, screen: Spot(F64(width), F64(height)), climb: Climb(riverbank.grow(number)) }
+  tab.click(css(".picker li span", text: address.title()))
+  Viewer { tab, screen: Spot(F64(width), F64(height)), climb: Climb(address.grow()) }
 }
 
 // Lets a tenth of a second pass. With no `steer`, the chick follows the thicket's route.
@@ -74,7 +82,12 @@ pub fn Viewer.settle(edit self, framing: Framing, width: Int, height: Int) {
   wait(100ms)
   (header, footer) = (@tab.bounding_box(css("header")), @tab.bounding_box(css("footer")))
   card_left = if framing == :nest { @tab.bounding_box(css(".verdict")).x } else { 0.0 }
-  clearing = Clearing { top: header.y + header.height, bottom: footer.y, card_left }
+  clearing = if framing == :whole_thicket and height <= 480 {
+    Clearing { top: 0.0, bottom: @screen.y, left: header.x + header.width }
+  } else {
+    Clearing { top: header.y + header.height, bottom: footer.y, card_left }
+  }
+
   @scene.advance(@climb, framing, @screen, clearing, 2.6)
 }
 

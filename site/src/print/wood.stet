@@ -114,7 +114,7 @@ fn Mark.scale(self, map_zoom: F64?) -> F64 {
 
 fn draw_star(press: Press, at: Spot, scale: F64, arrow: Path2D) {
   star = line(List.filled_by(2 * star_points, corner => {
-    radius = if corner % 2 == 0 { 24.0 } else { 15.0 }
+    radius = if corner % 2 == 0 { 20.0 } else { 14.0 }
     at + Spot.polar(pi * F64(corner) / F64(star_points), radius * scale)
   }))
 
