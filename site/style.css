@@ -48,6 +48,7 @@ button:active, button[aria-pressed="true"] { translate: 2px 3px; box-shadow: 1px
 button[aria-pressed="true"] { background: #fba9c4 }
 button svg { width: 1.3rem; height: 1.3rem }
 .choices { display: flex; flex-wrap: wrap; justify-content: center; gap: 0.75rem }
+.ways { display: flex; gap: 0.4rem }
 
 .title { display: grid; gap: 1.1rem; width: 25rem; margin: auto 1rem; padding: 1.75rem; overflow-y: auto; font-size: 1rem }
 .title .choices { justify-content: start }
@@ -157,6 +158,7 @@ button svg { width: 1.3rem; height: 1.3rem }
   .verdict { gap: 0.5rem; padding: 0.6rem 0.6rem 0.9rem }
   .verdict h2 { font-size: 1.3rem }
   .verdict dd, button { font-size: 0.9rem }
+  .ways button { padding: 0 0.4rem }
 }
 
 @media (max-width: 640px) {

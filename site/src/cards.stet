@@ -1,6 +1,7 @@
 // The cards that come before, between and after climbs.
 import ./address { Address }
 import ./game
+import ./kinds { Kind }
 import ./parents
 import ./words
 
@@ -49,8 +50,23 @@ pub view Paused() {
 }
 
 pub view Watching() {
-  <p class="slip">"This is how your sister did it."</p>
+  <p class="slip">
+    if game.way == :mixed {
+      "This is how your sister did it."
+    } else {
+      "This is the {game.way.name} way."
+    }
+  </p>
   <div class="choices">
+    if game.attempt.thicket.is_deep() {
+      <div class="ways">
+        for kind in Kind.all {
+          <button aria-pressed={game.way == kind} on.click={game.watch(way: kind)}>
+            "{kind.label} way"
+          </button>
+        }
+      </div>
+    }
     if game.has_kept_climb {
       <button class="primary" autofocus on.click={game.go_back_to_climb()}>
         "Back to my climb"

@@ -2,6 +2,7 @@
 import random
 import test_tabs { css, wait }
 import ./chick { Steer }
+import ./pilot { Pilot }
 import ./print/scene { Viewer }
 import ./print/spot { Spot }
 
@@ -104,4 +105,38 @@ test "in any window from a small phone's up, either card and the family are both
   }
 
   for (width, height) in sizes { expect_ending_in_sight(edit viewer, width, height) }
+}
+
+fn expect_buttons_in_reach(viewer: Viewer, width: Int, height: Int) {
+  viewer.tab.resize(width, height, pixel_ratio: 0.25)
+  boxes = viewer.tab.bounding_boxes(css(".slip, button"))
+  for index, box in boxes {
+    expect box.x >= 0.0 and box.x + box.width <= F64(width)
+    expect box.y >= 0.0 and box.y + box.height <= F64(height)
+    expect not boxes[..index].any(other => other.overlaps(box))
+  }
+}
+
+test "on a small phone either way up, every button of a deep showing can be reached" {
+  set_time_limit(120s)
+  var viewer = Viewer(1, 568, 320, series: :deep)
+  viewer.hold(:stay, 45)
+  viewer.hold(:right, 2)
+  viewer.tab.click("Map")
+  viewer.tab.click("Show me a way")
+  expect viewer.tab.texts(css("footer button"))
+    == ["Wet way", "Dry way", "Mixed way", "Back to my climb"]
+  for (width, height) in [(568, 320), (320, 568)] { expect_buttons_in_reach(viewer, width, height) }
+}
+
+// The mixed way has the longest heading.
+test "on a small phone either way up, a deep closing card and the family are both in sight" {
+  set_time_limit(240s)
+  var viewer = Viewer(1, 390, 700, series: :deep)
+  var pilot = Pilot(viewer.tab)
+  pilot.follow(viewer.climb.thicket.route)
+  expect viewer.tab.is_visible("Home by the mixed way")
+  for (width, height) in [(568, 320), (320, 568)] {
+    expect_ending_in_sight(edit viewer, width, height)
+  }
 }

@@ -118,8 +118,8 @@ fn Climb.change_since(self, before: Chick) -> Happening? {
   }
 }
 
-// What the thicket's own route does next.
-pub fn Climb.guided_steer(self) -> Steer { @thicket.route.steer_at(@ticks) }
+// What one of the thicket's own ways does next.
+pub fn Climb.guided_steer(self, way: Kind = :mixed) -> Steer { @thicket.way(way).steer_at(@ticks) }
 
 pub fn Climb.seconds_to_dusk(self) -> Int { (@thicket.dusk - @ticks).ceil_div(ticks_per_second) }
 

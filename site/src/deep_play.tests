@@ -4,7 +4,7 @@ import test_tabs { BrowserTab, css, wait }
 import ./chick { Chick, Steer, start }
 import ./climb { Climb }
 import ./kinds { Kind }
-import ./pilot { Pilot }
+import ./pilot { Pilot, go_deeper, saved_ticks }
 import ./playing { open_game }
 import ./records { DeepRecords }
 import ./deeps
@@ -13,17 +13,6 @@ import ./words
 with test_tabs
 
 const unclimbed = "Wet – Dry – Mixed –"
-
-pub fn go_deeper(tab: BrowserTab) -> Pilot {
-  tab.click("Go deeper")
-  Pilot(tab)
-}
-
-pub fn saved_ticks(tab: BrowserTab) -> List<Int?> {
-  saved = tab.stored(:local, "deep_records")
-    .map(text => json.decode<DeepRecords>(text) catch _ { panic("unreadable") })
-  Kind.all.map(kind => (saved else DeepRecords {}).best_ticks.get((1, kind)))
-}
 
 fn store_finishes(tab: BrowserTab, finishes: [(Int, Kind)]) {
   records = DeepRecords { best_ticks: Map.of(finishes, finish => (finish, 6000)) }

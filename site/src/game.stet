@@ -5,6 +5,7 @@ import storage
 import ./address { Address }
 import ./chick { Steer, ticks_per_second }
 import ./controls { Controls, Source }
+import ./kinds { Kind }
 import ./parents
 import ./print/camera { Clearing }
 import ./print/greenery { Greenery }
@@ -24,13 +25,14 @@ const title_thicket = Address.on_riverbank(3)
 var stage = Stage(title_thicket.grow(), :title)
 pub live mode = @stage.mode
 pub live attempt = @stage.shown
+pub live way = @stage.way
 pub live has_kept_climb = @stage.kept is not none
 pub var address = title_thicket
 pub var shows_map = false
 pub var is_picking = false
 pub var remark: Text? = none
 pub live outcome = @attempt.outcome()
-pub live steer = if @mode == :playing { @held.steer() } else { @attempt.guided_steer() }
+pub live steer = if @mode == :playing { @held.steer() } else { @attempt.guided_steer(way: @way) }
 
 live saved = storage.slot("records", Records {})
 pub live bests = @saved.value
@@ -58,9 +60,9 @@ pub fn play(thicket: Address) {
   begin(thicket, :playing)
 }
 
-pub fn watch() {
+pub fn watch(way: Kind = :mixed) {
   if @mode == :playing { @left_off = (@picture, @ticks_owed) }
-  @stage.watch()
+  @stage.watch(way)
   change_scene()
 }
 

@@ -1,14 +1,17 @@
 // Whose climb is on show, and what becomes of the player's while it isn't theirs.
 import ./chick { Steer }
 import ./climb { Climb, Happening }
+import ./kinds { Kind }
 import ./thicket { Thicket }
 
-// Behind the title, and while the player is watching, the chick follows the thicket's own route.
+// Behind the title, and while the player is watching, the chick follows one of the thicket's ways.
 pub type Mode = title | playing | watching
 
 pub type Stage {
   pub readonly mode: Mode,
   pub readonly shown: Climb,
+  // The way that the chick follows, unless the player is steering it.
+  pub readonly way: Kind = :mixed,
   // The player's own climb, while they watch.
   pub readonly kept: Climb? = none,
 }
@@ -26,12 +29,13 @@ spec fn Stage.players_climb(self) -> Climb? {
   if @shown.ticks > 0 and @shown.outcome() == :climbing { @shown } else { none }
 }
 
-pub fn Stage.watch(edit self) {
+pub fn Stage.watch(edit self, way: Kind) {
   claim @mode == :watching and identical(@players_climb(), old @players_climb())
 
   if @mode == :playing and @shown.is_under_way() { @kept = @shown }
   @shown = Climb(@shown.thicket)
   @mode = :watching
+  @way = way
 }
 
 pub fn Stage.go_back(edit self) {

@@ -1,6 +1,8 @@
 // Asks to be shown a way up, at all stages of a climb.
 import test_tabs { BrowserTab, css, wait }
-import ./playing { clock, drop_in, hold, wetness }
+import ./deeps
+import ./pilot { go_deeper, saved_ticks }
+import ./playing { clock, drop_in, hold, open_game, wetness }
 
 with test_tabs
 
@@ -126,4 +128,52 @@ test "a chick that was teetering or falling goes on just as it would after a pau
   wait(4s)
   tab.click("Back to my climb")
   expect play_on(tab) == after_pause
+}
+
+fn ways_that_are_on(tab: BrowserTab) -> List<Text> { tab.texts(css(".ways [aria-pressed=true]")) }
+
+test "a deep showing starts with the sister's way, and each button starts it again with its own" {
+  set_time_limit(300s)
+  tab = open_game()
+  _ = go_deeper(tab)
+  tab.click("Map")
+  tab.click("Show me a way")
+  expect tab.texts(css("footer button")) == ["Wet way", "Dry way", "Mixed way", "My turn"]
+  expect ways_that_are_on(tab) == ["Mixed way"]
+    and tab.is_visible("This is how your sister did it.")
+
+  // Of Deep 1's 140 seconds, the three ways take 34.1, 27.6 and 23.7.
+  for (way, time_left) in [("Wet way", "1:46"), ("Dry way", "1:53"), ("Mixed way", "1:57")] {
+    tab.click(way)
+    expect ways_that_are_on(tab) == [way] and clock(tab) == "Dusk in 2:20"
+    wait(39s)
+    expect clock(tab) == "Dusk in {time_left}"
+  }
+
+  tab.click("Wet way")
+  expect tab.is_visible("This is the wet way.")
+  tab.click("Map")
+  tab.click("Show me a way")
+  expect ways_that_are_on(tab) == ["Mixed way"] and saved_ticks(tab) == [none, none, none]
+}
+
+test "a kept climb remembers its leaves, and the way that was watched doesn't rub off on it" {
+  set_time_limit(300s)
+  tab = open_game()
+  wet_way = deeps.grow(1).way(:wet)
+  var pilot = go_deeper(tab)
+
+  // By now the chick has been under the root's leaf, and is on the first cane.
+  pilot.follow(wet_way, until: 500)
+  tab.click("Map")
+  tab.click("Show me a way")
+  tab.click("Dry way")
+  wait(35s)
+  expect clock(tab) == "Dusk in 1:53" and wetness(tab) == "Bone dry"
+  expect tab.stored(:local, "deep_records") is none
+  tab.click("Back to my climb")
+  tab.click("Carry on")
+  pilot.follow(wet_way, from: 500)
+  expect tab.texts(css("h2")) == ["Home by the wet way"]
+  expect saved_ticks(tab) == [wet_way.ticks(), none, none]
 }
