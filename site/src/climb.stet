@@ -23,6 +23,8 @@ pub type Climb {
 }
   claim @slate.was_soaked == @trail.any(it => it.is_under_leaf)
   claim @slate.was_fluffy == @trail.any(it => kinds.is_fluffy(it.water))
+  claim if @chick.place is :river(_) { @trail.is_empty() }
+  claim if @chick.place == :nest { @slate == @slate.after(@thicket.tangle, @chick) }
   claim promises.is_borne(@thicket.tangle, @chick)
   claim 0 <= @ticks <= @thicket.dusk
   claim if @chick.place == :nest { @ticks < @thicket.dusk }
@@ -102,6 +104,24 @@ pub fn Climb.follow_route(edit self) {
     invariant @chick == Route.leads_home.given(route, @thicket.tangle).after(tick).chick
 
     _ = @tick(route.steer_at(tick))
+  }
+}
+
+// Nor does it call this, which proves as much of each way up a deep thicket. The climb is of that
+// way's kind, whatever it had been before the chick was back in the river.
+pub fn Climb.follow_way(edit self, kind: Kind) {
+  require @thicket.is_deep() and @chick == start and 3 * @ticks <= 2 * @thicket.dusk
+  claim @outcome() == :home and @kind() == kind and @falls == old @falls
+
+  way = copy @thicket.way(kind)
+  for tick in 0..way.ticks() {
+    invariant identical(@thicket, old @thicket) and @ticks <= old @ticks + tick
+    invariant @chick == Route.is_way_home.given(way, @thicket.tangle, kind).after(tick).chick
+    invariant @slate == Route.is_way_home.given(way, @thicket.tangle, kind).after(tick).slate
+    invariant @falls == old @falls
+      or Route.is_way_home.given(way, @thicket.tangle, kind).after(tick).has_fallen
+
+    _ = @tick(way.steer_at(tick))
   }
 }
 

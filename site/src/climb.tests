@@ -1,4 +1,5 @@
 import random { Rng }
+import ./deeps
 import ./riverbank
 import ./samples { fork }
 
@@ -72,6 +73,16 @@ test "the route gets home when only a third of the daylight is left" {
   expect (climb.ticks, climb.thicket.dusk) == (5600, 8400)
   climb.follow_route()
   expect climb.outcome() == :home
+}
+
+test "after a leaf and a swim, each way up a deep thicket gets home as its own kind of climb" {
+  var climb = Climb(deeps.grow(1))
+  swim_to_start(edit climb)
+  expect steer_for(edit climb, :right, 220) == [:grabbed, :doused]
+  swim_to_start(edit climb)
+  kind = Kind.all[each(0..3)]
+  climb.follow_way(kind)
+  expect (climb.outcome(), climb.kind(), climb.falls) == (:home, kind, 0)
 }
 
 // Follows some of the route, and then mashes the keys.

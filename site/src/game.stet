@@ -148,15 +148,15 @@ fn tick() {
   steering = @steer
   before = copy @attempt.chick
   happening = @stage.tick(steering)
+  if happening == :arrived and @stage.mode == :playing { save_time(@address, @stage) }
   @picture.follow(@attempt, before, steering, happening)
   if @mode != :title { sound.follow(@attempt, before, steering, happening) }
   if happening is some(news) and parents.remark(@attempt, news) is some(line) { call_down(line) }
-  if happening == :arrived and @stage.mode == :playing { save_time(@address, @stage) }
 }
 
 fn save_time(thicket: Address, finished: Stage) {
-  // The sister's time is never saved as the player's.
-  proved require finished.mode == :playing
+  // The sister's time is never saved as the player's, and nor is that of an unfinished climb.
+  proved require finished.mode == :playing and finished.shown.outcome() == :home
 
   match thicket.series {
     :riverbank => @saved.change(it => it.note(thicket.number, finished.shown.ticks))

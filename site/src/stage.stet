@@ -51,6 +51,7 @@ pub fn Stage.go_back(edit self) {
 
 pub fn Stage.tick(edit self, steer: Steer) -> Happening? {
   claim @mode == old @mode
+  claim if result == :arrived { @shown.outcome() == :home }
   claim if @mode != :playing { identical(@players_climb(), old @players_climb()) }
 
   @shown.tick(steer)
