@@ -42,3 +42,19 @@ test "a plan with no way home opens as the spare thicket" {
   expect Thicket.from_tangle(rootless) is none
   expect or_spare(rootless).tangle == spare.grow()
 }
+
+// A saved time means something only while its thicket stays the same. These are from before there
+// were deep thickets.
+test "the first twelve thickets keep their branches, their height, their sister's time and their dusk" {
+  measures = List.filled_by(12, index => {
+    thicket = grow(index + 1)
+    (thicket.tangle.branches.size, thicket.tangle.nest().y, thicket.route.ticks(), thicket.dusk)
+  })
+
+  expect measures == [
+    (7, 8900, 1596, 8400), (9, 8550, 1799, 9600), (9, 8950, 1792, 9600), (14, 13250, 2619, 12000),
+    (15, 13100, 3109, 13200), (14, 14100, 2657, 12000), (23, 23000, 5086, 19200),
+    (26, 29049, 5787, 21600), (18, 18178, 3752, 15600), (26, 27036, 5105, 19200),
+    (17, 17000, 3192, 13200), (20, 19448, 4209, 16800),
+  ]
+}
