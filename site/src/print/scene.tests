@@ -206,9 +206,14 @@ fn Viewer.expect_chick_at(self, feet: Point) {
 test "on each branch of the way up, the inks, the rings and the chick are where the rules put them" {
   set_time_limit(300s)
 
-  // These are a lesson on a laptop, and a wild thicket that's mirrored and stretched on a phone.
-  (number, width, height, pixel_ratio) = each((3, 1280, 800, 1.0), (12, 390, 700, 3.0))
-  var viewer = Viewer(number, width, height), visited = Set<Int>()
+  // These are a lesson on a laptop, a wild thicket that's mirrored and stretched on a phone, and a
+  // deep one.
+  (series, number, width, height, pixel_ratio) = each(
+    (Series.riverbank, 3, 1280, 800, 1.0),
+    (Series.riverbank, 12, 390, 700, 3.0),
+    (Series.deep, 2, 1280, 800, 1.0),
+  )
+  var viewer = Viewer(number, width, height, series: series), visited = Set<Int>()
   viewer.tab.click("Map")
   viewer.tab.click("Show me a way")
   while viewer.climb.outcome() == :climbing {

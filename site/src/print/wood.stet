@@ -105,16 +105,19 @@ pub fn draw_marks(press: Press, thicket: Thicket, water: Water, map_zoom: F64?, 
     }
   }
 
-  for at in starred { draw_star(press, at, Mark.ring.scale(map_zoom), arrow) }
+  for at in starred { draw_star(press, at, map_zoom, arrow) }
 }
 
 fn Mark.scale(self, map_zoom: F64?) -> F64 {
   map_zoom.map(zoom => max(@least / (@across * zoom), 1.0)) else 1.0
 }
 
-fn draw_star(press: Press, at: Spot, scale: F64, arrow: Path2D) {
+// Its points are shorter on the map, where they'd run into the next ring.
+fn draw_star(press: Press, at: Spot, map_zoom: F64?, arrow: Path2D) {
+  scale = Mark.ring.scale(map_zoom)
+  points = if map_zoom is none { 27.0 } else { 20.0 }
   star = line(List.filled_by(2 * star_points, corner => {
-    radius = if corner % 2 == 0 { 20.0 } else { 14.0 }
+    radius = if corner % 2 == 0 { points } else { 14.0 }
     at + Spot.polar(pi * F64(corner) / F64(star_points), radius * scale)
   }))
 
