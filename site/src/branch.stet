@@ -145,10 +145,7 @@ proof fn parabolas_keep_near_their_ends(first: Int, middle: Int, last: Int, alon
   spec (rise, arch) = (last - first, 4 * middle - 2 * (first + last))
   spec swell = (whole - along) * along
   prove 0 <= 4 * swell <= whole * whole
-  prove 4 * (arch * swell).abs() <= arch.abs() * whole * whole
   prove min(rise, 0) * whole <= rise * along <= max(rise, 0) * whole
-  prove (arch * (whole - along)).abs() <= arch.abs() * whole
-  prove (rise * whole + arch * (whole - along)) * along == rise * along * whole + arch * swell
 }
 
 // No part of a branch ever sags lower than its pink, wherever the chick stands.
