@@ -139,8 +139,9 @@ button svg { width: 1.3rem; height: 1.3rem }
 .picker li { margin: 0 }
 .picker li button { justify-content: space-between; width: 100%; box-shadow: none }
 .picker small { font-weight: 400; color: inherit }
-.picker .deep button { display: grid; grid-template-columns: repeat(3, 1fr); gap: 0 0.4rem; padding-block: 0.35rem; text-align: start }
+.picker .deep button { display: grid; grid-template-columns: repeat(3, minmax(0, 1fr)); gap: 0 0.4rem; padding-block: 0.35rem; white-space: normal; text-align: start }
 .picker .deep span { grid-column: 1 / -1 }
+.picker .deep data { display: block; white-space: nowrap }
 
 @media (pointer: coarse), (max-width: 640px) {
   .pads { width: 100%; justify-content: space-between }

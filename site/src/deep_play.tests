@@ -52,6 +52,16 @@ test "finishing a wild thicket by any kind lists the next of its own series, and
   expect tab.texts(css("h1")) == ["Deep 5. Wild Tangle"]
 }
 
+test "a deep thicket's three times fit the picker on a small phone" {
+  tab = open_game()
+  tab.resize(320, 568)
+  times = Map.of(Kind.all, kind => ((3, kind), 19_000))
+  tab.store(:local, "deep_records", json.encode(DeepRecords { best_ticks: times }))
+  tab.click("Thickets")
+  expect listed(tab).1[2] == "Deep 3. The False Floor Wet 158.3 s Dry 158.3 s Mixed 158.3 s"
+  expect not tab.overflows_horizontally(css(".picker"))
+}
+
 test "going deeper opens the first deep thicket that isn't finished" {
   tab = open_game()
   store_finishes(tab, [(1, :dry), (2, :wet), (4, :mixed)])

@@ -37,7 +37,9 @@ view DeepChoice(number: ThicketNumber) {
     <span>{Address.deep(number).title()}</span>
     for kind in Kind.all {
       best = game.deep_bests.best_ticks.get((number, kind))
-      <small>"{kind.label} {best.map(ticks => words.duration(ticks)) else "–"}"</small>
+      <small>
+        "{kind.label} " <data>{best.map(ticks => words.duration(ticks)) else "–"}</data>
+      </small>
     }
   </button>
 }
