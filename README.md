@@ -16,6 +16,15 @@ browser.
 - **Steering keys** go by their place, and win over M and R. On a layout such as Colemak, where R lies
   on a steering key, use the button to start over.
 
+These are the builder's readings of the deep thickets' ticket, for the owner to overrule.
+
+- **Telling the wet way from the dry** on a 390x700 map: each storey has them on opposite sides, the
+  wet one on stout wood under leaves and the dry one mostly on twigs. At least two thirds of each is
+  20 pixels or more from the other. They can swap sides at a fork, and the map doesn't trace them.
+- **"Harder than the last":** Deep 1's quick way changes from wet to dry. Deep 2's has to back up
+  to a leaf. Deep 3's changes twice, and its wet way has a ring that leads nowhere.
+- **The bars move aside** for every thicket's map in a short window, tall or not.
+
 ## Playing
 
 | | |
@@ -78,9 +87,10 @@ It's written in Stet, whose pages are experimental, and it has only been tried i
     stet test --thorough --scripts    # needs Chromium
 
 The code is in site/src. The rules build up from `branch` through `tangle`, `chick` and `thicket` to
-`climb`, and `promises` has most of what's claimed about them. `storeys`, `plan` and `riverbank` grow
-the thickets, `scout` finds their routes, and `traps` shows that they have no trap. `stage` says whose
-climb is on show, `game` has the page's state, and print/ draws the canvas.
+`climb`, and `promises` has most of what's claimed about them. `kinds` tells the kinds of climb apart.
+`storeys`, `plan` and `riverbank` grow the thickets, `deep_storeys` and `deeps` grow the deep ones, and
+`address` names one of either series. `scout` finds their routes, and `traps` shows that they have no
+trap. `stage` says whose climb is on show, `game` has the page's state, and print/ draws the canvas.
 
 ## The rules that it keeps
 
@@ -105,7 +115,7 @@ The proofs are about calls that return. They don't show that nothing panics. The
   key points, are only tested.
 - Only tested: that the canvas shows those shapes and rings, with the chick standing on the bent
   branch. The tests read pixels back from the map, and from the view that's played in all the way
-  up two climbs, one of them mirrored and on a phone's screen. After a crossing, the picture
+  up three climbs, one of them deep and one on a phone's screen. After a crossing, the picture
   takes 0.14 seconds to swing the chick over and settle the new branch on its pink.
 
 **The chick comes out sodden, and grows lighter with every drip.**
@@ -126,6 +136,31 @@ The proofs are about calls that return. They don't show that nothing panics. The
   A thicket that failed would open as a spare one, which is always the same and is tested too.
 - Only tested: that the chick drops in at the start, that "Show me a way" follows the route, and that a
   leaf is the quick way through the third thicket.
+
+**Every deep thicket has a wet, a dry and a mixed way home before dusk.**
+- Checked whenever one is grown: each way is replayed by the game's own rules, and has to get home as
+  its own kind with no fall. The mixed one has to take at most nine tenths as long as either other.
+  It's proved that no deep thicket opens without passing those checks and the three above, and that
+  dusk allows over three times as long as its slowest way.
+- Proved: in any climb of a deep thicket, a chick that's at the start with a third of its daylight left
+  gets home by whichever way it follows, with no more falls, and the climb is then of that way's kind.
+- Only tested: that a deep thicket passes those checks, and its height, its forks, and how little its
+  wet and dry ways share. The tests grow Deep 1 to Deep 53, others far down the river, and all 90 wild
+  layouts at the least and the most stretch. One that failed a check would open as a spare, which is
+  tested too. They also find that just heading for each tip gets a chick up none of the first 53.
+- Neither proved nor tested: that no quicker way exists, since the search treats chicks that are nearly
+  alike as one. The time to open was measured by hand, at under 0.4 seconds for each of the first 53.
+
+**A time is saved only under the kind of climb that you really made.**
+- Proved: a climb's kind is the one that the table above gives, going by every tick since the chick was
+  last in the river, and by the gauge's own word "Fluffy". Noting a deep time changes the best for that
+  kind and that thicket, and no other. The page saves a time only for a climb that has got home.
+- Only tested: that the time goes under the thicket that's open, and that the closing card and the
+  picker show the right kind and times. The tests steer the page up each way of Deep 1, to the tick.
+
+**Today's thickets and your saved times stay as they are.**
+- Only tested: the first twelve thickets keep their height, their number of branches, their sister's
+  time and their dusk, and a time that was saved before still shows. Deep times are saved separately.
 
 **A fall only costs time and a fresh soaking.**
 - Proved: a falling chick goes straight down until it's in the river, sodden. From there it can
@@ -148,6 +183,8 @@ The proofs are about calls that return. They don't show that nothing panics. The
 - Only tested: the same code draws both, and the tests read each tip back from both and compare it with
   the rule above. They measure the map's rings and crosses too, and look for its arrow and the family,
   all the way up a low thicket and a tall one, in windows of many sizes.
+- Only tested: that a ring is starred exactly when its tip doesn't reach the same branch at every
+  weight, and that a tall map gets three quarters of a short window.
 
 It's also proved that a chick can't get home after dusk, and that noting a time never loses a best
 time, makes one worse or changes another thicket's. A new press is proved to take over the steering,
@@ -162,4 +199,6 @@ for none while it's muted.
 
 The page uses the starter's look, icons, dialog, tooltips and shortcuts. Steering doesn't use
 shortcuts, since it needs keys that are held. The parents' remarks aren't toasts, since each replaces
-the last and goes when the climb ends.
+the last and goes when the climb ends. The three ways' buttons aren't tabs, since they have no panel and
+pressing the one that's on starts it again. The picker isn't a data_table, since each of its rows is
+one button, with nothing to sort or filter.
