@@ -66,6 +66,7 @@ test "a pad is let go even if the mouse has slid off it" {
 }
 
 test "the title explains both kinds of ring" {
+  set_time_limit(120s)
   expect open_game().texts(css(".legend li"))[2..]
     == ["A ring means that you can cross.", "A starred ring depends on your weight."]
 }

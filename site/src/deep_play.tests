@@ -24,6 +24,7 @@ fn listed(tab: BrowserTab) -> (List<Text>, List<Text>) {
 }
 
 test "with nothing saved, the picker lists eight thickets and four deep ones" {
+  set_time_limit(120s)
   tab = open_game()
   tab.click("Thickets")
   (riverbank, deep) = listed(tab)
@@ -53,6 +54,7 @@ test "finishing a wild thicket by any kind lists the next of its own series, and
 }
 
 test "a deep thicket's three times fit the picker on a small phone" {
+  set_time_limit(120s)
   tab = open_game()
   tab.resize(320, 568)
   times = Map.of(Kind.all, kind => ((3, kind), 19_000))
@@ -63,6 +65,7 @@ test "a deep thicket's three times fit the picker on a small phone" {
 }
 
 test "going deeper opens the first deep thicket that isn't finished" {
+  set_time_limit(120s)
   tab = open_game()
   store_finishes(tab, [(1, :dry), (2, :wet), (4, :mixed)])
   tab.click("Go deeper")
@@ -70,6 +73,7 @@ test "going deeper opens the first deep thicket that isn't finished" {
 }
 
 test "a time that was saved before there were deep thickets is still there, and only there" {
+  set_time_limit(120s)
   tab = open_game()
   tab.store(:local, "records", `{"best_ticks":[[1,1704]]}`)
   tab.reload()

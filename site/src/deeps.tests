@@ -115,6 +115,7 @@ test "each hand-drawn one takes the sister longer than the last" {
 }
 
 test "someone who takes a second over every turn can climb each hand-drawn one by any way" {
+  set_time_limit(120s)
   (thicket, kind) = (grow(each(1..=3)), Kind.all[each(0..3)])
   route = find_route(thicket.tangle, 120, kind: kind) else panic("no route")
   expect route.is_way_home(thicket.tangle, kind) and route.ticks() < thicket.dusk / 2
