@@ -11,19 +11,26 @@ browser.
 
 ## Decided
 
+These are settled.
+
 - **The bend** is exact from the base to the chick's feet, with 0.14 seconds to settle.
 - **A root** is climbed only by swimming toward its bank.
 - **Steering keys** go by their place, and win over M and R. On a layout such as Colemak, where R lies
   on a steering key, use the button to start over.
-
-These are the builder's readings of the deep thickets' ticket, for the owner to overrule.
-
 - **Telling the wet way from the dry** on a 390x700 map: each storey has them on opposite sides, the
   wet one on stout wood under leaves and the dry one mostly on twigs. At least two thirds of each is
   20 pixels or more from the other. They can swap sides at a fork, and the map doesn't trace them.
 - **"Harder than the last":** Deep 1's quick way changes from wet to dry. Deep 2's has to back up
   to a leaf. Deep 3's changes twice, and its wet way has a ring that leads nowhere.
 - **The bars move aside** for every thicket's map in a short window, tall or not.
+
+These are the builder's readings of the race's ticket, for the owner to overrule.
+
+- **On a branch that you share,** your pink comes first. From the base to your feet the branch lies
+  exactly on it, and your sister rides on that wood. If she's further out, her weight bends the rest.
+- **In the river** she's printed a chick's length to your left, so that you don't hide her. She has
+  made that up by the time that she reaches a root.
+- **The card at dusk** has no line about the race, since it shows no times.
 
 ## Playing
 
@@ -55,6 +62,22 @@ by their place on a QWERTY keyboard.
   window from 568x320 or 320x568 up.
 - **"Show me a way"** keeps your climb, if its clock has started and it isn't over. "Back to my climb"
   returns you to it, paused on the map. Starting over or choosing a thicket discards it.
+- **The picker's "Close"** stays in view, below the list that scrolls.
+
+### Racing your sister
+
+In either series, a climb is a race if you had a saved time for that thicket, of any kind, when it
+began. Otherwise you climb alone, and a showing and the title always have one chick.
+
+- **She goes by your clock.** She waits in the middle of the river until your first stroke, and then
+  follows her usual route, pauses and all. She stops for the map and the picker, but not for your
+  falls. A kept climb keeps her too, and "Start over" starts you both.
+- **She's a real bird,** in teal where you're pink. Her feet are on the wood, branches sag under her,
+  and her down shows how wet she is. She makes no sound, and the pink and the rings are still yours.
+- **The camera follows you.** On the map, a smaller teal arrow points at her.
+- **The nest has room for you both.** If you're home first, she finishes behind the closing card.
+- **That card says who won,** and by how much, or "A dead heat." It goes by the two times as it shows
+  them, to a tenth of a second.
 
 ### Deep thickets
 
