@@ -61,7 +61,7 @@ test "a deep thicket's three times fit the picker on a small phone" {
   tab.store(:local, "deep_records", json.encode(DeepRecords { best_ticks: times }))
   tab.click("Thickets")
   expect listed(tab).1[2] == "Deep 3. The False Floor Wet 158.3 s Dry 158.3 s Mixed 158.3 s"
-  expect not tab.overflows_horizontally(css(".picker"))
+  expect not tab.overflows_horizontally(css(".picker, .picker .series"))
 }
 
 test "going deeper opens the first deep thicket that isn't finished" {

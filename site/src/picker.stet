@@ -14,13 +14,15 @@ pub view Picker() {
 
   <dialog.Dialog class="slip picker" aria-label="Thickets" on.close={game.set_picking(false)}>
     <h2>"Pick a thicket"</h2>
-    <ol class="riverbank">
-      for number in 1..=@last { <li><Choice number={number}/></li> }
-    </ol>
-    <h3>"Deep thickets"</h3>
-    <ol class="deep">
-      for number in 1..=@last_deep { <li><DeepChoice number={number}/></li> }
-    </ol>
+    <div class="series">
+      <ol class="riverbank">
+        for number in 1..=@last { <li><Choice number={number}/></li> }
+      </ol>
+      <h3>"Deep thickets"</h3>
+      <ol class="deep">
+        for number in 1..=@last_deep { <li><DeepChoice number={number}/></li> }
+      </ol>
+    </div>
     <button class="primary" on.click={game.set_picking(false)}>"Close"</button>
   </dialog.Dialog>
 }

@@ -1,4 +1,4 @@
-import test_tabs { BrowserTab, css, wait }
+import test_tabs { BoundingBox, BrowserTab, css, wait }
 import ./chick { ticks_per_second }
 import ./playing { climb_home, clock, drop_in, hold, open_game }
 
@@ -86,4 +86,27 @@ test "the list waits for the player, whenever it's opened and whatever is behind
     expect_list_to_wait(tab)
     hold(tab, "right", 2s)
   }
+}
+
+fn is_level_with(inner: BoundingBox, outer: BoundingBox) -> Bool {
+  outer.y <= inner.y and inner.y + inner.height <= outer.y + outer.height
+}
+
+test "Close is in sight at once, and still is at the end of the list, which it doesn't cover" {
+  set_time_limit(120s)
+  (width, height) = each((1280, 800), (390, 700), (568, 320))
+  tab = open_game()
+  tab.resize(width, height)
+  tab.click("Thickets")
+  wait(500ms)
+  (close, picker) = (tab.bounding_box("Close"), tab.bounding_box(css(".picker")))
+  expect is_level_with(close, picker) and is_level_with(picker, tab.bounding_box(css("canvas")))
+
+  tab.scroll_by(css(".picker .series"), 0.0, 2000.0)
+  wait(500ms)
+  deep_4 = tab.bounding_box(css(".picker .deep li:nth-child(4)"))
+  expect is_level_with(deep_4, tab.bounding_box(css(".picker .series")))
+  expect tab.bounding_box("Close") == close and not close.overlaps(deep_4)
+  tab.click("Close")
+  expect tab.count(css(".picker")) == 0
 }
