@@ -4,6 +4,7 @@ import ./chick { Chick, Steer, dropped_from, start, ticks_per_second }
 import ./kinds { Glimpse, Kind, Slate }
 import ./promises
 import ./route { Route }
+import ./sister { Sister }
 import ./thicket { Thicket }
 
 pub type Outcome = climbing | home | benighted
@@ -17,6 +18,8 @@ pub type Climb {
   // The clock starts with the chick's first stroke, so there's time to read the thicket first.
   pub readonly ticks: Int = 0,
   pub readonly falls: Int = 0,
+  // She's only here in a race.
+  pub readonly sister: Sister? = none,
   slate: Slate = Slate {},
   // The chick at each moment since it was last in the river. Only the proofs keep this.
   pub readonly trail: ProofOnly<List<Glimpse>> = proof_only([]),
@@ -30,8 +33,9 @@ pub type Climb {
   claim if @chick.place == :nest { @ticks < @thicket.dusk }
 
 // The climb opens with the chick dropping from the nest, to get away from the hawk.
-pub fn Climb.new(take thicket: Thicket) -> Climb {
-  Climb { chick: Chick { place: dropped_from(thicket.tangle.nest()), water: 0 }, thicket }
+pub fn Climb.new(take thicket: Thicket, is_race: Bool = false) -> Climb {
+  chick = Chick { place: dropped_from(thicket.tangle.nest()), water: 0 }
+  Climb { chick, thicket, sister: if is_race { Sister() } else { none } }
 }
 
 pub fn Climb.outcome(self) -> Outcome {
@@ -44,6 +48,9 @@ pub fn Climb.outcome(self) -> Outcome {
 
 pub fn Climb.is_under_way(self) -> Bool { @ticks > 0 and @outcome() == :climbing }
 
+// Whether nobody has any more climbing to do.
+pub fn Climb.is_at_rest(self) -> Bool { @outcome() != :climbing and @sister?.is_home() != false }
+
 pub fn Climb.kind(self) -> Kind {
   claim result == kinds.kind_of(@trail)
 
@@ -54,7 +61,8 @@ pub fn Climb.tick(edit self, steer: Steer) -> Happening? {
   // Nothing that the chick does, a fall included, breaks a branch or brings dusk on any faster.
   claim identical(@thicket, old @thicket)
   claim old @ticks <= @ticks <= old @ticks + 1
-  claim if old @outcome() != :climbing { identical(self, old self) }
+  claim if old @outcome() != :climbing { identical(self, Climb { ..old self, sister: @sister }) }
+  claim if old @is_at_rest() { identical(self, old self) }
 
   // Until dusk, the chick moves by `Chick.step`, so all of its promises hold in a climb.
   claim if @ticks < @thicket.dusk {
@@ -79,8 +87,11 @@ pub fn Climb.tick(edit self, steer: Steer) -> Happening? {
     == old @falls
       + if old @chick.grip() is not none and @chick.place is :air(_, _, _) { 1 } else { 0 }
 
+  // The sister goes by the same clock, but doesn't stop with it when the player gets home.
+  has_started = @ticks > 0 or (@chick.place is :river(_) and steer.direction != 0)
+  if has_started and edit @sister is some(sister) { sister.tick(@thicket) }
   if @outcome() != :climbing { return none }
-  if @ticks > 0 or (@chick.place is :river(_) and steer.direction != 0) { @ticks += 1 }
+  if has_started { @ticks += 1 }
   if @ticks == @thicket.dusk { return :dusk_fell }
   before = copy @chick
   @chick = before.step(@thicket.tangle, steer)
