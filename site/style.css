@@ -127,6 +127,7 @@ button svg { width: 1.3rem; height: 1.3rem }
 .verdict { display: grid; gap: 0.9rem; width: min(34rem, 100%); padding: 1.1rem 1.25rem 1.3rem }
 .verdict h2 { font-size: 1.8rem; font-weight: 900; color: var(--teal) }
 .verdict q { font-size: 1.15em; font-style: italic }
+.verdict .result { font-size: 1.15em; font-weight: 700; color: var(--teal) }
 .verdict dl { display: flex; justify-content: space-evenly; gap: 0.5rem; margin: 0 }
 .verdict dt { font-size: 0.8rem; color: inherit }
 .verdict dd { margin: 0; font-size: 1.2rem; font-weight: 700; white-space: nowrap }

@@ -78,6 +78,8 @@ pub view Watching() {
 }
 
 pub view Home() {
+  live sisters_ticks = game.attempt.thicket.route.ticks()
+
   <section class="slip verdict">
     <h2>
       if game.attempt.thicket.is_deep() {
@@ -92,11 +94,12 @@ pub view Home() {
       if game.best_here is some(best) {
         <div><dt>"Your best"</dt><dd>{words.duration(best)}</dd></div>
       }
-      <div>
-        <dt>"Your sister's"</dt><dd>{words.duration(game.attempt.thicket.route.ticks())}</dd>
-      </div>
+      <div><dt>"Your sister's"</dt><dd>{words.duration(@sisters_ticks)}</dd></div>
       <div><dt>"Falls"</dt><dd>"{game.attempt.falls}"</dd></div>
     </dl>
+    if game.attempt.sister is not none {
+      <p class="result">{words.race_result(game.attempt.ticks, @sisters_ticks)}</p>
+    }
     <div class="choices">
       <button class="primary" autofocus on.click={game.play(game.address.next())}>
         "Next thicket"

@@ -74,9 +74,17 @@ pub fn go_back_to_climb() {
 }
 
 fn begin(thicket: Address, mode: Mode) {
-  @stage = Stage(if thicket == @address { @attempt.thicket } else { thicket.grow() }, mode)
+  grown = if thicket == @address { @attempt.thicket } else { thicket.grow() }
+  @stage = Stage(grown, mode, has_saved_time: has_saved_time(thicket))
   @address = thicket
   change_scene()
+}
+
+fn has_saved_time(thicket: Address) -> Bool {
+  match thicket.series {
+    :riverbank => @bests.best_ticks.has(thicket.number)
+    :deep => @deep_bests.has_time(thicket.number)
+  }
 }
 
 fn change_scene() {
@@ -144,7 +152,7 @@ fn advance(seconds: F64) {
 }
 
 fn tick() {
-  if @attempt.outcome() != :climbing { return }
+  if @attempt.is_at_rest() { return }
   steering = @steer
   before = copy @attempt.chick
   happening = @stage.tick(steering)

@@ -1,5 +1,6 @@
 // What the parents have to say. They are never impressed.
 import ./climb { Climb, Happening }
+import ./words
 
 const on_a_fall: List<Text> = [
   "We heard that.",
@@ -43,11 +44,18 @@ pub fn remark(climb: Climb, happening: Happening) -> Text? {
 // What they say once the climb is over.
 pub fn verdict(climb: Climb) -> Text {
   if climb.outcome() == :benighted { return "We've given your spot to a stick." }
-  if climb.ticks <= climb.thicket.route.ticks() { return nth(on_a_fast_climb, climb.ticks) }
+  if keeps_up(climb) { return nth(on_a_fast_climb, climb.ticks) }
   if climb.falls > 2 { return "The river has asked us to speak to you." }
   if climb.falls > 0 { return "One swim is usually considered enough." }
   if climb.wetness() > 0.5 { return "You're dripping on the good sticks." }
   nth(on_a_clean_climb, climb.ticks)
+}
+
+// A dead heat counts, or they might say that the sister was faster on a card that says she wasn't.
+fn keeps_up(climb: Climb) -> Bool {
+  sisters = climb.thicket.route.ticks()
+  climb.ticks <= sisters
+    or (climb.sister is not none and words.tenths(climb.ticks) == words.tenths(sisters))
 }
 
 fn nth(lines: [Text], count: Int) -> Text { lines[count % lines.size] }

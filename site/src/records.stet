@@ -49,10 +49,15 @@ pub fn DeepRecords.note(edit self, thicket: Int, climb: Climb) {
   @best_ticks[key] = min(climb.ticks, @best_ticks.get(key) else climb.ticks)
 }
 
-// The first deep thicket, from `first` on, that hasn't been finished by any kind of climb.
+// Whether a deep thicket has been finished, by any kind of climb.
+pub fn DeepRecords.has_time(self, thicket: Int) -> Bool {
+  Kind.all.any(kind => @best_ticks.has((thicket, kind)))
+}
+
+// The first deep thicket, from `first` on, that hasn't been finished.
 pub fn DeepRecords.next_unclimbed(self, first: ThicketNumber) -> ThicketNumber {
   var number = first
-  while Kind.all.any(kind => @best_ticks.has((number, kind))) { number += 1 }
+  while @has_time(number) { number += 1 }
   number
 }
 

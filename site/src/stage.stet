@@ -17,10 +17,11 @@ pub type Stage {
 }
   claim if @kept is some(kept) { @mode == :watching and kept.is_under_way() }
 
-pub fn Stage.new(take thicket: Thicket, mode: Mode) -> Stage {
+// The sister stays away until the player has a time here, so that she doesn't give the way away.
+pub fn Stage.new(take thicket: Thicket, mode: Mode, has_saved_time: Bool = false) -> Stage {
   claim result.mode == mode and result.players_climb() is none
 
-  Stage { mode, shown: Climb(thicket) }
+  Stage { mode, shown: Climb(thicket, is_race: mode == :playing and has_saved_time) }
 }
 
 // The climb that the player would be sorry to lose: its clock has started, and it isn't over.
