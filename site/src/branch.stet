@@ -60,6 +60,25 @@ pub fn Branch.bent(self, along: Along, feet: Along, water: Water) -> Point {
   @teal(along).plus(@sag(along * along - beyond * beyond, water))
 }
 
+// Where a place on the branch is while the sister is on it too. The pink is a promise to the
+// player, so her weight bends only the wood beyond the player's feet.
+pub fn Branch.bent_by_both(
+  self,
+  along: Along,
+  feet: Along,
+  water: Water,
+  her_feet: Along,
+  her_water: Water,
+) -> Point {
+  claim if along <= feet { result == @pink(along, water) }
+  claim if her_feet <= feet { result == @bent(along, feet, water) }
+  claim if feet == 0 { result == @bent(along, her_feet, her_water) }
+
+  beyond = max(along - feet, 0)
+  beyond_both = max(along - max(feet, her_feet), 0)
+  @bent(along, feet, water).plus(@sag(beyond * beyond - beyond_both * beyond_both, her_water))
+}
+
 // The furthest place that bears a chick this wet. The solid pink stops here.
 pub fn Branch.limit(self, water: Water) -> Along {
   claim (result == whole) == (water <= @wood.bears)

@@ -25,6 +25,11 @@ test "the wood beyond the chick tilts, and stops short of its pink" {
   expect cane.bent(whole, 5000, sodden) == Point { x: 2405, y: 190 }
 }
 
+test "a sodden sister at the tip bends the outer half, and a dry player's half stays on its pink" {
+  expect cane.bent_by_both(5000, 5000, 0, whole, sodden) == Point { x: 1010, y: 780 }
+  expect cane.bent_by_both(whole, 5000, 0, whole, sodden) == Point { x: 2165, y: 670 }
+}
+
 test "a twig bears a wet chick only part of the way" {
   twig = Branch { ..cane, wood: :twig }
   expect [sodden, 1160, 501, 500].map(water => twig.limit(water)) == [3055, 5000, 9984, whole]

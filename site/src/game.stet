@@ -155,7 +155,10 @@ fn tick() {
   if @attempt.is_at_rest() { return }
   steering = @steer
   before = copy @attempt.chick
+  sister_before = copy @attempt.sister
   happening = @stage.tick(steering)
+  @picture.follow_sister(@attempt, sister_before)
+  if before.place == :nest { return }
   if happening == :arrived and @stage.mode == :playing { save_time(@address, @stage) }
   @picture.follow(@attempt, before, steering, happening)
   if @mode != :title { sound.follow(@attempt, before, steering, happening) }

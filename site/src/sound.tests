@@ -1,5 +1,7 @@
 import test_tabs { BrowserTab, wait }
-import ./playing { drop_in, drop_into, hold }
+import ./chick { ticks_per_second }
+import ./playing { drop_in, drop_into, hold, open_game }
+import ./riverbank
 
 test "muting is remembered" with test_tabs {
   set_time_limit(120s)
@@ -39,4 +41,17 @@ test "no sound starts while the game is muted, and they come back with Unmute"
   fall_off_twig_and_climb_out(tab)
   expect Audio.heard.filter(it => it is not :drip | :claw)
     == [:splash, :twang, :twang, :peep, :wail, :splash, :twang]
+}
+
+test "the sister climbs the whole thicket without a sound" with test_tabs, Audio = Listener {} {
+  set_time_limit(120s)
+  tab = open_game()
+  tab.resize(390, 700, pixel_ratio: 0.25)
+  tab.store(:local, "records", `{"best_ticks":[[3,9000]]}`)
+  tab.click("Thickets")
+  tab.click("3. A Second Bath 75.0 s")
+  wait(3s)
+  hold(tab, "left", 100ms)
+  wait(1s * riverbank.grow(3).route.ticks() / ticks_per_second + 1s)
+  expect Audio.heard == [:splash]
 }

@@ -1,7 +1,8 @@
 // How the chick carries itself. This only follows the rules, and never feeds back into them.
-import ../branch { whole }
+import ../branch { Branch, Water, whole }
 import ../chick { Chick, Steer }
-import ../tangle { Tangle }
+import ../point { Point }
+import ../tangle { Grip, Tangle }
 import ./spot { Spot }
 
 // The rules make a crossing in one tick. The print takes this many seconds to swing the chick over
@@ -22,7 +23,8 @@ pub type Motion {
 
 pub fn Motion.new() -> Motion { Motion {} }
 
-// Follows one tick, which lasted `seconds` and turned `before` into `chick`.
+// Follows one tick, which lasted `seconds` and turned `before` into `chick`. The sister passes the
+// `player` too, who may be bending her branch.
 pub fn Motion.follow(
   edit self,
   tangle: Tangle,
@@ -30,6 +32,7 @@ pub fn Motion.follow(
   chick: Chick,
   steer: Steer,
   seconds: F64,
+  player: Chick? = none,
 ) {
   @steer = steer
   if steer.direction != 0 { @facing = F64(steer.direction) }
@@ -42,7 +45,7 @@ pub fn Motion.follow(
     @stride += moved.length() / 74.0
   }
 
-  @tilt += (@facing * slope(tangle, chick) * 0.85 - @tilt) * 14.0 * seconds
+  @tilt += (@facing * slope(tangle, chick, player) * 0.85 - @tilt) * 14.0 * seconds
 }
 
 // This goes by frames and not by ticks, so that a branch still comes to rest once the climb is
@@ -57,10 +60,20 @@ pub fn Motion.feet(self, tangle: Tangle, chick: Chick) -> Spot {
 }
 
 // The angle of the wood under the chick, as it runs from left to right.
-fn slope(tangle: Tangle, chick: Chick) -> F64 {
+fn slope(tangle: Tangle, chick: Chick, player: Chick?) -> F64 {
   grip = chick.grip() else return 0.0
   branch = tangle.branches[grip.branch]
-  inner = branch.pink(max(grip.along - 300, 0), chick.water)
-  outer = branch.pink(min(grip.along + 300, whole), chick.water)
+  inner = underfoot(branch, Grip { ..grip, along: max(grip.along - 300, 0) }, chick.water, player)
+  outer =
+    underfoot(branch, Grip { ..grip, along: min(grip.along + 300, whole) }, chick.water, player)
   (Spot.from_point(outer.minus(inner)) * F64(branch.heading())).angle()
+}
+
+// Where the wood would be under a chick this wet at `grip`.
+fn underfoot(branch: Branch, grip: Grip, water: Water, player: Chick?) -> Point {
+  if player is some(other) and other.grip() is some(feet) and feet.branch == grip.branch {
+    return branch.bent_by_both(grip.along, feet.along, other.water, grip.along, water)
+  }
+
+  branch.pink(grip.along, water)
 }

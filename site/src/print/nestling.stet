@@ -2,20 +2,27 @@
 import browser
 import math { pi, tau }
 import ../branch { sodden }
-import ../chick { Chick }
-import ./motion { Motion }
-import ./press { Press }
+import ./brood { Bird }
+import ./press { Ink, Press }
 import ./shapes { add_leaf, box, circle, enlarged, line, tapered }
 import ./spot { Spot }
 
 const belly = Spot(-5.0, -27.0)
 const shoulder = Spot(3.0, -29.0)
 const head_and_neck = "M-16 20Q-7 14 -9 4A10.5 10.5 0 1 1 9 -5Q19 -3 20 5L7 7Q3 12 -3 25Z"
+const bow = "M0 0C-8 -24 -28 -22 -25 -7C-23 8 -10 6 0 0C8 -24 28 -22 25 -7C23 8 10 6 0 0Z"
 
 // This points down at the origin, and is measured in the window's pixels.
 const arrow = "M0 -4L-15 -23H-7V-36H7V-23H15Z"
 
-pub fn draw(press: Press, at: Spot, chick: Chick, motion: Motion, time: F64) {
+// A sodden chick's down is all dark, and only a swimmer's head shows, so the heads differ most.
+pub table Plumage | head: Ink | crest: Ink | down: Ink {
+  player          | :both     | :pink      | :pink_half
+  sister          | :teal     | :teal      | :teal_half
+}
+
+pub fn draw(press: Press, at: Spot, bird: Bird, plumage: Plumage, time: F64) {
+  Bird { chick, motion } = bird
   wetness = F64(chick.water) / F64(sodden)
   is_alarmed = chick.is_teetering() or chick.place is :air(_, _, _)
   is_shaking = motion.steer == :shake and chick.grip() is not none
@@ -39,8 +46,9 @@ pub fn draw(press: Press, at: Spot, chick: Chick, motion: Motion, time: F64) {
   press.placed(at + Spot(0.0, sunk), motion.facing, tilt, () => {
     draw_wing(press, shoulder + lurch, far_hand)
     draw_legs(press, belly + lurch, motion.stride)
-    draw_head(press, Spot(18.0, -54.0 + 5.0 * wetness) - lurch * 0.6, wetness, is_alarmed, time)
-    draw_body(press, belly + lurch, wetness)
+    head = Spot(18.0, -54.0 + 5.0 * wetness) - lurch * 0.6
+    draw_head(press, head, plumage, wetness, is_alarmed, time)
+    draw_body(press, belly + lurch, plumage, wetness)
     draw_wing(press, shoulder + lurch, near_hand)
   })
 }
@@ -69,12 +77,12 @@ fn hauling(stride: F64) -> Spot {
 fn flailing(angle: F64) -> Spot { shoulder + Spot(-4.0, -8.0) + Spot.polar(angle, 29.0) }
 
 // The chick is its own gauge, since its down is dark up to the level of the water in it.
-fn draw_body(press: Press, center: Spot, wetness: F64) {
+fn draw_body(press: Press, center: Spot, plumage: Plumage, wetness: F64) {
   down = line(List.filled_by(36, index => center + tuft(index, wetness)))
   down.close_path()
   press.stroke(:paper, 4.0, down)
   press.fill(:paper, down)
-  press.fill(:pink_half, down)
+  press.fill(plumage.down, down)
   press.pen.save()
   press.pen.clip(down)
   press.fill(:both, box(center + Spot(-30.0, 21.0 - 37.0 * wetness), center + Spot(30.0, 30.0)))
@@ -90,7 +98,7 @@ fn tuft(index: Int, wetness: F64) -> Spot {
   skin + out * (5.0 * (1.0 - wetness)) + Spot(-2.0, 4.0 + 4.0 * out.y) * wetness
 }
 
-fn draw_head(press: Press, at: Spot, wetness: F64, is_alarmed: Bool, time: F64) {
+fn draw_head(press: Press, at: Spot, plumage: Plumage, wetness: F64, is_alarmed: Bool, time: F64) {
   press.placed(at, 1.0, 0.0, () => {
     crest = Path2D()
     droop = if is_alarmed { 0.0 } else { wetness }
@@ -99,14 +107,29 @@ fn draw_head(press: Press, at: Spot, wetness: F64, is_alarmed: Bool, time: F64) 
       add_leaf(crest, Spot(-2.0, -7.0), angle, 23.0 - 1.5 * F64(quill), 0.2)
     }
 
-    press.fill_outlined(:pink, crest)
-    press.fill_outlined(:both, Path2D(head_and_neck))
+    press.fill_outlined(plumage.crest, crest)
+    press.fill_outlined(plumage.head, Path2D(head_and_neck))
+    if plumage == :sister {
+      press.stroke(:both, 2.0, Path2D(head_and_neck))
+      draw_bow(press)
+    }
+
     if time.floor_mod(3.7) < 0.12 and not is_alarmed {
       press.stroke(:paper, 1.6, Path2D("M-3 -1q4 3 9 0"))
     } else {
       press.fill(:paper, circle(Spot(1.5, -1.5), if is_alarmed { 7.2 } else { 5.6 }))
       press.fill(:both, circle(Spot(3.0, -2.2), if is_alarmed { 1.7 } else { 2.8 }))
     }
+  })
+}
+
+// It's taller than a crest, so it shows even when she's right behind the player.
+fn draw_bow(press: Press) {
+  press.placed(Spot(-1.0, -17.0), 1.0, -0.2, () => {
+    press.stroke(:paper, 6.0, Path2D(bow))
+    press.fill(:teal, Path2D(bow))
+    press.stroke(:both, 2.0, Path2D(bow))
+    press.fill(:both, circle(Spot {}, 3.5))
   })
 }
 

@@ -1,8 +1,7 @@
 // Prints the rain-filled leaves, each on a stalk that arches over its branch.
 import browser
-import ../branch { Along }
-import ../chick { Chick }
 import ../tangle { Tangle }
+import ./brood { Brood }
 import ./press { Press }
 import ./spot { Spot }
 
@@ -11,13 +10,18 @@ const rain = "M-36 -5C-22 -24 24 -26 44 -11Q8 12 -36 -5Z"
 const veins = "M-34 0Q6 20 42 -7M-16 7l-3 -7M0 8l0 -8M16 6l3 -8M-14 7l6 8M4 8l8 6"
 const glint = "M-18 -12q10 -5 20 -4"
 
-pub fn draw_all(press: Press, tangle: Tangle, chick: Chick, time: F64) {
+pub fn draw_all(press: Press, tangle: Tangle, brood: Brood, time: F64) {
+  grips = brood.birds().filter_map(bird => bird.chick.grip())
   for index, branch in tangle.branches {
     leaf = branch.leaf else continue
-    feet: Along = if chick.grip() is some(grip) and grip.branch == index { grip.along } else { 0 }
-    under = Spot.from_point(branch.bent(leaf, feet, chick.water))
-    root = Spot.from_point(branch.bent(max(leaf - 800, 0), feet, chick.water))
-    nearness = max(1.0 - F64((feet - leaf).abs()) / 900.0, 0.0)
+    under = brood.wood_at(tangle, index, leaf)
+    root = brood.wood_at(tangle, index, max(leaf - 800, 0))
+    var nearness = 0.0
+    for grip in grips {
+      if grip.branch != index { continue }
+      nearness = max(1.0 - F64((grip.along - leaf).abs()) / 900.0, nearness)
+    }
+
     tilt = min(nearness * 1.4, 0.8) + 0.05 * (time * 1.7 + F64(index)).sin()
     draw(press, root, under, F64(branch.heading()), tilt)
   }

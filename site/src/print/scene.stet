@@ -2,8 +2,10 @@
 import browser
 import ../chick { Chick, Steer, ticks_per_second }
 import ../climb { Climb, Happening }
+import ../sister { Sister }
 import ../tangle { Tangle }
 import ../thicket { Thicket }
+import ./brood { Bird, Brood }
 import ./camera { Camera, Clearing }
 import ./family
 import ./greenery { Greenery }
@@ -19,12 +21,15 @@ import ./wood
 // The chick sheds a visible drop each time that it has lost this much water.
 const water_per_drop = 16
 
+const tick_time = 1.0 / F64(ticks_per_second)
+
 pub type Framing = chick | beside_title | whole_thicket | nest
 
 pub type Scene {
   camera: Camera? = none,
   is_map: Bool = false,
   motion: Motion = Motion(),
+  sisters_motion: Motion = Motion(),
   spray: Spray = Spray(),
   time: F64 = 0.0,
 }
@@ -38,14 +43,47 @@ pub fn Scene.has_hawk_come(self) -> Bool { @time > family.hawk_strikes - 0.45 }
 pub fn Scene.follow(edit self, climb: Climb, before: Chick, steer: Steer, happening: Happening?) {
   tangle = climb.thicket.tangle
   chick = climb.chick
-  @motion.follow(tangle, before, chick, steer, 1.0 / F64(ticks_per_second))
+  @motion.follow(tangle, before, chick, steer, tick_time)
   feet = @motion.feet(tangle, chick)
-  back = feet + Spot(0.0, -30.0)
   if happening == :splashed { @spray.fling(feet, 36, 620.0) }
-  if happening == :doused { @spray.fling(back, 14, 380.0) }
-  if chick.is_under_leaf(tangle) and climb.ticks % 2 == 0 { @spray.drip(rain_leaf.lip_over(feet)) }
+  @shed_water(tangle, before, chick, steer, feet, climb.ticks)
+}
+
+// Keeps up with the sister in that same tick, which began with her as `before`.
+pub fn Scene.follow_sister(edit self, climb: Climb, before: Sister?) {
+  (some(earlier), some(sister)) = (before, climb.sister) else return
+  if sister == earlier { return }
+  tangle = climb.thicket.tangle
+  steer = climb.thicket.route.steer_at(earlier.ticks)
+  @sisters_motion.follow(tangle, earlier.chick, sister.chick, steer, tick_time, player: climb.chick)
+  feet = @brood(climb).sisters_feet(tangle) else return
+  @shed_water(tangle, earlier.chick, sister.chick, steer, feet, sister.ticks)
+}
+
+fn Scene.shed_water(
+  edit self,
+  tangle: Tangle,
+  before: Chick,
+  chick: Chick,
+  steer: Steer,
+  feet: Spot,
+  ticks: Int,
+) {
+  back = feet + Spot(0.0, -30.0)
+  if chick.is_under_leaf(tangle) {
+    if not before.is_under_leaf(tangle) { @spray.fling(back, 14, 380.0) }
+    if ticks % 2 == 0 { @spray.drip(rain_leaf.lip_over(feet)) }
+  }
+
   if chick.water / water_per_drop < before.water / water_per_drop {
     if steer == :shake { @spray.fling(back, 2, 480.0) } else { @spray.drip(feet) }
+  }
+}
+
+fn Scene.brood(self, climb: Climb) -> Brood {
+  Brood {
+    player: Bird { chick: climb.chick, motion: @motion },
+    sister: climb.sister.map(sister => Bird { chick: sister.chick, motion: @sisters_motion }),
   }
 }
 
@@ -61,6 +99,7 @@ pub fn Scene.advance(
   @time += seconds
   @is_map = framing == :whole_thicket
   @motion.advance(seconds)
+  @sisters_motion.advance(seconds)
   @spray.advance(seconds)
   feet = @motion.feet(climb.thicket.tangle, climb.chick)
   nest = Spot.from_point(climb.thicket.tangle.nest())
@@ -81,8 +120,16 @@ pub fn Scene.draw(self, edit press: Press, climb: Climb, backdrop: Greenery, scr
   press.load_sheet(camera, screen, min(window.device_pixel_ratio, 2.0))
   backdrop.draw(press)
   scenery.draw_sky(press, climb.lateness())
-  @draw_branches(press, climb.thicket, climb.chick)
-  @draw_birds(press, climb.thicket.tangle, climb.chick)
+  brood = @brood(climb)
+  @draw_branches(press, climb.thicket.tangle, brood)
+
+  // The marks are the player's, so the sister mustn't hide them.
+  @draw_sister(press, climb.thicket.tangle, brood)
+  if not @is_map {
+    wood.draw_marks(press, climb.thicket, climb.chick.water, none, Path2D())
+  }
+
+  @draw_birds(press, climb.thicket.tangle, brood)
   scenery.draw_river(press, @time)
   @spray.draw(press)
   if @is_map {
@@ -90,23 +137,24 @@ pub fn Scene.draw(self, edit press: Press, climb: Climb, backdrop: Greenery, scr
   }
 }
 
-fn Scene.draw_branches(self, press: Press, thicket: Thicket, chick: Chick) {
-  tangle = thicket.tangle
+fn Scene.draw_branches(self, press: Press, tangle: Tangle, brood: Brood) {
   wood.draw_teal(press, tangle)
-  wood.draw_pink(press, tangle, chick.water)
-  if @motion.let_go is some(earlier) {
-    wood.draw_twang(press, tangle, earlier, @motion.since_let_go)
-  }
-
-  rain_leaf.draw_all(press, tangle, chick, @time)
-  wood.draw_bent(press, tangle, chick, @motion.settled())
-  if not @is_map { wood.draw_marks(press, thicket, chick.water, none, Path2D()) }
+  wood.draw_pink(press, tangle, brood.player.chick.water)
+  wood.draw_twangs(press, tangle, brood)
+  rain_leaf.draw_all(press, tangle, brood, @time)
+  wood.draw_bent(press, tangle, brood)
 }
 
-fn Scene.draw_birds(self, press: Press, tangle: Tangle, chick: Chick) {
-  feet = @motion.feet(tangle, chick)
+// She's a second ahead, so that the two chicks don't bob and blink as one.
+fn Scene.draw_sister(self, press: Press, tangle: Tangle, brood: Brood) {
+  (some(sister), some(feet)) = (brood.sister, brood.sisters_feet(tangle)) else return
+  nestling.draw(press, feet, sister, :sister, @time + 1.0)
+}
+
+fn Scene.draw_birds(self, press: Press, tangle: Tangle, brood: Brood) {
+  feet = brood.players_feet(tangle)
   family.draw_parents(press, tangle, feet, @time)
-  nestling.draw(press, feet, chick, @motion, @time)
+  nestling.draw(press, feet, brood.player, :player, @time)
   family.draw_nest(press, tangle)
   family.draw_hawk(press, tangle, @time)
 }

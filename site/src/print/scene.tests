@@ -6,8 +6,10 @@ import ../address { Address, Series }
 import ../branch { whole }
 import ../playing { open_game }
 import ../point { Point, pixel }
-import ../records { Records }
+import ../records { DeepRecords, Records }
 import ../riverbank { ThicketNumber }
+import ../route { Move, Route }
+import ../scout
 import ./inks { Seen, ink_in_window }
 
 with test_tabs
@@ -31,17 +33,32 @@ pub fn Viewer.new(
   width: Int,
   height: Int,
   series: Series = :riverbank,
+  is_race: Bool = false,
 ) -> Viewer {
   address = Address { series, number }
   var records = Records {}
   for earlier in 1..number { records.note(earlier, 9000) }
   tab = open_game()
   tab.resize(width, height, pixel_ratio: coarse)
+  if is_race and series == :riverbank { records.note(number, 1704) }
+  if is_race and series == :deep {
+    wet_best = DeepRecords { best_ticks: Map.of([number], it => ((it, :wet), 9000)) }
+    tab.store(:local, "deep_records", json.encode(wet_best))
+  }
+
   tab.store(:local, "records", json.encode(records))
   wait(500ms)
   tab.click("Thickets")
   tab.click(css(".picker li span", text: address.title()))
-  Viewer { tab, screen: Spot(F64(width), F64(height)), climb: Climb(address.grow()) }
+  climb = Climb(address.grow(), is_race: is_race)
+  Viewer { tab, screen: Spot(F64(width), F64(height)), climb }
+}
+
+fn tick(edit climb: Climb, edit scene: Scene, steer: Steer) {
+  (before, sister_before) = (copy climb.chick, copy climb.sister)
+  happening = climb.tick(steer)
+  scene.follow_sister(climb, sister_before)
+  scene.follow(climb, before, steer, happening)
 }
 
 // Lets a tenth of a second pass. With no `steer`, the chick follows the thicket's route.
@@ -54,10 +71,7 @@ pub fn Viewer.pass_frame(edit self, steer: Steer?, pixel_ratio: F64 = coarse) {
   wait(100ms)
   ticks = if @scene.has_hawk_come() { ticks_per_second / 10 } else { 0 }
   for _ in 0..ticks {
-    before = copy @climb.chick
-    steering = steer else @climb.guided_steer()
-    happening = @climb.tick(steering)
-    @scene.follow(@climb, before, steering, happening)
+    tick(edit @climb, edit @scene, steer else @climb.guided_steer())
   }
 
   // These windows are tall enough that the bars don't move the camera.
@@ -228,4 +242,115 @@ test "on each branch of the way up, the inks, the rings and the chick are where 
   }
 
   expect visited.size >= 6
+}
+
+pub fn Viewer.sister(self) -> Chick { (@climb.sister else panic("this isn't a race")).chick }
+
+pub fn Viewer.sisters_feet(self) -> Spot {
+  @scene.brood(@climb).sisters_feet(@climb.thicket.tangle) else panic("this isn't a race")
+}
+
+// Reads a part of the sister, which is given as if she faced right with her feet at the origin.
+fn Viewer.ink_on_sister(self, feet: Spot, part: Spot) -> Seen {
+  motion = @scene.sisters_motion
+  tilted = Spot.polar(part.angle() + motion.tilt, part.length())
+  @ink_at(feet + Spot(tilted.x * motion.facing, tilted.y))
+}
+
+// Looks for both loops of her bow, and its knot.
+pub fn Viewer.has_sister_at(self, feet: Spot) -> Bool {
+  droop = Spot(0.0, 5.0 * F64(@sister().water) / 2000.0)
+  [Spot(0.0, -74.0), Spot(17.0, -71.0), Spot(31.0, -81.0)].map(
+    part => @ink_on_sister(feet, part + droop)
+  ) == [:teal, :dark, :teal]
+}
+
+// Reads across the first cane in two places beyond `chick`, who's on it. Only the middle is dark.
+fn Viewer.is_first_cane_bent_by(self, chick: Chick) -> Bool {
+  grip = chick.grip() else return false
+  grip.branch == 1 and [8000, 9000].all(along => {
+    bent = Spot.from_point(@climb.thicket.tangle.branches[1].bent(along, grip.along, chick.water))
+    [-9.0, 0.0, 9.0].map(y => @ink_at(bent + Spot(0.0, y)) == :dark) == [false, true, false]
+  })
+}
+
+test "she stands on the root at 1.5 s, and at 5.5 s bends the first cane as a showing does" {
+  set_time_limit(120s)
+  var race = Viewer(1, 1280, 800, is_race: true)
+  tangle = copy race.climb.thicket.tangle
+  race.hold(:stay, 30)
+  race.hold(:left, 1)
+  race.hold(:stay, 14)
+  expect race.sister().grip()?.branch == 0
+  expect race.has_sister_at(Spot.from_point(race.sister().feet(tangle)))
+  race.hold(:stay, 40)
+  expect race.climb.ticks == 660
+  expect race.has_sister_at(Spot.from_point(race.sister().feet(tangle)))
+  race.expect_rings()
+  expect race.is_first_cane_bent_by(race.sister())
+  race.tab.close()
+
+  var showing = Viewer(1, 1280, 800)
+  showing.tab.click("Map")
+  showing.tab.click("Show me a way")
+  while showing.climb.ticks < 660 - 18 { showing.pass_frame(none) }
+  showing.pass_frame(none, pixel_ratio: 1.0)
+  expect showing.is_first_cane_bent_by(race.sister())
+}
+
+test "her down is dark up to the level of the water in it" {
+  set_time_limit(120s)
+  var race = Viewer(1, 1280, 1400, is_race: true)
+  race.hold(:stay, 30)
+  race.hold(:left, 1)
+  for (frames, is_wet) in [(14, true), (86, false)] {
+    race.hold(:stay, frames)
+    flank = [-16.0, -13.0, -10.0].map(x => race.ink_on_sister(race.sisters_feet(), Spot(x, -28.0)))
+    expect flank.all(ink => (ink == :dark) == is_wet)
+  }
+}
+
+// Checks that each chick that has finished its swing is on the wood, and the player's on its pink.
+fn expect_feet_on_wood(brood: Brood, tangle: Tangle) {
+  (some(sister), some(feet)) = (brood.sister, brood.sisters_feet(tangle)) else panic("no sister")
+  if sister.chick.grip() is some(grip) and sister.motion.settled() == 1.0 {
+    expect (feet - brood.wood_at(tangle, grip.branch, grip.along)).length() < 0.01
+  }
+
+  Bird { chick, motion } = brood.player
+  if chick.grip() is some(grip) and motion.settled() == 1.0 {
+    for along in [grip.along / 2, grip.along] {
+      pink = Spot.from_point(tangle.branches[grip.branch].pink(along, chick.water))
+      expect (pink - brood.wood_at(tangle, grip.branch, along)).length() < 0.01
+    }
+  }
+}
+
+test "however near behind or ahead the player is, both stand on the wood, and she moves smoothly" {
+  set_time_limit(120s)
+  thicket = each(Address.on_riverbank(1), Address.on_riverbank(3), Address.deep(1)).grow()
+  tangle = thicket.tangle
+  (hesitation, delay) = each((0, 0), (0, 100), (30, 0), (30, 40), (30, 150))
+  var moves = (scout.find_route(tangle, hesitation) else panic("no route")).moves
+  moves.insert(1, Move { steer: :stay, ticks: delay })
+  route = Route { moves }
+  var race = Climb(thicket, is_race: true), scene = Scene(), shared_ticks = 0
+  while not race.is_at_rest() {
+    before = copy scene.brood(race)
+    tick(edit race, edit scene, route.steer_at(race.ticks))
+    scene.motion.advance(tick_time)
+    scene.sisters_motion.advance(tick_time)
+    brood = scene.brood(race)
+    expect_feet_on_wood(brood, tangle)
+    if race.chick.grip() is some(grip) and race.sister?.chick.grip()?.branch == grip.branch {
+      shared_ticks += 1
+    }
+
+    // A soaking drops a cane all at once, as it does under a chick that's alone.
+    if [0, 1].any(it => brood.birds()[it].chick.water > before.birds()[it].chick.water) { continue }
+    feet = [before, brood].filter_map(it => it.sisters_feet(tangle))
+    expect (feet[1] - feet[0]).length() < 20.0
+  }
+
+  expect shared_ticks > 100
 }

@@ -2,9 +2,9 @@
 import browser
 import math { pi }
 import ../branch { Along, Branch, Water, Wood, whole }
-import ../chick { Chick }
 import ../tangle { Tangle }
 import ../thicket { Thicket }
+import ./brood { Brood }
 import ./press { Ink, Press }
 import ./shapes { add_leaf, circle, enlarged, line, tapered }
 import ./spot { Spot, scatter }
@@ -44,23 +44,28 @@ pub fn draw_pink(press: Press, tangle: Tangle, water: Water) {
   }
 }
 
-// The branch under the chick takes both inks. `share` is how much of the weight it has taken.
-pub fn draw_bent(press: Press, tangle: Tangle, chick: Chick, share: F64) {
-  draw_loaded(press, :both, tangle, chick, share)
+// A branch with a chick on it takes both inks.
+pub fn draw_bent(press: Press, tangle: Tangle, brood: Brood) {
+  for index, branch in tangle.branches {
+    if not brood.is_on(index) { continue }
+    draw_limb(press, :both, branch, whole, along => brood.wood_at(tangle, index, along))
+  }
 }
 
-// The branch that `chick` was on springs back, `seconds` after it let go.
-pub fn draw_twang(press: Press, tangle: Tangle, chick: Chick, seconds: F64) {
-  if seconds > 0.9 { return }
-  draw_loaded(press, :teal_half, tangle, chick, (-6.0 * seconds).exp() * (22.0 * seconds).cos())
-}
-
-fn draw_loaded(press: Press, ink: Ink, tangle: Tangle, chick: Chick, share: F64) {
-  grip = chick.grip() else return
-  branch = tangle.branches[grip.branch]
-  draw_limb(press, ink, branch, whole, along => {
-    teal(branch, along).toward(Spot.from_point(branch.bent(along, grip.along, chick.water)), share)
-  })
+// A branch that a chick has just let go of springs back, unless the other is holding it down.
+pub fn draw_twangs(press: Press, tangle: Tangle, brood: Brood) {
+  for bird in brood.birds() {
+    earlier = bird.motion.let_go else continue
+    grip = earlier.grip() else continue
+    seconds = bird.motion.since_let_go
+    if seconds > 0.9 or brood.is_on(grip.branch) { continue }
+    branch = tangle.branches[grip.branch]
+    share = (-6.0 * seconds).exp() * (22.0 * seconds).cos()
+    draw_limb(press, :teal_half, branch, whole, along => {
+      bent = Spot.from_point(branch.bent(along, grip.along, earlier.water))
+      teal(branch, along).toward(bent, share)
+    })
+  }
 }
 
 // A ring is the mark that a printer uses to line up two inks. A mark is `across` of the print's
