@@ -163,6 +163,8 @@ button svg { width: 1.3rem; height: 1.3rem }
   .top-bar h1, .gauges, .bottom-bar { font-size: 0.85rem }
   .verdict { gap: 0.5rem; padding: 0.6rem 0.6rem 0.9rem }
   .verdict h2 { font-size: 1.3rem }
+  .verdict:has(.result) :is(q, .result) { font-size: 1em }
+  .verdict:has(.result) button { padding: 0 0.6rem }
   .verdict dd, button { font-size: 0.9rem }
   .ways button { padding: 0 0.4rem }
 }
@@ -185,6 +187,8 @@ button svg { width: 1.3rem; height: 1.3rem }
 /* In a shorter one, there's no room for the family above a closing card, so they go on its left. */
 @media (max-height: 480px) and (min-width: 480px) {
   .verdict { justify-self: end; gap: 0.35rem; width: 20rem; line-height: 1.25 }
+  .verdict:has(.result) { gap: 0.2rem }
+  .verdict .result { margin-bottom: 0.2rem }
   .verdict button { padding: 0 0.7rem }
 }
 

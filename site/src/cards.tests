@@ -1,10 +1,13 @@
 // Checks that a closing card and the family that it speaks for are both in sight.
 import random
 import test_tabs { css, wait }
+import ./address { Series }
 import ./chick { Steer }
 import ./pilot { Pilot }
+import ./point { Point }
 import ./print/scene { Viewer }
 import ./print/spot { Spot }
+import ./route { Move, Route }
 
 with test_tabs
 
@@ -35,7 +38,7 @@ fn expect_card_in_sight(viewer: Viewer, width: Int, height: Int) {
   (card, bar) = (tab.bounding_box(css(".verdict")), tab.bounding_box(css("header")))
   expect card.x >= 0.0 and card.x + card.width <= F64(width)
   expect card.y >= bar.y + bar.height and card.y + card.height <= F64(height)
-  parts = tab.bounding_boxes(css(".verdict :is(h2, q, dt, dd, button)"))
+  parts = tab.bounding_boxes(css(".verdict :is(h2, q, dt, dd, p, button)"))
   for index, part in parts {
     expect part.x >= card.x and part.x + part.width <= card.x + card.width
     expect part.y >= card.y and part.y + part.height <= card.y + card.height
@@ -138,5 +141,37 @@ test "on a small phone either way up, a deep closing card and the family are bot
   expect viewer.tab.is_visible("Home by the mixed way")
   for (width, height) in [(568, 320), (320, 568)] {
     expect_ending_in_sight(edit viewer, width, height)
+  }
+}
+
+// The sister sits 31 pixels toward the parents, and the player as far the other way.
+fn expect_both_chicks_in_sight(viewer: Viewer) {
+  tangle = viewer.climb.thicket.tangle
+  seat = Point.from_pixels(31 * tangle.branches[tangle.nest_branch()].heading(), 0)
+  expect viewer.has_sister_at(Spot.from_point(tangle.nest().plus(seat)))
+  viewer.expect_chick_at(tangle.nest().minus(seat))
+  nest = Spot.from_point(tangle.nest())
+  expect viewer.is_uncovered(
+    [Spot(-85.0, -100.0), Spot(85.0, 20.0)].map(it => viewer.in_window(nest + it))
+  )
+}
+
+// The second is mirrored and gets the longest verdict, and the third has the longest heading too.
+test "after a race, the card, both chicks and both parents are in sight on a small phone" {
+  set_time_limit(300s)
+  (series, number, delay) =
+    each((Series.riverbank, 1, 1800), (Series.riverbank, 2, 1802), (Series.deep, 1, 1800))
+  var viewer = Viewer(number, 390, 700, series: series, is_race: true)
+  waiting: List<Move> = [
+    Move { steer: :left, ticks: 1 },
+    Move { steer: :right, ticks: 1 },
+    Move { steer: :stay, ticks: delay - 2 },
+  ]
+  viewer.follow(Route { moves: waiting + viewer.climb.thicket.route.moves })
+  expect viewer.tab.is_visible("Your sister won by 15.0 s.")
+  expect number == 1 and series == :riverbank or viewer.tab.has_text(css("q"), "she was an egg")
+  for (width, height) in [(568, 320), (320, 568), (568, 481), (641, 561)] {
+    expect_ending_in_sight(edit viewer, width, height)
+    expect_both_chicks_in_sight(viewer)
   }
 }

@@ -5,6 +5,14 @@ import ../tangle { Tangle }
 import ./motion { Motion }
 import ./spot { Spot }
 
+// In a race, each chick sits this far from the middle of the nest.
+const seat = 31.0
+
+// Both start in the very middle of the river, so the sister is printed this far to the left. She
+// makes it up over this many strokes, which is fewer than it takes to reach any root.
+const berth = 62.0
+const berth_strokes = 75.0
+
 pub data Bird { chick: Chick, motion: Motion }
 
 pub data Brood { player: Bird, sister: Bird? }
@@ -56,13 +64,24 @@ fn loaded(branch: Branch, along: Along, players: Load?, sisters: Load?) -> Spot 
 }
 
 pub fn Brood.players_feet(self, tangle: Tangle) -> Spot {
-  @player.motion.feet(tangle, @player.chick)
+  feet = @player.motion.feet(tangle, @player.chick)
+  if @sister is none { feet } else { feet - @player.shift_in_nest(tangle) }
+}
+
+// The sister takes the parents' side of the nest, and the player the other.
+fn Bird.shift_in_nest(self, tangle: Tangle) -> Spot {
+  if @chick.place != :nest { return Spot {} }
+  Spot(F64(tangle.branches[tangle.nest_branch()].heading()) * seat * @motion.settled(), 0.0)
 }
 
 // On a branch that the player is bending too, she rides up or down with the wood.
 pub fn Brood.sisters_feet(self, tangle: Tangle) -> Spot? {
   sister = try @sister
-  var feet = sister.motion.feet(tangle, sister.chick)
+  var feet = sister.motion.feet(tangle, sister.chick) + sister.shift_in_nest(tangle)
+  if sister.chick.place is :river(strokes) {
+    feet.x -= berth * max(1.0 - F64(strokes.abs()) / berth_strokes, 0.0)
+  }
+
   for index, branch in tangle.branches {
     hers = sister.load_on(index) else continue
     own = @player.load_on(index) else continue

@@ -12,6 +12,8 @@ pub const hawk_strikes = 1.2
 const outer_perch = 9600
 const inner_perch = 7400
 
+const shared_spread = 1.3
+
 // A parent faces right, with its feet at the origin.
 const tail = "M-14 -46L-92 22Q-84 46 -58 48L-2 -20Z"
 const tail_band = "M-85 21Q-78 38 -58 40"
@@ -25,13 +27,14 @@ const eyelid = "M-3 -8H10V-1.5H-3Z"
 
 const hawk = "M62 0L46 -10L26 -12C34 -50 14 -104 -18 -132L-16 -108L-32 -122L-26 -96L-42 -106L-32 -80L-44 -84C-26 -56 -22 -32 -26 -10L-84 -24Q-94 0 -84 24L-26 10C-22 32 -26 56 -44 84L-32 80L-42 106L-26 96L-32 122L-16 108L-18 132C14 104 34 50 26 12L46 10Z"
 
-// This holds the nest, the chick in it, and both parents from crest to tail.
-pub fn area(tangle: Tangle) -> Area {
+// This holds the nest, the chick or the chicks in it, and both parents from crest to tail.
+pub fn area(tangle: Tangle, is_shared: Bool) -> Area {
+  half = if is_shared { 70.0 * shared_spread } else { 70.0 }
   nest = Spot.from_point(tangle.nest())
   perch = Spot.from_point(tangle.branches[tangle.nest_branch()].teal(outer_perch))
   Area {
-    top_left: Spot(min(perch.x - 95.0, nest.x - 70.0), perch.y - 176.0),
-    bottom_right: Spot(max(perch.x + 95.0, nest.x + 70.0), nest.y + 30.0),
+    top_left: Spot(min(perch.x - 95.0, nest.x - half), perch.y - 176.0),
+    bottom_right: Spot(max(perch.x + 95.0, nest.x + half), nest.y + 30.0),
   }
 }
 
@@ -75,8 +78,8 @@ fn draw_head(press: Press) {
   press.fill(:both, Path2D(eyelid))
 }
 
-// A hoatzin's nest is a careless heap of sticks.
-pub fn draw_nest(press: Press, tangle: Tangle) {
+// A hoatzin's nest is a careless heap of sticks, which is spread wider for two chicks.
+pub fn draw_nest(press: Press, tangle: Tangle, is_shared: Bool) {
   sticks = Path2D()
   for index in 0..16 {
     y = F64(index) * 1.9 - 20.0
@@ -87,6 +90,7 @@ pub fn draw_nest(press: Press, tangle: Tangle) {
   }
 
   press.placed(Spot.from_point(tangle.nest()), 1.0, 0.0, () => {
+    if is_shared { press.pen.scale(shared_spread, 1) }
     press.fill_outlined(:pink, Path2D("M-48 -17Q0 -8 48 -17Q40 16 0 16Q-40 16 -48 -17Z"))
     press.stroke(:both, 2.2, sticks)
   })

@@ -103,7 +103,7 @@ pub fn Scene.advance(
   @spray.advance(seconds)
   feet = @motion.feet(climb.thicket.tangle, climb.chick)
   nest = Spot.from_point(climb.thicket.tangle.nest())
-  home = family.area(climb.thicket.tangle)
+  home = family.area(climb.thicket.tangle, climb.sister is not none)
   target = match framing {
     :chick => Camera.following(feet, screen).uncovering(feet, screen, clearing)
     :beside_title => Camera.beside_title(feet, screen)
@@ -155,7 +155,7 @@ fn Scene.draw_birds(self, press: Press, tangle: Tangle, brood: Brood) {
   feet = brood.players_feet(tangle)
   family.draw_parents(press, tangle, feet, @time)
   nestling.draw(press, feet, brood.player, :player, @time)
-  family.draw_nest(press, tangle)
+  family.draw_nest(press, tangle, brood.sister is not none)
   family.draw_hawk(press, tangle, @time)
 }
 

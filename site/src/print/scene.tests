@@ -4,12 +4,16 @@ import math { tau }
 import test_tabs { BoundingBox, BrowserTab, css, wait }
 import ../address { Address, Series }
 import ../branch { whole }
+import ../chick { stroke }
+import ../pilot { Pilot }
+import ../plan { Plan }
 import ../playing { open_game }
 import ../point { Point, pixel }
 import ../records { DeepRecords, Records }
 import ../riverbank { ThicketNumber }
 import ../route { Move, Route }
 import ../scout
+import ../storeys { Storey }
 import ./inks { Seen, ink_in_window }
 
 with test_tabs
@@ -84,6 +88,15 @@ pub fn Viewer.hold(edit self, steer: Steer, frames: Int) {
   for _ in 1..frames { @pass_frame(steer) }
   @pass_frame(steer, pixel_ratio: 1.0)
   if steer != :stay { @tab.key_up(key) }
+}
+
+// Call this on a new Viewer. It steers to the very tick, and only `settle` finds the camera again.
+pub fn Viewer.follow(edit self, route: Route) {
+  var pilot = Pilot(@tab)
+  pilot.follow(route)
+  while @climb.ticks < route.ticks() {
+    tick(edit @climb, edit @scene, route.steer_at(@climb.ticks))
+  }
 }
 
 // Resizes the window while the climb stands still, and waits for the camera to come to rest.
@@ -208,7 +221,7 @@ fn Viewer.expect_rings(self) {
 
 // Looks for the middles of the chick's neck and beak, where they'd be if its feet were at this
 // point. They bob by two pixels as it walks.
-fn Viewer.expect_chick_at(self, feet: Point) {
+pub fn Viewer.expect_chick_at(self, feet: Point) {
   motion = @scene.motion
   droop = Spot(0.0, 5.0 * @climb.wetness())
   for part in [Spot(16.0, -47.0) + droop, Spot(31.0, -52.0) + droop] {
@@ -353,4 +366,43 @@ test "however near behind or ahead the player is, both stand on the wood, and sh
   }
 
   expect shared_ticks > 100
+}
+
+// Looks for both loops of the sister's bow, on the left of the middle. They bob by two pixels.
+fn Viewer.has_bow_in_river(self) -> Bool {
+  [-54.0, -51.0, -48.0].any(
+    y => @ink_at(Spot(-62.0, y)) == :teal and @ink_at(Spot(-31.0, y - 7.0)) == :teal
+  )
+}
+
+test "she waits beside the player in the river, but only in a race" {
+  set_time_limit(120s)
+  (number, is_race) = each((1, false), (1, true), (2, false))
+  var viewer = Viewer(number, 1280, 860, is_race: is_race)
+  viewer.hold(:stay, 40)
+  expect viewer.has_bow_in_river() == is_race
+  if is_race {
+    viewer.hold(:stay, 200)
+    expect viewer.has_bow_in_river() and playing.clock(viewer.tab) == "Dusk in 1:10"
+  }
+}
+
+test "she has left her berth in the river by the time that she reaches any root" {
+  tangle = Plan { storeys: Storey.all, width: 92 }.grow()
+  for root in tangle.branches.filter(it => it.wood == :root) {
+    chick = Chick { place: :river(root.base.x / stroke), water: 0 }
+    bird = Bird { chick, motion: Motion() }
+    expect Brood { player: bird, sister: bird }.sisters_feet(tangle)
+      == Spot.from_point(chick.feet(tangle))
+  }
+}
+
+test "if the player is home first, she climbs on behind the card and takes her seat" {
+  set_time_limit(120s)
+  var viewer = Viewer(1, 1280, 800, is_race: true)
+  viewer.follow(scout.find_route(viewer.climb.thicket.tangle, 0) else panic("no route"))
+  expect viewer.tab.is_visible("You won by 1.3 s.") and viewer.sister().place != :nest
+  while not viewer.climb.is_at_rest() { tick(edit viewer.climb, edit viewer.scene, :stay) }
+  viewer.settle(:nest, 1280, 800)
+  expect viewer.has_sister_at(Spot.from_point(viewer.climb.thicket.tangle.nest()) - Spot(31.0, 0.0))
 }
