@@ -8,7 +8,7 @@ const narrowest_wide_window = 640.0
 const margin = 6.0
 
 // No branch is further than this from the middle of the river.
-const half_width = 590.0
+pub const half_width = 590.0
 
 // `zoom` is how many of the window's pixels there are to one of the print's.
 pub data Camera { center: Spot = Spot {}, zoom: F64 = 1.0 }

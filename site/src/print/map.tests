@@ -1,7 +1,7 @@
 // Reads the map back off the canvas. Its marks are measured in the window's pixels.
 import math { tau }
 import random
-import test_tabs { css }
+import test_tabs { css, wait }
 import ../address { Series }
 import ../branch { whole }
 import ./inks { Seen, ink_in_window }
@@ -237,4 +237,86 @@ test "in a short window the bars move aside, and a tall map gets three quarters 
     expect_branches_uncovered(viewer)
     expect_bars_in_sight(viewer, width, height)
   }
+}
+
+// The teal arrow is 21 pixels wide, so this looks for solid teal in its head and its shaft, and for
+// a dark edge on each side of the shaft. It points from `from`, at a chick with its feet at `feet`.
+fn has_teal_arrow(viewer: Viewer, feet: Spot, from: Spot) -> Bool {
+  tip = viewer.in_window(feet + Spot(34.0 * from.x, 40.0 * from.y - 40.0))
+  is_inked(viewer, :teal, tip, [9.0, 13.0, 17.0, 21.0].map(back => from * back))
+    and is_inked(viewer, :dark, tip + from * 21.0, [-4.9, 4.9].map(it => from.normal() * it))
+}
+
+const above = Spot(0.0, -1.0)
+
+fn open_map(edit viewer: Viewer) {
+  viewer.tab.click("Map")
+  viewer.settle(:whole_thicket, 390, 700)
+}
+
+test "the teal arrow points at the sister, who waits for the map, the picker and a showing" {
+  set_time_limit(240s)
+  var viewer = Viewer(1, 390, 700, is_race: true)
+  tab = viewer.tab
+  viewer.hold(:stay, 30)
+  viewer.hold(:left, 1)
+  viewer.hold(:stay, 54)
+  open_map(edit viewer)
+  on_cane = viewer.sisters_feet()
+  expect viewer.climb.ticks == 660 and viewer.sister().grip()?.branch == 1
+  expect has_teal_arrow(viewer, on_cane, above)
+  expect_chick_marked(viewer)
+  expect_marks(viewer)
+
+  tab.resize(390, 700, pixel_ratio: 0.25)
+  wait(10s)
+  tab.click("Carry on")
+  tab.click("Thickets")
+  wait(2s)
+  tab.click("Close")
+  open_map(edit viewer)
+  expect has_teal_arrow(viewer, on_cane, above)
+
+  // In a showing she's neither where she was, nor waiting in the river.
+  tab.click("Show me a way")
+  open_map(edit viewer)
+  expect not has_teal_arrow(viewer, on_cane, above)
+  expect not [above, Spot(-1.0, 0.0)].any(from => has_teal_arrow(viewer, Spot(-62.0, 0.0), from))
+  tab.click("Carry on")
+  tab.click("Back to my climb")
+  viewer.settle(:whole_thicket, 390, 700)
+  expect has_teal_arrow(viewer, on_cane, above)
+
+  // She's short of her seat at 13.2 seconds, and in it at 13.3.
+  seat = Spot.from_point(viewer.climb.thicket.tangle.nest()) - Spot(31.0, 0.0)
+  for (frames, is_home) in [(77, false), (1, true)] {
+    tab.click("Carry on")
+    viewer.hold(:stay, frames)
+    open_map(edit viewer)
+    expect has_teal_arrow(viewer, seat, -above) == is_home
+  }
+
+  // In the river, her arrow has to come from the side.
+  tab.click("Start over")
+  wait(3s)
+  open_map(edit viewer)
+  expect has_teal_arrow(viewer, Spot(-62.0, 0.0), Spot(-1.0, 0.0))
+  expect has_pink_patch(viewer, viewer.in_window(Spot(0.0, -60.0)) + Spot(0.0, -18.0))
+}
+
+test "in Deep 1 she carries on up the other side when the player falls, and is home at 23.7 s" {
+  set_time_limit(240s)
+  var viewer = Viewer(1, 390, 700, series: :deep, is_race: true)
+  viewer.hold(:stay, 50)
+  viewer.hold(:left, 35)
+  viewer.hold(:right, 30)
+  open_map(edit viewer)
+  expect viewer.climb.falls == 1 and viewer.sisters_feet().x > 0.0
+  expect has_teal_arrow(viewer, viewer.sisters_feet(), above)
+  viewer.tab.click("Carry on")
+  viewer.hold(:stay, 173)
+  open_map(edit viewer)
+  expect viewer.sister().place == :nest and has_teal_arrow(viewer, viewer.sisters_feet(), -above)
+  expect_marks(viewer)
+  expect_family_in_sight(viewer)
 }

@@ -12,9 +12,6 @@ const shoulder = Spot(3.0, -29.0)
 const head_and_neck = "M-16 20Q-7 14 -9 4A10.5 10.5 0 1 1 9 -5Q19 -3 20 5L7 7Q3 12 -3 25Z"
 const bow = "M0 0C-8 -24 -28 -22 -25 -7C-23 8 -10 6 0 0C8 -24 28 -22 25 -7C23 8 10 6 0 0Z"
 
-// This points down at the origin, and is measured in the window's pixels.
-const arrow = "M0 -4L-15 -23H-7V-36H7V-23H15Z"
-
 // A sodden chick's down is all dark, and only a swimmer's head shows, so the heads differ most.
 pub table Plumage | head: Ink | crest: Ink | down: Ink {
   player          | :both     | :pink      | :pink_half
@@ -51,20 +48,6 @@ pub fn draw(press: Press, at: Spot, bird: Bird, plumage: Plumage, time: F64) {
     draw_body(press, belly + lurch, plumage, wetness)
     draw_wing(press, shoulder + lurch, near_hand)
   })
-}
-
-// Points out the chick on the map, from above its head or from below its feet.
-pub fn arrow_at(feet: Spot, is_below: Bool, zoom: F64) -> Path2D {
-  (at, scale) = if is_below { (feet, -1.0 / zoom) } else { (feet + Spot(0.0, -60.0), 1.0 / zoom) }
-  shape = Path2D()
-  shape.add_path(Path2D(arrow), a: scale, d: scale, e: at.x, f: at.y)
-  shape
-}
-
-// Pink overprints, so this hides nothing.
-pub fn draw_arrow(press: Press, shape: Path2D, zoom: F64) {
-  press.fill(:pink, shape)
-  press.stroke(:both, 2.0 / zoom, shape)
 }
 
 // A claw drags back along the branch for half of a stride, and then swings forward through the air.

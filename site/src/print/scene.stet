@@ -5,6 +5,7 @@ import ../climb { Climb, Happening }
 import ../sister { Sister }
 import ../tangle { Tangle }
 import ../thicket { Thicket }
+import ./arrows
 import ./brood { Bird, Brood }
 import ./camera { Camera, Clearing }
 import ./family
@@ -132,9 +133,7 @@ pub fn Scene.draw(self, edit press: Press, climb: Climb, backdrop: Greenery, scr
   @draw_birds(press, climb.thicket.tangle, brood)
   scenery.draw_river(press, @time)
   @spray.draw(press)
-  if @is_map {
-    @draw_map_marks(press, climb.thicket, climb.chick, camera.zoom)
-  }
+  if @is_map { draw_map_marks(press, climb.thicket, brood, camera.zoom) }
 }
 
 fn Scene.draw_branches(self, press: Press, tangle: Tangle, brood: Brood) {
@@ -160,11 +159,17 @@ fn Scene.draw_birds(self, press: Press, tangle: Tangle, brood: Brood) {
 }
 
 // These go over everything else, since on a small map the chick or the river could hide a ring.
-fn Scene.draw_map_marks(self, press: Press, thicket: Thicket, chick: Chick, zoom: F64) {
+fn draw_map_marks(press: Press, thicket: Thicket, brood: Brood, zoom: F64) {
   tangle = thicket.tangle
-  feet = @motion.feet(tangle, chick)
-  is_high_up = feet.y < Spot.from_point(tangle.nest()).y / 2.0
-  arrow = nestling.arrow_at(feet, is_high_up, zoom)
-  wood.draw_marks(press, thicket, chick.water, zoom, arrow)
-  nestling.draw_arrow(press, arrow, zoom)
+  nest = Spot.from_point(tangle.nest())
+  pink = arrows.at_player(brood.players_feet(tangle), nest, zoom)
+  both_arrows = pink.shape()
+  if brood.sisters_feet(tangle) is some(feet) {
+    teal = arrows.at_sister(feet, nest, zoom, pink)
+    arrows.draw_sisters(press, teal)
+    both_arrows.add_path(teal.shape())
+  }
+
+  wood.draw_marks(press, thicket, brood.player.chick.water, zoom, both_arrows)
+  arrows.draw_players(press, pink)
 }

@@ -79,9 +79,9 @@ table Mark | across: F64 | least: F64 | outline: Str {
 const star_points = 8
 
 // Puts a ring on each pink tip that leads on, and a cross where each twig would give way.
-// `map_zoom` is none except on the map. A star is only outlined where the map's `arrow` will go,
-// since pink doesn't show on solid ink.
-pub fn draw_marks(press: Press, thicket: Thicket, water: Water, map_zoom: F64?, arrow: Path2D) {
+// `map_zoom` is none except on the map. A star is only outlined where the map's `arrows` go,
+// since they wouldn't show on solid ink.
+pub fn draw_marks(press: Press, thicket: Thicket, water: Water, map_zoom: F64?, arrows: Path2D) {
   tangle = thicket.tangle
   var marks = List<(Mark, Spot)>(), starred = List<Spot>()
   for index, branch in tangle.branches {
@@ -110,7 +110,7 @@ pub fn draw_marks(press: Press, thicket: Thicket, water: Water, map_zoom: F64?, 
     }
   }
 
-  for at in starred { draw_star(press, at, map_zoom, arrow) }
+  for at in starred { draw_star(press, at, map_zoom, arrows) }
 }
 
 fn Mark.scale(self, map_zoom: F64?) -> F64 {
@@ -118,7 +118,7 @@ fn Mark.scale(self, map_zoom: F64?) -> F64 {
 }
 
 // Its points are shorter on the map, where they'd run into the next ring.
-fn draw_star(press: Press, at: Spot, map_zoom: F64?, arrow: Path2D) {
+fn draw_star(press: Press, at: Spot, map_zoom: F64?, arrows: Path2D) {
   scale = Mark.ring.scale(map_zoom)
   points = if map_zoom is none { 27.0 } else { 20.0 }
   star = line(List.filled_by(2 * star_points, corner => {
@@ -130,7 +130,10 @@ fn draw_star(press: Press, at: Spot, map_zoom: F64?, arrow: Path2D) {
   press.stroke(:both, 2.0 * scale, star)
 
   // The inside of the ring is left clear too, so that the tip still shows through.
-  press.sparing(arrow, () => press.sparing(circle(at, 10.0 * scale), () => press.fill(:both, star)))
+  press.sparing(
+    arrows,
+    () => press.sparing(circle(at, 10.0 * scale), () => press.fill(:both, star)),
+  )
 }
 
 fn teal(branch: Branch, along: Along) -> Spot { Spot.from_point(branch.teal(along)) }
