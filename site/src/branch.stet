@@ -171,3 +171,58 @@ proof fn parabolas_keep_near_their_ends(first: Int, middle: Int, last: Int, alon
 pub proof fn never_sags_past_pink(branch: Branch, along: Along, feet: Along, water: Water) {
   claim branch.pink(along, water).y <= branch.bent(along, feet, water).y <= branch.teal(along).y
 }
+
+// With the sister on it too, none of it sags lower than it would under the wetter of the two.
+pub proof fn never_sags_past_wetter_pink(
+  branch: Branch,
+  along: Along,
+  feet: Along,
+  water: Water,
+  her_feet: Along,
+  her_water: Water,
+) {
+  claim branch.pink(along, max(water, her_water)).y
+    <= branch.bent_by_both(along, feet, water, her_feet, her_water).y
+    <= branch.bent(along, feet, water).y
+
+  spec beyond = max(along - feet, 0)
+  spec beyond_both = max(along - max(feet, her_feet), 0)
+  prove 0 <= beyond_both * beyond_both <= beyond * beyond <= along * along
+  shares_add_up(
+    branch.bow.down,
+    along * along,
+    along * along - beyond * beyond,
+    water,
+    beyond * beyond - beyond_both * beyond_both,
+    her_water,
+  )
+}
+
+proof fn shares_add_up(
+  most: Size,
+  total: Int,
+  own: Int,
+  water: Water,
+  hers: Int,
+  her_water: Water,
+) {
+  require 0 <= own and 0 <= hers and own + hers <= total
+
+  spec wetter = max(water, her_water)
+
+  require share_of(most, total, wetter) returns _
+
+  claim share_of(most, own, water) returns _ and share_of(most, hers, her_water) returns _
+  claim 0 <= share_of(most, hers, her_water)
+  claim share_of(most, own, water) + share_of(most, hers, her_water)
+    <= share_of(most, total, wetter)
+
+  spec (a, b, c) = (
+    most * weight(water) / weight(sodden),
+    most * weight(her_water) / weight(sodden),
+    most * weight(wetter) / weight(sodden),
+  )
+  prove 0 <= a <= c and 0 <= b <= c
+  prove 0 <= a * own <= c * own and 0 <= b * hers <= c * hers
+  prove a * own + b * hers <= c * total
+}

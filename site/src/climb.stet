@@ -31,9 +31,17 @@ pub type Climb {
   claim promises.is_borne(@thicket.tangle, @chick)
   claim 0 <= @ticks <= @thicket.dusk
   claim if @chick.place == :nest { @ticks < @thicket.dusk }
+  claim if @sister is some(sister) { sister.keeps_to_route(@thicket) }
+  // Whatever the player does, the sister keeps time with their clock, until one of the two is home.
+  claim if @sister is some(sister) and @chick.place != :nest {
+    sister.ticks == min(@ticks, @thicket.route.ticks())
+      and sister.is_home() == (@ticks >= @thicket.route.ticks())
+  }
 
 // The climb opens with the chick dropping from the nest, to get away from the hawk.
 pub fn Climb.new(take thicket: Thicket, is_race: Bool = false) -> Climb {
+  claim (result.sister is not none) == is_race
+
   chick = Chick { place: dropped_from(thicket.tangle.nest()), water: 0 }
   Climb { chick, thicket, sister: if is_race { Sister() } else { none } }
 }
@@ -75,6 +83,12 @@ pub fn Climb.tick(edit self, steer: Steer) -> Happening? {
   spec is_timed = old @ticks > 0 or (old @chick.place is :river(_) and steer is :left | :right)
   claim (@ticks > old @ticks) == (is_timed and old @outcome() == :climbing)
 
+  // The sister neither comes nor goes, and once the clock has started she never loses a tick.
+  claim (@sister is none) == (old @sister is none)
+  claim if is_timed and old @sister is some(earlier) {
+    @sister?.ticks == min(earlier.ticks + 1, @thicket.route.ticks())
+  }
+
   // The trail misses no moment, and only the river wipes it.
   claim if old @outcome() == :climbing and @ticks < @thicket.dusk {
     now = Glimpse { is_under_leaf: @chick.is_under_leaf(@thicket.tangle), water: @chick.water }
@@ -89,8 +103,9 @@ pub fn Climb.tick(edit self, steer: Steer) -> Happening? {
 
   // The sister goes by the same clock, but doesn't stop with it when the player gets home.
   has_started = @ticks > 0 or (@chick.place is :river(_) and steer.direction != 0)
+  is_over = @outcome() != :climbing
   if has_started and edit @sister is some(sister) { sister.tick(@thicket) }
-  if @outcome() != :climbing { return none }
+  if is_over { return none }
   if has_started { @ticks += 1 }
   if @ticks == @thicket.dusk { return :dusk_fell }
   before = copy @chick

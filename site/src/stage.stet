@@ -16,10 +16,13 @@ pub type Stage {
   pub readonly kept: Climb? = none,
 }
   claim if @kept is some(kept) { @mode == :watching and kept.is_under_way() }
+  // A showing and the title have just one chick.
+  claim if @mode != :playing { @shown.sister is none }
 
 // The sister stays away until the player has a time here, so that she doesn't give the way away.
 pub fn Stage.new(take thicket: Thicket, mode: Mode, has_saved_time: Bool = false) -> Stage {
   claim result.mode == mode and result.players_climb() is none
+  claim (result.shown.sister is not none) == (mode == :playing and has_saved_time)
 
   Stage { mode, shown: Climb(thicket, is_race: mode == :playing and has_saved_time) }
 }
@@ -53,6 +56,13 @@ pub fn Stage.go_back(edit self) {
 pub fn Stage.tick(edit self, steer: Steer) -> Happening? {
   claim @mode == old @mode
   claim if result == :arrived { @shown.outcome() == :home }
+
+  // Only the player's own homecoming is announced, and after it their time stands.
+  claim if result == :arrived {
+    old @shown.chick.place != :nest and @shown.chick.place == :nest
+  }
+
+  claim if old @shown.outcome() == :home { @shown.ticks == old @shown.ticks }
   claim if @mode != :playing { identical(@players_climb(), old @players_climb()) }
 
   @shown.tick(steer)
