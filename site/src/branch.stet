@@ -187,7 +187,6 @@ pub proof fn never_sags_past_wetter_pink(
 
   spec beyond = max(along - feet, 0)
   spec beyond_both = max(along - max(feet, her_feet), 0)
-  prove 0 <= beyond_both * beyond_both <= beyond * beyond <= along * along
   shares_add_up(
     branch.bow.down,
     along * along,
@@ -217,12 +216,13 @@ proof fn shares_add_up(
   claim share_of(most, own, water) + share_of(most, hers, her_water)
     <= share_of(most, total, wetter)
 
-  spec (a, b, c) = (
+  // The wetter chick moves the tip furthest, so two parts of the leverage do no more than the
+  // whole.
+  spec (own_tip, her_tip, wetter_tip) = (
     most * weight(water) / weight(sodden),
     most * weight(her_water) / weight(sodden),
     most * weight(wetter) / weight(sodden),
   )
-  prove 0 <= a <= c and 0 <= b <= c
-  prove 0 <= a * own <= c * own and 0 <= b * hers <= c * hers
-  prove a * own + b * hers <= c * total
+  prove 0 <= own_tip <= wetter_tip and 0 <= her_tip <= wetter_tip
+  prove own_tip * own + her_tip * hers <= wetter_tip * total
 }
