@@ -311,6 +311,23 @@ test "she stands on the root at 1.5 s, and at 5.5 s bends the first cane as a sh
   expect showing.is_first_cane_bent_by(race.sister())
 }
 
+test "on a cane that they share, the player is on the pink and she rides on that same wood" {
+  set_time_limit(120s)
+  var race = Viewer(1, 1280, 860, is_race: true)
+  race.hold(:stay, 30)
+  race.hold(:right, 27)
+  race.hold(:left, 20)
+  (chick, cane) = (race.climb.chick, race.climb.thicket.tangle.branches[1])
+  (some(own), some(hers)) = (chick.grip(), race.sister().grip()) else panic("both are perched")
+  expect own.branch == 1 and hers.branch == 1 and hers.along < own.along
+  expect race.sister().water < chick.water
+  race.expect_chick_at(cane.pink(own.along, chick.water))
+  expect race.has_sister_at(Spot.from_point(cane.pink(hers.along, chick.water)))
+  between = Spot.from_point(cane.pink((hers.along + own.along) / 2, chick.water))
+  expect [-11.0, 0.0, 11.0].map(y => race.ink_at(between + Spot(0.0, y)) == :dark)
+    == [false, true, false]
+}
+
 test "her down is dark up to the level of the water in it" {
   set_time_limit(120s)
   var race = Viewer(1, 1280, 1400, is_race: true)
