@@ -7,7 +7,7 @@ under you right now. You get lighter as you drip, so the pink rises and the rout
 There are seven thickets that each teach something, and then wild ones without end, which are
 shuffled from the same hand-drawn pieces. The deep thickets are a second series, with three ways home
 each: three that are laid out by hand, and then wild ones without end. Your best times stay in your
-browser.
+browser, and once you have one for a thicket, your sister races you up it.
 
 ## Decided
 
@@ -27,10 +27,12 @@ These are settled.
 These are the builder's readings of the race's ticket, for the owner to overrule.
 
 - **On a branch that you share,** your pink comes first. From the base to your feet the branch lies
-  exactly on it, and your sister rides on that wood. If she's further out, her weight bends the rest.
+  exactly on it, and your sister rides on that wood. If she's further out, her weight bends the rest,
+  which can then lie below your pink until you get there.
 - **In the river** she's printed a chick's length to your left, so that you don't hide her. She has
   made that up by the time that she reaches a root.
 - **The card at dusk** has no line about the race, since it shows no times.
+- **A dead heat** gets the parents' verdict on a fast climb, so they never say that she was faster.
 
 ## Playing
 
@@ -72,9 +74,11 @@ began. Otherwise you climb alone, and a showing and the title always have one ch
 - **She goes by your clock.** She waits in the middle of the river until your first stroke, and then
   follows her usual route, pauses and all. She stops for the map and the picker, but not for your
   falls. A kept climb keeps her too, and "Start over" starts you both.
-- **She's a real bird,** in teal where you're pink. Her feet are on the wood, branches sag under her,
-  and her down shows how wet she is. She makes no sound, and the pink and the rings are still yours.
-- **The camera follows you.** On the map, a smaller teal arrow points at her.
+- **She's a real bird,** with a teal head, teal down and a big bow. Her feet are on the wood, branches
+  sag under her, and her down shows how wet she is. She makes no sound. The pink and the rings are
+  still yours, and she never hides a ring.
+- **The camera follows you.** On the map, a smaller teal arrow points at her, from another side if
+  yours is in the way.
 - **The nest has room for you both.** If you're home first, she finishes behind the closing card.
 - **That card says who won,** and by how much, or "A dead heat." It goes by the two times as it shows
   them, to a tenth of a second.
@@ -110,7 +114,8 @@ It's written in Stet, whose pages are experimental, and it has only been tried i
     stet test --thorough --scripts    # needs Chromium
 
 The code is in site/src. The rules build up from `branch` through `tangle`, `chick` and `thicket` to
-`climb`, and `promises` has most of what's claimed about them. `kinds` tells the kinds of climb apart.
+`climb`, and `promises` has most of what's claimed about them. `kinds` tells the kinds of climb apart,
+and `sister` moves her in a race.
 `storeys`, `plan` and `riverbank` grow the thickets, `deep_storeys` and `deeps` grow the deep ones, and
 `address` names one of either series. `scout` finds their routes, and `traps` shows that they have no
 trap. `stage` says whose climb is on show, `game` has the page's state, and print/ draws the canvas.
@@ -125,6 +130,8 @@ The proofs are about calls that return. They don't show that nothing panics. The
 - Proved: from its base to the chick's feet, a branch lies exactly on its pink, and none of it ever
   sags lower. A chick on a branch is always on the solid part of the pink. As it dries, the pink
   never drops or gets shorter. How far a given weight bends a branch is only tested.
+- Proved: with your sister on it too, a branch still lies exactly on your pink up to your feet. Beyond
+  them it never sags lower than it would under the wetter of you.
 - Proved: a tip has a ring exactly when it bears the chick, and another branch has a hold in reach
   that bears it too. A crossing takes the nearest such hold.
 - Proved: while its branch has a ring, a chick that heads for the tip never stalls, teeters or falls.
@@ -181,6 +188,22 @@ The proofs are about calls that return. They don't show that nothing panics. The
 - Only tested: that the time goes under the thicket that's open, and that the closing card and the
   picker show the right kind and times. The tests steer the page up each way of Deep 1, to the tick.
 
+**Your sister gets home in exactly the time that the card gives for her, whatever you do.**
+- Checked whenever a thicket is grown: her route gets home on its very last tick, and no sooner.
+- Proved: in any race, she's just where that route leaves a chick after as many ticks as she has had.
+  Until you're home those are the ticks on your clock, so she's home exactly when it reaches the
+  route's time. Once you're home, she still gets every tick until she is too. Your chick moves as it
+  would alone, a kept climb keeps her as she was, and a showing and the title have no sister.
+- Only tested: that the card shows that time and who won, that a saved time is what makes a race, that
+  the map and the picker stop her, and that the page goes on ticking behind the card.
+- Only tested: how she's printed. The tests read back her bow, her down, the wood under her, her seat
+  and her arrow, and find that she asks for no sound.
+
+**Her time is never saved as yours.**
+- Proved: the page saves a time only once your own chick is in the nest. Her homecoming is never
+  announced as an arrival, and nothing moves your clock after you're home.
+- Only tested: that the time that's saved is that clock's, whether she's home before you or after.
+
 **Today's thickets and your saved times stay as they are.**
 - Only tested: the first twelve thickets keep their height, their number of branches, their sister's
   time and their dusk, and a time that was saved before still shows. Deep times are saved separately.
@@ -212,8 +235,8 @@ The proofs are about calls that return. They don't show that nothing panics. The
 It's also proved that a chick can't get home after dusk, and that noting a time never loses a best
 time, makes one worse or changes another thicket's. A new press is proved to take over the steering,
 and a held key's repeats not to. Saving times, the rest of the controls, the other hints, the gauges,
-keeping the chick, the map and the family clear of the bars and cards, and pausing when the window
-loses the focus are only tested.
+keeping the chick, the map and the family clear of the bars and cards, keeping "Close" in view, and
+pausing when the window loses the focus are only tested.
 
 No test can listen to the sound. One checks which sounds the game asks for instead, and that it asks
 for none while it's muted.
