@@ -20,15 +20,21 @@ pub fn Route.steer_at(self, tick: Int) -> Steer {
   :stay
 }
 
+// Plays the route from the middle of the river, by the same steps as a player's.
+pub fn Route.leads_home(self, tangle: Tangle) -> Bool {
+  var chick = start
+  for tick in 0..@ticks() { chick = chick.step(tangle, @steer_at(tick)) }
+  chick.place == :nest
+}
+
 // A chick that has followed the route from the middle of the river for this many ticks.
 pub spec fn Route.chick_after(self, tangle: Tangle, ticks: Int) -> Chick {
   if ticks <= 0 { return start }
   @chick_after(tangle, ticks - 1).step(tangle, @steer_at(ticks - 1))
 }
 
-// Plays the route from the middle of the river, by the same steps as a player's. It has to get home
-// on its very last tick, since its length is given as the sister's time.
-pub fn Route.leads_home(self, tangle: Tangle) -> Bool {
+// Whether it gets home on its very last tick, so that its length can be given as the sister's time.
+pub fn Route.ends_on_arrival(self, tangle: Tangle) -> Bool {
   claim if result {
     every tick in 0..=@ticks() {
       (@chick_after(tangle, tick).place == :nest) == (tick == @ticks())

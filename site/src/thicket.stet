@@ -23,6 +23,7 @@ pub type Thicket {
   pub readonly steady_tips: List<Bool>,
 }
   claim @route.leads_home(@tangle)
+  claim @route.ends_on_arrival(@tangle)
   claim 3 * @route.ticks() < @dusk
   claim traps.leads_onward(@tangle)
   claim traps.has_roots_in_river(@tangle)
@@ -41,7 +42,7 @@ pub type Thicket {
 pub fn Thicket.from_tangle(take tangle: Tangle) -> Thicket? {
   if not traps.leads_onward(tangle) or not traps.has_roots_in_river(tangle) { return none }
   route = try scout.find_route(tangle, hesitation)
-  if not route.leads_home(tangle) { return none }
+  if not route.leads_home(tangle) or not route.ends_on_arrival(tangle) { return none }
   steady_tips = List.filled_by(tangle.branches.size, branch => tangle.is_steady(branch))
   Thicket { dusk: daylight_for(route.ticks()), tangle, route, steady_tips }
 }

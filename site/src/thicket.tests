@@ -10,10 +10,10 @@ test "the way through the fork has to shake dry, and only gets home with its las
   expect not Route { moves: moves[..moves.size - 1] }.leads_home(fork())
 }
 
-test "a route that goes on after it's home is refused, since its time would be too long" {
+test "a route that goes on after it's home doesn't end on arrival" {
   moves = (Thicket.from_tangle(fork()) else panic("no route")).route.moves
-  expect Route { moves }.leads_home(fork())
-  expect not Route { moves: moves + [Move { steer: :stay, ticks: 1 }] }.leads_home(fork())
+  expect Route { moves }.ends_on_arrival(fork())
+  expect not Route { moves: moves + [Move { steer: :stay, ticks: 1 }] }.ends_on_arrival(fork())
 }
 
 test "just holding right doesn't get through the fork" {
