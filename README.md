@@ -122,31 +122,35 @@ trap. `stage` says whose climb is on show, `game` has the page's state, and prin
 
 ## The rules that it keeps
 
-The proofs are about calls that return. They don't show that nothing panics. They reach as far as
-`Climb.tick`, which is proved to move the chick by the rules below. That the page has `stage` call it
-120 times a second with the keys that are held, and draws what it says, is only tested.
+A climb moves in ticks, 120 to a second, and the proofs are about what each tick does. All of the rules
+below share three gaps:
+- It's only tested that the page runs those ticks, with the keys that you hold.
+- Nothing on the screen is proved. That the canvas, the cards and the hints show what the rules say is
+  only tested, by reading back pixels and text.
+- No proof rules out a panic.
+
+A *hold* is one of 41 evenly spaced places on a branch that a claw can grab. A *stride* is how far the
+chick climbs in a tick, which is proved to be no more than about two pixels. *The start* is the middle
+of the river.
 
 **Branches bend exactly where the pink promised.**
-- Proved: from its base to the chick's feet, a branch lies exactly on its pink, and none of it ever
-  sags lower. A chick on a branch is always on the solid part of the pink. As it dries, the pink
-  never drops or gets shorter. How far a given weight bends a branch is only tested.
-- Proved: with your sister on it too, a branch still lies exactly on your pink up to your feet. Beyond
-  them it never sags lower than it would under the wetter of you.
+- Proved: from its base to your feet, your branch lies exactly on your pink, even if your sister is on
+  it too. You're always on the solid part of the pink. As you dry, the pink never drops or gets shorter.
+- Proved: none of your branch sags below your pink, unless she's further out on it and wetter. Then the
+  wood beyond you can lie well below your pink, but never below where her own pink would be.
 - Proved: a tip has a ring exactly when it bears the chick, and another branch has a hold in reach
   that bears it too. A crossing takes the nearest such hold.
 - Proved: while its branch has a ring, a chick that heads for the tip never stalls, teeters or falls.
-  The stride that would pass the tip gets the hold that the ring stood for, unless it gets home.
-- Proved: the chick changes branch only by a ring or at a base, from less than a stride away. A stride
-  is at most two pixels' share of a branch, or a 10,000th of it if that's more. The chick climbs out
-  only at the foot of a root, and gets home only from within two strides of the nest.
-- Proved: those do let it through. A swimmer that heads for the bank never passes a root's foot without
-  climbing out. A root's base leads to the river, and any other base to the nearest hold in reach. No
-  stride steps over the nest. How fast the chick moves, and that it climbs the way that the arrow
-  key points, are only tested.
-- Only tested: that the canvas shows those shapes and rings, with the chick standing on the bent
-  branch. The tests read pixels back from the map, and from the view that's played in all the way
-  up three climbs, one of them deep and one on a phone's screen. After a crossing, the picture
-  takes 0.14 seconds to swing the chick over and settle the new branch on its pink.
+  At the tip it crosses to the hold that the ring stood for, unless it gets home first.
+- Proved: there are no shortcuts. The chick changes branch only within a stride of a ring or a base,
+  climbs out only at the foot of a root, and gets home only from within two strides of the nest.
+- Proved: a swimmer that heads for the bank never passes a root's foot without climbing out. Backing
+  off a root leads to the river, and backing off any other branch to the nearest hold in reach. No
+  stride steps over the nest.
+- Only tested: how far a given weight bends a branch, how far along a twig bears it, how far a claw
+  reaches, how fast the chick moves, and that it climbs the way that the arrow key points.
+- Only tested: that the printed chick stands on the bent branch, all the way up three climbs, one of
+  them deep and one on a phone's screen. After a crossing, the picture takes 0.14 seconds to settle.
 
 **The chick comes out sodden, and grows lighter with every drip.**
 - Proved: it climbs out sodden. Each tick on a branch then takes off one drip, or four if it's shaking,
@@ -154,11 +158,11 @@ The proofs are about calls that return. They don't show that nothing panics. The
 
 **Every thicket has a route to the nest.**
 - Checked whenever a thicket is grown: a search finds a route, which is replayed by the game's own
-  rules, no tip comes near an earlier branch, and every root's foot is short of the bank. It's proved
-  that there's no `Thicket` that hasn't passed all three, and that dusk allows over three times as
-  long as the route takes.
-- Proved: in any climb, a chick that's at the start, in the middle of the river, gets home by that
-  route if a third of its daylight is left.
+  rules. No ring may lead back to an earlier branch, and every root's foot has to be short of the
+  bank. It's proved that no thicket opens without passing those checks, and that dusk allows over
+  three times as long as the route takes.
+- Proved: in any climb, a chick that's at the start gets home by that route if a third of its daylight
+  is left.
 - Proved: nowhere is a trap. From anywhere in any climb, pushing on to each tip and swimming back after
   a fall ends in the nest or at the start. Dusk may come first.
 - Only tested: that a thicket passes those checks. The tests grow every lesson, over 200 wild
@@ -170,7 +174,7 @@ The proofs are about calls that return. They don't show that nothing panics. The
 **Every deep thicket has a wet, a dry and a mixed way home before dusk.**
 - Checked whenever one is grown: each way is replayed by the game's own rules, and has to get home as
   its own kind with no fall. The mixed one has to take at most nine tenths as long as either other.
-  It's proved that no deep thicket opens without passing those checks and the three above, and that
+  It's proved that no deep thicket opens without passing these checks and those above, and that
   dusk allows over three times as long as its slowest way.
 - Proved: in any climb of a deep thicket, a chick that's at the start with a third of its daylight left
   gets home by whichever way it follows, with no more falls, and the climb is then of that way's kind.
@@ -182,27 +186,26 @@ The proofs are about calls that return. They don't show that nothing panics. The
   alike as one. The time to open was measured by hand, at under 0.4 seconds for each of the first 53.
 
 **A time is saved only under the kind of climb that you really made.**
-- Proved: a climb's kind is the one that the table above gives, going by every tick since the chick was
-  last in the river, and by the gauge's own word "Fluffy". Noting a deep time changes the best for that
-  kind and that thicket, and no other. The page saves a time only for a climb that has got home.
-- Only tested: that the time goes under the thicket that's open, and that the closing card and the
-  picker show the right kind and times. The tests steer the page up each way of Deep 1, to the tick.
+- Proved: a climb's kind is the one that the table under "Deep thickets" gives, counting every tick
+  since the chick was last in the river. Adding a deep time to your bests changes only the best for
+  that kind, in one thicket.
+- Only tested: that the page adds it under the thicket that's open. The tests steer the page up each
+  way of Deep 1, to the tick, and read the times back from the closing card and the picker.
 
 **Your sister gets home in exactly the time that the card gives for her, whatever you do.**
 - Checked whenever a thicket is grown: her route gets home on its very last tick, and no sooner.
-- Proved: in any race, she's just where that route leaves a chick after as many ticks as she has had.
-  Until you're home those are the ticks on your clock, so she's home exactly when it reaches the
-  route's time. Once you're home, she still gets every tick until she is too. Your chick moves as it
-  would alone, a kept climb keeps her as she was, and a showing and the title have no sister.
+- Proved: she follows that route by your clock, so she's home exactly when it reaches the route's time.
+  If you're home first, she goes on at the same pace.
+- Proved: your chick moves as it would alone, a kept climb keeps her as she was, and a showing and the
+  title have no sister.
 - Only tested: that the card shows that time and who won, that a saved time is what makes a race, that
   the map and the picker stop her, and that the page goes on ticking behind the card.
 - Only tested: how she's printed. The tests read back her bow, her down, the wood under her, her seat
   and her arrow, and find that she asks for no sound.
 
 **Her time is never saved as yours.**
-- Proved: the page saves a time only once your own chick is in the nest. Her homecoming is never
-  announced as an arrival, and nothing moves your clock after you're home.
-- Only tested: that the time that's saved is that clock's, whether she's home before you or after.
+- Proved: the page saves a time only once your own chick is in the nest, and your clock stops there.
+- Only tested: that the time that's saved is yours and not hers, whether she's home before you or after.
 
 **Today's thickets and your saved times stay as they are.**
 - Only tested: the first twelve thickets keep their height, their number of branches, their sister's
@@ -210,15 +213,15 @@ The proofs are about calls that return. They don't show that nothing panics. The
 
 **A fall only costs time and a fresh soaking.**
 - Proved: a falling chick goes straight down until it's in the river, sodden. From there it can
-  always swim back to where the route starts. Nothing in a climb changes the thicket. From the first
-  stroke, each tick moves the clock by exactly one, and each fall is counted once.
+  always swim back to the start. Nothing in a climb changes the thicket. A fall adds no penalty to
+  the clock, and each is counted once.
 - Proved: the chick only falls from the end of the solid pink, on a branch with no ring, after it has
   been pushed outward there for 0.7 seconds without a break.
 
 **From anywhere in the river, doing what the hint says gets you onto a root.**
 - Proved: in any thicket, a chick that always swims the way that the hint's words say, left or right,
   climbs out onto a root. Dusk may come first.
-- Only tested: that the page shows that hint, and when it says "under the root".
+- Only tested: when the hint says "under the root".
 
 **Watching a way up never changes your climb or your best times.**
 - Proved: a climb that's under way is kept exactly as it was, however long and however often you watch,
@@ -232,11 +235,14 @@ The proofs are about calls that return. They don't show that nothing panics. The
 - Only tested: that a ring is starred exactly when its tip doesn't reach the same branch at every
   weight, and that a tall map gets three quarters of a short window.
 
-It's also proved that a chick can't get home after dusk, and that noting a time never loses a best
-time, makes one worse or changes another thicket's. A new press is proved to take over the steering,
-and a held key's repeats not to. Saving times, the rest of the controls, the other hints, the gauges,
-keeping the chick, the map and the family clear of the bars and cards, keeping "Close" in view, and
-pausing when the window loses the focus are only tested.
+**The rest.**
+- Proved: a chick can't get home after dusk.
+- Proved: adding a time to your bests never loses one, makes one worse or changes another thicket's.
+  That the page then stores them, and reads them back, is only tested.
+- Proved: a new press takes over the steering, and a held key's repeats don't.
+- Only tested: the other controls and hints, the gauges, and pausing when the window loses the focus.
+- Only tested: that the bars and cards leave the chick, the map and the family in sight, and that
+  "Close" stays in view.
 
 No test can listen to the sound. One checks which sounds the game asks for instead, and that it asks
 for none while it's muted.
