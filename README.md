@@ -23,16 +23,16 @@ These are settled.
 - **"Harder than the last":** Deep 1's quick way changes from wet to dry. Deep 2's has to back up
   to a leaf. Deep 3's changes twice, and its wet way has a ring that leads nowhere.
 - **The bars move aside** for every thicket's map in a short window, tall or not.
-
-These are the builder's readings of the race's ticket, for the owner to overrule.
-
 - **On a branch that you share,** your pink comes first. From the base to your feet the branch lies
   exactly on it, and your sister rides on that wood. If she's further out, her weight bends the rest,
-  which can then lie below your pink until you get there.
+  which can lie as far below your pink as her weight takes it, until you get there.
 - **In the river** she's printed a chick's length to your left, so that you don't hide her. She has
   made that up by the time that she reaches a root.
 - **The card at dusk** has no line about the race, since it shows no times.
 - **A dead heat** gets the parents' verdict on a fast climb, so they never say that she was faster.
+- **High-contrast themes** get no special provision.
+- **The notice of a failed save** stays where it is, even over a button, since you can dismiss it.
+- **The parents' remarks on a fall** go round again, "Three." included.
 
 ## Playing
 
