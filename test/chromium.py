@@ -1,0 +1,221 @@
+"""Plays the built page in Chromium, for what a page test can't do to a browser: restart its
+graphics, keep a page for Back and Forward, and change its default font."""
+
+import fcntl
+import functools
+import http.server
+import json
+import os
+import select
+import shutil
+import subprocess
+import tempfile
+import threading
+import time
+
+PATIENCE = 120  # seconds
+
+# The page's frames and timers go by a clock that only `wait` moves, so that a slow machine plays
+# the same game. Ten frames a second is the fewest at which the game keeps full speed.
+CLOCK = """
+let now = 0, lastId = 0, frames = new Map(), timers = new Map()
+performance.now = () => now
+requestAnimationFrame = run => (frames.set(++lastId, run), lastId)
+cancelAnimationFrame = id => frames.delete(id)
+setTimeout = (run, delay = 0) => (timers.set(++lastId, {run, at: now + delay}), lastId)
+clearTimeout = id => timers.delete(id)
+window.passFrames = async count => {
+  for (let frame = 0; frame < count; frame++) {
+    // This drops the frame before, which nobody will see, and which is slow to rasterize.
+    if (frame > 0) document.querySelector('canvas').getContext('2d').reset()
+    now += 100
+    for (const [id, timer] of [...timers]) if (timer.at <= now && timers.delete(id)) timer.run()
+    for (const [id, run] of [...frames]) if (frames.delete(id)) run(now)
+    for (let turn = 0; turn < 100; turn++) await null
+  }
+  await scheduler.postTask(() => {})
+}
+"""
+
+KEYS = {"left": ("ArrowLeft", 37), "right": ("ArrowRight", 39), "down": ("ArrowDown", 40)}
+
+
+def expect(found, wanted=True):
+    if found != wanted:
+        raise AssertionError(f"expected {wanted!r}, but found {found!r}")
+
+
+class Site(http.server.SimpleHTTPRequestHandler):
+    def log_message(self, *_):
+        pass
+
+
+class Browser:
+    """One Chromium with one tab, which has the game open. Use it in a `with`."""
+
+    def __init__(self, *flags):
+        self.flags = flags
+        self.last_id = 0
+        self.unread = b""
+        self.errors = []
+        self.session = None
+
+    def __enter__(self):
+        files = functools.partial(Site, directory=os.environ["SITE"])
+        self.server = http.server.ThreadingHTTPServer(("127.0.0.1", 0), files)
+        threading.Thread(target=self.server.serve_forever, daemon=True).start()
+        self.address = f"http://127.0.0.1:{self.server.server_port}/"
+        self.profile = tempfile.mkdtemp()
+        self.launch()
+        target = self.send("Target.createTarget", url="about:blank")["targetId"]
+        self.session = self.send("Target.attachToTarget", targetId=target, flatten=True)["sessionId"]
+        self.send("Page.enable")
+        self.send("Runtime.enable")
+        self.send("Page.addScriptToEvaluateOnNewDocument", source="{" + CLOCK + "}")
+        self.resize(390, 700)
+        return self
+
+    # Chromium reads commands from descriptor 3 and answers on 4, and quits if they're closed.
+    def launch(self):
+        its_input, self.commands = os.pipe()
+        self.answers, its_output = os.pipe()
+
+        def hand_over_pipes():
+            spares = [fcntl.fcntl(end, fcntl.F_DUPFD_CLOEXEC, 5) for end in (its_input, its_output)]
+            os.dup2(spares[0], 3)
+            os.dup2(spares[1], 4)
+
+        self.process = subprocess.Popen(
+            [os.environ.get("CHROME_PATH", "chromium"), "--headless", "--no-sandbox",
+             "--remote-debugging-pipe", "--disable-background-networking",
+             f"--user-data-dir={self.profile}", *self.flags],
+            preexec_fn=hand_over_pipes, close_fds=False,
+            stdout=subprocess.DEVNULL, stderr=subprocess.DEVNULL,
+        )
+        os.close(its_input)
+        os.close(its_output)
+
+    def __exit__(self, failure, *_):
+        os.close(self.commands)
+        os.close(self.answers)
+        try:
+            self.process.wait(10)
+        except subprocess.TimeoutExpired:
+            self.process.kill()
+        self.server.shutdown()
+        shutil.rmtree(self.profile, ignore_errors=True)
+        if not failure:
+            expect(self.errors, [])
+
+    def send(self, method, **params):
+        self.last_id += 1
+        command = {"id": self.last_id, "method": method, "params": params}
+        if not method.startswith(("Browser.", "Target.")):
+            command["sessionId"] = self.session
+        os.write(self.commands, json.dumps(command).encode() + b"\0")
+        while True:
+            message = self.receive()
+            if message.get("method") == "Runtime.exceptionThrown" or (
+                message.get("method") == "Runtime.consoleAPICalled"
+                and message["params"]["type"] == "error"
+            ):
+                self.errors.append(message["params"])
+            if message.get("id") == self.last_id:
+                if "error" in message:
+                    raise RuntimeError(f"{method}: {message['error']}")
+                return message["result"]
+
+    def receive(self):
+        while b"\0" not in self.unread:
+            is_ready = select.select([self.answers], [], [], PATIENCE)[0]
+            more = os.read(self.answers, 1 << 20) if is_ready else b""
+            if not more:
+                raise RuntimeError("Chromium has stopped answering")
+            self.unread += more
+        message, self.unread = self.unread.split(b"\0", 1)
+        return json.loads(message)
+
+    def run(self, script):
+        answer = self.send(
+            "Runtime.evaluate", expression=script, awaitPromise=True, returnByValue=True
+        )
+        if "exceptionDetails" in answer:
+            raise RuntimeError(answer["exceptionDetails"])
+        return answer["result"].get("value")
+
+    def until(self, condition):
+        """Waits in real time, while the page's clock stands still."""
+        deadline = time.monotonic() + PATIENCE
+        while not self.run(f"Boolean({condition})"):
+            if time.monotonic() > deadline:
+                raise AssertionError(f"it never came true that {condition}")
+            time.sleep(0.02)
+
+    def open_game(self, **saved):
+        """Comes to the game from another page. Each of `saved` is a slot's list of best times."""
+        self.send("Page.navigate", url=self.address + "licenses.txt")
+        self.until("location.pathname == '/licenses.txt'")
+        self.run("localStorage.clear()")
+        for slot, times in saved.items():
+            self.run(f"localStorage.{slot} = JSON.stringify({json.dumps({'best_ticks': times})})")
+        self.send("Page.navigate", url=self.address)
+        self.until("document.querySelector('.title')")
+        self.wait(0.2)
+
+    def resize(self, width, height, pixel_ratio=0.25):
+        """Frames that nobody reads get few pixels, which makes them quick."""
+        self.send(
+            "Emulation.setDeviceMetricsOverride",
+            width=width, height=height, deviceScaleFactor=pixel_ratio, mobile=False,
+        )
+        self.until(f"innerWidth == {width} && innerHeight == {height}")
+
+    def wait(self, seconds):
+        self.run(f"passFrames({round(seconds * 10)})")
+
+    def key(self, change, key):
+        code, number = KEYS[key]
+        self.send(
+            "Input.dispatchKeyEvent", type=change, key=code, code=code, windowsVirtualKeyCode=number
+        )
+
+    def hold(self, key, seconds):
+        self.key("keyDown", key)
+        self.wait(seconds)
+        self.key("keyUp", key)
+
+    def mouse(self, change, x, y):
+        self.send("Input.dispatchMouseEvent", type=change, x=x, y=y, button="left", clickCount=1)
+
+    def middle_of(self, label):
+        """Finds the button whose name begins with `label`, and scrolls its list to it."""
+        return self.run(f"""{{
+          const button = [...document.querySelectorAll('button')]
+            .find(it => (it.ariaLabel ?? it.innerText).startsWith({json.dumps(label)}))
+          button.scrollIntoView({{block: 'nearest'}})
+          const box = button.getBoundingClientRect()
+          ;[box.x + box.width / 2, box.y + box.height / 2]
+        }}""")
+
+    def click(self, label):
+        x, y = self.middle_of(label)
+        self.mouse("mousePressed", x, y)
+        self.mouse("mouseReleased", x, y)
+
+    def texts(self, selector):
+        return self.run(f"""[...document.querySelectorAll({json.dumps(selector)})]
+          .map(it => it.innerText.replace(/\\s+/g, ' ').trim())""")
+
+    def clock(self):
+        return self.texts("[role=timer] b")[0]
+
+    def shows_map(self):
+        return "Carry on" in self.texts("button")
+
+    def climb(self, holds):
+        for key, seconds in holds:
+            self.hold(key, seconds)
+
+
+# This climbs the first thicket in 14.2 seconds, as site/src/playing.tests does.
+WAY_HOME = [("right", 2.7), ("left", 4.5), ("down", 2.5), ("right", 3), ("left", 3)]

@@ -1,0 +1,58 @@
+"""Restarts the browser's graphics, as a driver's reset does, and compares the game with one that
+only lost the focus."""
+
+import hashlib
+
+from chromium import Browser, expect
+
+# These give the canvas a GPU, which is drawn in software.
+GPU = [
+    "--enable-gpu", "--use-angle=swiftshader", "--enable-unsafe-swiftshader",
+    "--ignore-gpu-blocklist", "--enable-gpu-rasterization", "--disable-gpu-process-crash-limit",
+]
+
+# Up to two seconds of frames pass while there's no picture.
+WATCH_CANVAS = """{
+  const canvas = document.querySelector('canvas'), pen = canvas.getContext('2d')
+  window.restart = {}
+  canvas.addEventListener('contextlost', async () => {
+    for (let frame = 0; frame < 20 && pen.isContextLost(); frame++) await passFrames(1)
+    restart.was_lost = true
+  }, {once: true})
+  canvas.addEventListener('contextrestored', () => restart.is_back = true, {once: true})
+}"""
+
+# This reads a copy, since Chromium may take a canvas off the GPU if it's read often.
+READ_CANVAS = """{
+  const canvas = document.querySelector('canvas')
+  const pen = new OffscreenCanvas(canvas.width, canvas.height)
+    .getContext('2d', {willReadFrequently: true})
+  pen.drawImage(canvas, 0, 0)
+  ;[...pen.getImageData(0, 0, canvas.width, canvas.height).data]
+}"""
+
+
+def restart_graphics(browser):
+    browser.run(WATCH_CANVAS)
+    browser.send("Browser.crashGpuProcess")
+    browser.until("restart.was_lost && restart.is_back")
+
+
+def lose_focus(browser):
+    browser.run("dispatchEvent(new Event('blur'))")
+
+
+def look(browser):
+    """All that the page shows, which has to have both inks in it."""
+    colors = bytes(browser.run(READ_CANVAS))
+    pixels = list(zip(colors[0::4], colors[1::4], colors[2::4]))
+    teal = sum(red < 100 and green > 115 for red, green, _ in pixels)
+    pink = sum(red > 200 and green < 170 for red, green, _ in pixels)
+    expect({"has teal": teal > 50, "has pink": pink > 10}, {"has teal": True, "has pink": True})
+    return browser.texts("main"), hashlib.sha256(colors).hexdigest()
+
+
+def expect_no_harm(play, interrupt=restart_graphics):
+    """`play` takes a browser and an interruption, and yields what it sees."""
+    with Browser(*GPU) as browser:
+        expect(list(play(browser, interrupt)), list(play(browser, lose_focus)))
