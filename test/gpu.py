@@ -2,6 +2,7 @@
 only lost the focus."""
 
 import hashlib
+import time
 
 from chromium import Browser, expect
 
@@ -38,6 +39,17 @@ def restart_graphics(browser):
     browser.until("restart.was_lost && restart.is_back")
 
 
+# A hidden tab's canvases don't all hear of a restart at the same time.
+def restart_graphics_unseen(browser):
+    browser.run(WATCH_CANVAS)
+    other = browser.send("Target.createTarget", url="about:blank")["targetId"]
+    browser.until("document.hidden")
+    browser.send("Browser.crashGpuProcess")
+    time.sleep(1)
+    browser.send("Target.closeTarget", targetId=other)
+    browser.until("!document.hidden && restart.was_lost && restart.is_back")
+
+
 def lose_focus(browser):
     browser.run("dispatchEvent(new Event('blur'))")
 
@@ -52,7 +64,10 @@ def look(browser):
     return browser.texts("main"), hashlib.sha256(colors).hexdigest()
 
 
-def expect_no_harm(play, interrupt=restart_graphics):
+def expect_no_harm(play, *restarts):
     """`play` takes a browser and an interruption, and yields what it sees."""
     with Browser(*GPU) as browser:
-        expect(list(play(browser, interrupt)), list(play(browser, lose_focus)))
+        unharmed = list(play(browser, lose_focus))
+        for restart in restarts:
+            for seen, wanted in zip(play(browser, restart), unharmed, strict=True):
+                expect(seen, wanted)

@@ -2,7 +2,7 @@
 """The picture comes back as it was after the browser's graphics restart."""
 
 from chromium import WAY_HOME, expect
-from gpu import expect_no_harm, look
+from gpu import expect_no_harm, look, restart_graphics
 
 
 def play(browser, interrupt):
@@ -38,4 +38,4 @@ def play(browser, interrupt):
         yield look(browser)
 
 
-expect_no_harm(play)
+expect_no_harm(play, restart_graphics)

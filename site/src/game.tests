@@ -1,5 +1,5 @@
 import random
-import test_tabs { BrowserTab, wait }
+import test_tabs { BrowserTab, css, wait }
 import ./playing { climb_home, clock, drop_in, wetness }
 
 with test_tabs
@@ -53,6 +53,23 @@ test "losing the focus pauses nothing before the first stroke, once home, or whi
   expect clock(tab) != "Dusk in 1:10"
   lose_focus(tab)
   expect tab.is_visible("My turn")
+}
+
+// The scripts in test/ restart the graphics for real, and compare the pictures.
+test "no daylight passes without a picture, whatever the player does meanwhile" {
+  set_time_limit(120s)
+  (button, time) = each(("Carry on", "Dusk in 1:09"), ("Start over", "Dusk in 1:10"))
+  tab = drop_in()
+  tab.finger_down("Right", 20.0, 20.0)
+  wait(1500ms)
+  tab.fire_event(css("canvas"), "contextlost")
+  tab.finger_up()
+  tab.click(button)
+  expect tab.attribute("Right", "aria-pressed") == "false"
+  playing.hold(tab, "right", 5s)
+  tab.fire_event(css("canvas"), "contextrestored")
+  wait(2s)
+  expect clock(tab) == time and tab.is_visible("Carry on") == (button == "Carry on")
 }
 
 test "a key that's held ready on the map steers as soon as the map is closed" {

@@ -1,0 +1,38 @@
+#!/usr/bin/env python3
+"""Whatever is on the screen, and whether or not the tab is in sight, a restart of the graphics
+changes neither the picture nor the clock."""
+
+from gpu import expect_no_harm, look, restart_graphics, restart_graphics_unseen
+
+
+def play(browser, interrupt):
+    def after_interruption():
+        interrupt(browser)
+        browser.wait(0.3)
+        return look(browser)
+
+    browser.open_game(records=[[1, 1704]])
+    browser.click("Drop in")
+    browser.wait(4)
+
+    # These are before the first stroke, in a climb and on its map.
+    yield after_interruption()
+    browser.hold("right", 2)
+    yield after_interruption()
+    yield after_interruption()
+
+    # These are in a showing, in the picker, in a race and at dusk.
+    for button in ["Show me a way", "Thickets"]:
+        browser.click(button)
+        browser.wait(4)
+        yield after_interruption()
+    browser.click("1. Fresh Out")
+    browser.wait(3)
+    browser.hold("right", 2)
+    yield after_interruption()
+    browser.click("Carry on")
+    browser.wait(70)
+    yield after_interruption()
+
+
+expect_no_harm(play, restart_graphics, restart_graphics_unseen)
