@@ -64,6 +64,8 @@ by their place on a QWERTY keyboard.
   window from 568x320 or 320x568 up.
 - **"Show me a way"** keeps your climb, if its clock has started and it isn't over. "Back to my climb"
   returns you to it, paused on the map. Starting over or choosing a thicket discards it.
+- **If the browser's graphics restart,** the game stands still until it can draw again, and then the
+  picture comes back as it was. A climb that's under way waits on the map.
 - **The picker's "Close"** stays in view, below the list that scrolls.
 
 ### Racing your sister

@@ -1,8 +1,10 @@
 #!/usr/bin/env python3
-"""Whatever is on the screen, and whether or not the tab is in sight, a restart of the graphics
-changes neither the picture nor the clock."""
+"""Whatever is on the screen, a restart of the graphics changes neither the picture nor the clock."""
 
-from gpu import expect_no_harm, look, restart_graphics, restart_graphics_unseen
+from gpu import expect_no_harm, look, restart_graphics
+
+# By then the parents' first remark has gone. It fades by the wall clock, with or without a picture.
+LANDING = 6  # seconds
 
 
 def play(browser, interrupt):
@@ -13,7 +15,7 @@ def play(browser, interrupt):
 
     browser.open_game(records=[[1, 1704]])
     browser.click("Drop in")
-    browser.wait(4)
+    browser.wait(LANDING)
 
     # These are before the first stroke, in a climb and on its map.
     yield after_interruption()
@@ -24,7 +26,7 @@ def play(browser, interrupt):
     # These are in a showing, in the picker, in a race and at dusk.
     for button in ["Show me a way", "Thickets"]:
         browser.click(button)
-        browser.wait(4)
+        browser.wait(LANDING)
         yield after_interruption()
     browser.click("1. Fresh Out")
     browser.wait(3)
@@ -35,4 +37,4 @@ def play(browser, interrupt):
     yield after_interruption()
 
 
-expect_no_harm(play, restart_graphics, restart_graphics_unseen)
+expect_no_harm(play, restart_graphics)

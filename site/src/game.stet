@@ -45,6 +45,8 @@ pub live best_here = match @address.series {
   :deep => @deep_bests.best_ticks.get((@address.number, @attempt.kind()))
 }
 
+// There's no press while the browser can't draw, and then the whole game stands still.
+var inked_press: Press? = none
 var backdrop: Greenery? = none
 var picture = Scene()
 var held = Controls()
@@ -120,8 +122,25 @@ task pause_on_blur {
 
     // A key that's let go in another window is never reported.
     @held = Controls()
-    if @mode == :playing and @attempt.is_under_way() { @shows_map = true }
+    wait_on_map()
   }
+}
+
+fn wait_on_map() {
+  if @mode == :playing and @attempt.is_under_way() and not @shows_map { toggle_map() }
+}
+
+fn lose_picture() {
+  @inked_press = none
+  wait_on_map()
+}
+
+// A restart of the browser's graphics wipes the inks and the backdrop along with the canvas, so
+// they're made again. The player may have closed the map meanwhile.
+fn set_up_picture(canvas: HTMLCanvasElement) {
+  @inked_press = Press.set_up(canvas)
+  @backdrop = none
+  wait_on_map()
 }
 
 task replay_title {
@@ -132,14 +151,17 @@ task replay_title {
 }
 
 pub fn run(canvas: HTMLCanvasElement) {
-  var press = Press.set_up(canvas) else return
+  set_up_picture(canvas)
+  canvas.on_contextlost(_ => lose_picture())
+  canvas.on_contextrestored(_ => set_up_picture(canvas))
   var last_frame = await Window.next_frame()
   loop {
     now = await Window.next_frame()
     seconds = min((now - last_frame) / 1000.0, longest_frame)
     last_frame = now
+    if @inked_press is none { continue }
     if @picture.has_hawk_come() and not @shows_map and not @is_picking { advance(seconds) }
-    draw(edit press, seconds)
+    draw(seconds)
   }
 }
 
@@ -183,7 +205,8 @@ action call_down(line: Text) {
   @remark = none
 }
 
-fn draw(edit press: Press, seconds: F64) {
+fn draw(seconds: F64) {
+  edit press = @inked_press else return
   (width, height) = Window.size()
   screen = Spot(F64(max(width, 1)), F64(max(height, 1)))
   if @backdrop?.suits(screen) != true {
