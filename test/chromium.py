@@ -59,6 +59,7 @@ class Browser:
         self.unread = b""
         self.errors = []
         self.session = None
+        self.keys_down = []
 
     def __enter__(self):
         files = functools.partial(Site, directory=os.environ["SITE"])
@@ -162,6 +163,13 @@ class Browser:
         self.until("document.querySelector('.title')")
         self.wait(0.2)
 
+    def go(self, steps):
+        """Goes back or forward through the tab's history, as the browser's buttons do."""
+        history = self.send("Page.getNavigationHistory")
+        entry = history["entries"][history["currentIndex"] + steps]
+        self.send("Page.navigateToHistoryEntry", entryId=entry["id"])
+        self.until(f"location.href == {json.dumps(entry['url'])} && !document.hidden")
+
     def resize(self, width, height, pixel_ratio=0.25):
         """Frames that nobody reads get few pixels, which makes them quick."""
         self.send(
@@ -179,10 +187,18 @@ class Browser:
             "Input.dispatchKeyEvent", type=change, key=code, code=code, windowsVirtualKeyCode=number
         )
 
-    def hold(self, key, seconds):
+    def key_down(self, key):
         self.key("keyDown", key)
+        self.keys_down.append(key)
+
+    def let_go(self):
+        while self.keys_down:
+            self.key("keyUp", self.keys_down.pop())
+
+    def hold(self, key, seconds):
+        self.key_down(key)
         self.wait(seconds)
-        self.key("keyUp", key)
+        self.let_go()
 
     def mouse(self, change, x, y):
         self.send("Input.dispatchMouseEvent", type=change, x=x, y=y, button="left", clickCount=1)
@@ -211,6 +227,11 @@ class Browser:
 
     def shows_map(self):
         return "Carry on" in self.texts("button")
+
+    def lit_pads(self):
+        return self.run(
+            "[...document.querySelectorAll('.pads [aria-pressed=true]')].map(it => it.ariaLabel)"
+        )
 
     def climb(self, holds):
         for key, seconds in holds:

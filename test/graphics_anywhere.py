@@ -1,7 +1,7 @@
 #!/usr/bin/env python3
 """Whatever is on the screen, a restart of the graphics changes neither the picture nor the clock."""
 
-from gpu import expect_no_harm, look, restart_graphics
+from interruptions import GPU, expect_no_harm, look, restart_graphics
 
 # By then the parents' first remark has gone. It fades by the wall clock, with or without a picture.
 LANDING = 6  # seconds
@@ -37,4 +37,4 @@ def play(browser, interrupt):
     yield after_interruption()
 
 
-expect_no_harm(play, restart_graphics)
+expect_no_harm(play, restart_graphics, flags=GPU)

@@ -2,7 +2,7 @@
 """The picture comes back as it was after the browser's graphics restart, even in a hidden tab."""
 
 from chromium import WAY_HOME, expect
-from gpu import expect_no_harm, look, restart_graphics, restart_graphics_unseen
+from interruptions import GPU, expect_no_harm, look, restart_graphics, restart_graphics_unseen
 
 
 def play(browser, interrupt):
@@ -38,4 +38,4 @@ def play(browser, interrupt):
         yield look(browser)
 
 
-expect_no_harm(play, restart_graphics, restart_graphics_unseen)
+expect_no_harm(play, restart_graphics, restart_graphics_unseen, flags=GPU)

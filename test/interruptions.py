@@ -1,5 +1,4 @@
-"""Restarts the browser's graphics, as a driver's reset does, and compares the game with one that
-only lost the focus."""
+"""Interrupts the game, and compares it with one that only lost the focus."""
 
 import hashlib
 import time
@@ -50,7 +49,14 @@ def restart_graphics_unseen(browser):
     browser.until("!document.hidden && restart.was_lost && restart.is_back")
 
 
+def go_back_and_forward(browser):
+    browser.go(-1)
+    browser.let_go()
+    browser.go(1)
+
+
 def lose_focus(browser):
+    browser.let_go()
     browser.run("dispatchEvent(new Event('blur'))")
 
 
@@ -64,10 +70,10 @@ def look(browser):
     return browser.texts("main"), hashlib.sha256(colors).hexdigest()
 
 
-def expect_no_harm(play, *restarts):
+def expect_no_harm(play, *interruptions, flags=()):
     """`play` takes a browser and an interruption, and yields what it sees."""
-    with Browser(*GPU) as browser:
+    with Browser(*flags) as browser:
         unharmed = list(play(browser, lose_focus))
-        for restart in restarts:
-            for seen, wanted in zip(play(browser, restart), unharmed, strict=True):
+        for interrupt in interruptions:
+            for seen, wanted in zip(play(browser, interrupt), unharmed, strict=True):
                 expect(seen, wanted)
