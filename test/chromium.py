@@ -60,6 +60,7 @@ class Browser:
         self.errors = []
         self.session = None
         self.keys_down = []
+        self.mouse_down_at = None
 
     def __enter__(self):
         files = functools.partial(Site, directory=os.environ["SITE"])
@@ -141,7 +142,7 @@ class Browser:
             "Runtime.evaluate", expression=script, awaitPromise=True, returnByValue=True
         )
         if "exceptionDetails" in answer:
-            raise RuntimeError(answer["exceptionDetails"])
+            raise RuntimeError(answer["result"]["description"].splitlines()[0])
         return answer["result"].get("value")
 
     def until(self, condition):
@@ -152,10 +153,13 @@ class Browser:
                 raise AssertionError(f"it never came true that {condition}")
             time.sleep(0.02)
 
-    def open_game(self, **saved):
-        """Comes to the game from another page. Each of `saved` is a slot's list of best times."""
+    def visit_another_page(self):
         self.send("Page.navigate", url=self.address + "licenses.txt")
         self.until("location.pathname == '/licenses.txt'")
+
+    def open_game(self, **saved):
+        """Comes to the game from another page. Each of `saved` is a slot's list of best times."""
+        self.visit_another_page()
         self.run("localStorage.clear()")
         for slot, times in saved.items():
             self.run(f"localStorage.{slot} = JSON.stringify({json.dumps({'best_ticks': times})})")
@@ -194,6 +198,9 @@ class Browser:
     def let_go(self):
         while self.keys_down:
             self.key("keyUp", self.keys_down.pop())
+        if self.mouse_down_at:
+            self.mouse("mouseReleased", *self.mouse_down_at)
+            self.mouse_down_at = None
 
     def hold(self, key, seconds):
         self.key_down(key)
@@ -208,10 +215,15 @@ class Browser:
         return self.run(f"""{{
           const button = [...document.querySelectorAll('button')]
             .find(it => (it.ariaLabel ?? it.innerText).startsWith({json.dumps(label)}))
+          if (!button) throw new Error({json.dumps("no button is called " + label)})
           button.scrollIntoView({{block: 'nearest'}})
           const box = button.getBoundingClientRect()
           ;[box.x + box.width / 2, box.y + box.height / 2]
         }}""")
+
+    def mouse_down(self, label):
+        self.mouse_down_at = self.middle_of(label)
+        self.mouse("mousePressed", *self.mouse_down_at)
 
     def click(self, label):
         x, y = self.middle_of(label)

@@ -55,6 +55,12 @@ def go_back_and_forward(browser):
     browser.go(1)
 
 
+def go_on_and_back(browser):
+    browser.visit_another_page()
+    browser.let_go()
+    browser.go(-1)
+
+
 def lose_focus(browser):
     browser.let_go()
     browser.run("dispatchEvent(new Event('blur'))")

@@ -129,6 +129,20 @@ test "of the keys that are down, the latest steers, whatever else is pressed" {
   }
 }
 
+test "a key is let go wherever the focus has gone meanwhile, even to the notice of a failed save" {
+  set_time_limit(120s)
+  tab = drop_in()
+  tab.set_storage_full(true)
+  tab.click("Mute")
+  for button in ["Map", "Start over", "Thickets", "Shake", "Dismiss"] {
+    tab.key_down("down")
+    expect tab.attribute("Shake", "aria-pressed") == "true"
+    tab.focus(button)
+    tab.key_up("down")
+    expect tab.attribute("Shake", "aria-pressed") == "false"
+  }
+}
+
 test "a key's repeats don't take the steering from a pad that was pressed after it" {
   set_time_limit(120s)
   tab = drop_in()
