@@ -64,6 +64,9 @@ by their place on a QWERTY keyboard.
   window from 568x320 or 320x568 up.
 - **"Show me a way"** keeps your climb, if its clock has started and it isn't over. "Back to my climb"
   returns you to it, paused on the map. Starting over or choosing a thicket discards it.
+- **If you leave,** by Back or for another page, tab or window, every key and pad is let go, and a
+  climb that's under way waits on the map. It lasts as long as the browser keeps the page, so not
+  past a reload.
 - **If the browser's graphics restart,** the game stands still until it can draw again, and then the
   picture comes back as it was. A climb that's under way waits on the map.
 - **The picker's "Close"** stays in view, below the list that scrolls.

@@ -39,12 +39,15 @@ fn press_key(event: KeyEvent) {
   }
 }
 
+// The window hears a key go up even if the focus has left <main>, as for a failed save's notice.
+fn release_keys() { window.on_keyup(event => game.release(:key(event.code))) }
+
 view Page() {
   <main
     class="light"
     class.on-map={game.shows_map}
     on.keydown={press_key(event)}
-    on.keyup={game.release(:key(event.code))}
+    on.mount={release_keys()}
   >
     <canvas role="img" aria-label="The thicket" on.mount={await game.run(element)}></canvas>
     if game.mode == :title {

@@ -116,11 +116,12 @@ pub fn release(source: Source) { @held.release(source) }
 // A finger that's lifted from a pad which has gone is never reported.
 fn release_pads() { @held.release_pointers() }
 
-task pause_on_blur {
+// A page that's left by Back, or hidden behind another app, may get no blur.
+task pause_on_leaving {
   loop {
-    await Window.wait_for(["blur"])
+    await Window.wait_for(["blur", "pagehide", "visibilitychange"])
 
-    // A key that's let go in another window is never reported.
+    // A key that's let go anywhere else is never reported.
     @held = Controls()
     wait_on_map()
   }
