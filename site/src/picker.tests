@@ -110,3 +110,30 @@ test "Close is in sight at once, and still is at the end of the list, which it d
   tab.click("Close")
   expect tab.count(css(".picker")) == 0
 }
+
+fn is_within_sides(inner: BoundingBox, outer: BoundingBox) -> Bool {
+  outer.x <= inner.x and inner.x + inner.width <= outer.x + outer.width
+}
+
+fn expect_rows_to_fit(tab: BrowserTab) {
+  list = tab.bounding_box(css(".picker .series"))
+  expect tab.bounding_boxes(css(".picker li button")).all(row => is_within_sides(row, list))
+  expect not tab.overflows_horizontally(css(".picker, .picker :is(.series, button, span, small)"))
+  expect is_level_with(tab.bounding_box("Close"), tab.bounding_box(css("canvas")))
+}
+
+test "on a small phone, the longest name and its time fit in their row" {
+  set_time_limit(120s)
+  (times, second_time) = each(
+    ("[1,1704],[2,1800]", "15.0 s"),
+    (List.filled_by(12, index => "[{index + 1},12348]").join(","), "102.9 s"),
+  )
+  tab = open_game()
+  tab.resize(320, 568, pixel_ratio: 0.25)
+  tab.store(:local, "records", "\{\"best_ticks\":[{times}]}")
+  tab.click("Thickets")
+  wait(500ms)
+  expect tab.texts(css(".riverbank li:nth-child(2) :is(span, small)"))
+    == ["2. The Thinnest Twig", second_time]
+  expect_rows_to_fit(tab)
+}
