@@ -1,6 +1,9 @@
+import json
 import test_tabs { BoundingBox, BrowserTab, css, wait }
 import ./chick { ticks_per_second }
+import ./kinds { Kind }
 import ./playing { climb_home, clock, drop_in, hold, open_game }
+import ./records { DeepRecords, Records }
 
 with test_tabs
 
@@ -136,4 +139,25 @@ test "on a small phone, the longest name and its time fit in their row" {
   expect tab.texts(css(".riverbank li:nth-child(2) :is(span, small)"))
     == ["2. The Thinnest Twig", second_time]
   expect_rows_to_fit(tab)
+}
+
+test "every row of both series fits at any width, however long its number and its times" {
+  set_time_limit(120s)
+  ticks = each(1000, 30_000)
+  var records = Records {}, deep_records = DeepRecords {}
+  for number in 1..=100 {
+    records.note(number, ticks)
+    for kind in Kind.all { deep_records.best_ticks[(number, kind)] = ticks }
+  }
+
+  tab = open_game()
+  tab.store(:local, "records", json.encode(records))
+  tab.store(:local, "deep_records", json.encode(deep_records))
+  tab.click("Thickets")
+  wait(500ms)
+  expect tab.count(css(".picker li")) == 2 * 101
+  for width in [320, 330, 345, 360, 390, 420, 640, 641, 1280] {
+    tab.resize(width, 568, pixel_ratio: 0.25)
+    expect_rows_to_fit(tab)
+  }
 }
