@@ -69,7 +69,8 @@ by their place on a QWERTY keyboard.
   past a reload.
 - **If the browser's graphics restart,** the game stands still until it can draw again, and then the
   picture comes back as it was. A climb that's under way waits on the map.
-- **The picker's "Close"** stays in view, below the list that scrolls.
+- **The picker's "Close"** stays in view, below the list that scrolls. Each row fits, with its whole
+  name and time, and a name that's too long for one line takes two.
 
 ### Racing your sister
 

@@ -138,13 +138,14 @@ button svg { width: 1.3rem; height: 1.3rem }
 .picker h3 { margin: 0; font-size: 1.15rem; font-weight: 900; color: var(--teal) }
 .picker ol { display: grid; gap: 0.4rem; margin: 0.8rem 0; padding: 0; list-style: none }
 .picker li { margin: 0 }
-.picker li button { justify-content: space-between; width: 100%; box-shadow: none }
+.picker li button { justify-content: space-between; width: 100%; box-shadow: none; white-space: normal; text-align: start }
 .picker > * { flex: none; margin: 0 }
 
 /* Only the lists scroll, so "Close" stays in view. The padding leaves room for a focus ring. */
 .picker .series { flex: initial; margin-inline: -0.4rem; padding-inline: 0.4rem; border-block: 2px solid var(--both); overflow-y: auto; scroll-padding-block: 0.4rem }
 .picker small { font-weight: 400; color: inherit }
-.picker .deep button { display: grid; grid-template-columns: repeat(3, minmax(0, 1fr)); gap: 0 0.4rem; padding-block: 0.35rem; white-space: normal; text-align: start }
+.picker .deep button { display: grid; grid-template-columns: repeat(3, minmax(0, 1fr)); gap: 0 0.4rem; padding-block: 0.35rem }
+.picker .riverbank small { white-space: nowrap }
 .picker .deep span { grid-column: 1 / -1 }
 .picker .deep data { display: block; white-space: nowrap }
 
