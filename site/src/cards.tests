@@ -4,6 +4,7 @@ import test_tabs { css, wait }
 import ./address { Series }
 import ./chick { Steer }
 import ./pilot { Pilot }
+import ./playing
 import ./point { Point }
 import ./print/scene { Viewer }
 import ./print/spot { Spot }
@@ -130,6 +131,37 @@ test "on a small phone either way up, every button of a deep showing can be reac
   expect viewer.tab.texts(css("footer button"))
     == ["Wet way", "Dry way", "Mixed way", "Back to my climb"]
   for (width, height) in [(568, 320), (320, 568)] { expect_buttons_in_reach(viewer, width, height) }
+}
+
+test "in the shortest window, a deep map's buttons can be reached, and a remarked-on showing's" {
+  set_time_limit(120s)
+  var viewer = Viewer(1, 568, 232, series: :deep)
+  viewer.hold(:stay, 45)
+  viewer.hold(:left, 10)
+  viewer.tab.click("Map")
+  expect_buttons_in_reach(viewer, 568, 232)
+  viewer.tab.click("Show me a way")
+  expect_buttons_in_reach(viewer, 568, 232)
+  wait(4s)
+  expect viewer.tab.is_visible("Back before dusk, please.")
+  expect viewer.tab.count(css("footer button")) == 4
+  expect_buttons_in_reach(viewer, 568, 232)
+}
+
+test "in the shortest windows, both buttons of each card after a race can be reached" {
+  set_time_limit(120s)
+  var viewer = Viewer(1, 568, 260, is_race: true)
+  play(edit viewer, [
+    (:stay, 30), (:right, 27), (:left, 45), (:shake, 25), (:right, 30), (:left, 30),
+  ])
+  expect viewer.tab.is_visible("Your sister won by 0.9 s.")
+  for height in [260, 232] { expect_buttons_in_reach(viewer, 568, height) }
+  viewer.tab.click("Climb it again")
+  wait(3s)
+  playing.hold(viewer.tab, "left", 200ms)
+  wait(70s)
+  expect viewer.tab.is_visible("Dusk got there first")
+  for height in [260, 232] { expect_buttons_in_reach(viewer, 568, height) }
 }
 
 // The mixed way has the longest heading.
