@@ -24,11 +24,11 @@ requestAnimationFrame = run => (frames.set(++lastId, run), lastId)
 cancelAnimationFrame = id => frames.delete(id)
 setTimeout = (run, delay = 0) => (timers.set(++lastId, {run, at: now + delay}), lastId)
 clearTimeout = id => timers.delete(id)
-window.passFrames = async count => {
-  for (let frame = 0; frame < count; frame++) {
+window.passTime = async milliseconds => {
+  for (let left = milliseconds; left > 0; left -= 100) {
     // This drops the frame before, which nobody will see, and which is slow to rasterize.
-    if (frame > 0) document.querySelector('canvas').getContext('2d').reset()
-    now += 100
+    if (left < milliseconds) document.querySelector('canvas').getContext('2d').reset()
+    now += Math.min(left, 100)
     for (const [id, timer] of [...timers]) if (timer.at <= now && timers.delete(id)) timer.run()
     for (const [id, run] of [...frames]) if (frames.delete(id)) run(now)
     for (let turn = 0; turn < 100; turn++) await null
@@ -183,7 +183,7 @@ class Browser:
         self.until(f"innerWidth == {width} && innerHeight == {height}")
 
     def wait(self, seconds):
-        self.run(f"passFrames({round(seconds * 10)})")
+        self.run(f"passTime({round(seconds * 1000, 6)})")
 
     def key(self, change, key):
         code, number = KEYS[key]

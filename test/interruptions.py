@@ -16,7 +16,7 @@ WATCH_CANVAS = """{
   const canvas = document.querySelector('canvas'), pen = canvas.getContext('2d')
   window.restart = {}
   canvas.addEventListener('contextlost', async () => {
-    for (let frame = 0; frame < 20 && pen.isContextLost(); frame++) await passFrames(1)
+    for (let frame = 0; frame < 20 && pen.isContextLost(); frame++) await passTime(100)
     restart.was_lost = true
   }, {once: true})
   canvas.addEventListener('contextrestored', () => restart.is_back = true, {once: true})

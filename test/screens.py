@@ -1,0 +1,105 @@
+"""Takes the game through each of its screens, and measures what's on them."""
+
+import random
+
+from chromium import WAY_HOME, expect
+
+# Lists what's wrong with the buttons and the slips of paper. The title and the picker's list may
+# scroll, so each of their buttons is scrolled to first.
+FIND_FAULTS = """{
+  const faults = [], scope = document.querySelector('dialog') ?? document.querySelector('main')
+  const parts = [scope, ...scope.querySelectorAll('*')]
+    .filter(it => it.matches('button, .slip, .remark, .series'))
+  for (const part of parts) {
+    if (part.matches(':is(.title, .series) button')) part.scrollIntoView({block: 'center'})
+    const box = part.getBoundingClientRect()
+    const name = part.ariaLabel ?? part.innerText.split("\\n")[0]
+    const report = fault => faults.push(`"${name}" ${fault}`)
+    const corners = [box.left + 2, box.right - 2]
+      .flatMap(x => [box.top + 2, box.bottom - 2].map(y => document.elementFromPoint(x, y)))
+    if (box.left < 0 || box.top < 0 || box.right > innerWidth || box.bottom > innerHeight) {
+      report('runs off the screen')
+    } else if (!part.matches('.remark') && !corners.every(it => part.contains(it))) {
+      report('is covered')
+    }
+    if (part.scrollWidth > part.clientWidth) report('is too narrow for what it holds')
+  }
+  faults
+}"""
+
+# This is the sister's way up Deep 1, in ticks. None is a pause.
+DEEP_WAY = [
+    ("right", 334), (None, 30), ("left", 323), (None, 30), ("right", 224), (None, 30),
+    ("left", 517), (None, 30), ("down", 275), (None, 30), ("left", 412), (None, 30),
+    ("right", 226), (None, 30), ("left", 102), (None, 30), ("right", 192),
+]
+
+
+def open_thicket(browser, title):
+    browser.click("Thickets")
+    browser.click(title)
+
+
+def land(browser):
+    for _ in range(60):
+        if not browser.texts(".remark"):
+            browser.wait(0.1)
+    expect(browser.texts(".remark"), ["Back before dusk, please."])
+
+
+def each_screen(browser):
+    """Stops on each screen when it has the most words, and yields its name."""
+    browser.open_game(
+        records=[[number, 12348] for number in range(1, 13)],
+        deep_records=[[[1, kind], 12348] for kind in ["wet", "dry", "mixed"]],
+    )
+    yield "the title"
+    browser.click("Thickets")
+    browser.until("document.querySelector('dialog').getAnimations().length == 0")
+    yield "the picker"
+    browser.click("1. Fresh Out")
+    land(browser)
+    yield "the longest advice"
+    browser.climb(WAY_HOME)
+    expect(browser.texts(".result"), ["Your sister won by 0.9 s."])
+    yield "a race's card"
+
+    # These have the longest names, and the widest word.
+    for title in ["2. The Thinnest Twig", "6. No Dawdling", "Deep 3. The False Floor"]:
+        open_thicket(browser, title)
+        land(browser)
+        yield f"the start of {title}"
+        browser.hold("left", 1)
+        browser.click("Map")
+        yield f"the map of {title}"
+    browser.click("Show me a way")
+    land(browser)
+    yield "a deep showing"
+    browser.click("Back to my climb")
+    browser.click("Carry on")
+    browser.wait(160)
+    expect(browser.texts("h2"), ["Dusk got there first"])
+    yield "the card at dusk"
+
+    # The odd millisecond keeps any frame from ending just where a tick does.
+    open_thicket(browser, "Deep 1")
+    browser.wait(6.001)
+    for key, ticks in [("left", 1), ("right", 1), (None, 1798), *DEEP_WAY]:
+        browser.hold(key, ticks / 120) if key else browser.wait(ticks / 120)
+    expect(browser.texts(".verdict :is(h2, q, .result)"), [
+        "Home by the mixed way",
+        "Your sister did it faster, and she was an egg.",
+        "Your sister won by 15.0 s.",
+    ])
+    yield "a deep race's card"
+
+
+def windows(drawn):
+    """The smallest, those on each side of where style.css changes its layout, and `drawn` more."""
+    rng = random.Random(1)
+    sizes = [(320, 568), (479, 568), (640, 561), (641, 561), (700, 561), (1280, 720)]
+    sizes += [(width, height) for width in [568, 641] for height in [232, 319, 320, 480, 481, 560]]
+    for _ in range(drawn // 2):
+        sizes.append((rng.randint(568, 1100), rng.randint(232, 750)))
+        sizes.append((rng.randint(320, 700), rng.randint(568, 1000)))
+    return sizes
