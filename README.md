@@ -72,6 +72,12 @@ by their place on a QWERTY keyboard.
 - **The picker's "Close"** stays in view, below the list that scrolls. Each row fits, with its whole
   name and time, and a name that's too long for one line takes two.
 
+### Limits
+
+- **The smallest windows** are 568x232 and 320x568. From either up, every button is wholly in sight,
+  though the title and the picker's list may have to be scrolled. Under 320 pixels high, that's all
+  that's promised, and a closing card may hide the family.
+
 ### Racing your sister
 
 In either series, a climb is a race if you had a saved time for that thicket, of any kind, when it

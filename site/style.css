@@ -177,6 +177,12 @@ button svg { width: 1.3rem; height: 1.3rem }
   .gauges { grid-area: 2 / 1 / 3 / 3 }
 }
 
+/* This leaves room beside the tools for the widest word of a thicket's name. */
+@media (max-width: 359px) {
+  .top-bar h1 { padding-inline: 0.4rem }
+  .tools { gap: 0.35rem }
+}
+
 /* In a short window, a hint above the pads would cover the chick. */
 @media (max-height: 560px) and (min-width: 480px) {
   .bottom-bar [role="status"] { position: fixed; inset: auto 5.5rem 0.8rem 13rem; line-height: 1.2 }
@@ -208,6 +214,25 @@ button svg { width: 1.3rem; height: 1.3rem }
 
 @media (max-height: 480px) and (max-width: 479px) {
   .on-map .tools { grid-template-columns: 1fr 1fr }
+}
+
+/* In the shortest, the top bar has one row, and so do the map's two buttons. */
+@media (height < 320px) and (min-width: 480px) {
+  main { padding-block: 0.4rem 0.6rem }
+  .top-bar { grid-template-columns: 1fr auto auto }
+  .top-bar h1 { line-height: 1.1 }
+  .top-bar .slip, .on-map .top-bar .slip { padding: 0.2rem 0.5rem }
+  .gauges { grid-area: auto; flex-direction: column; gap: 0; line-height: 1.35 }
+  .wetness { grid-template-columns: 5.2em 4rem }
+  .on-map .choices { grid-template-columns: 1fr 1fr; line-height: 1.1 }
+  .picker { gap: 0.4rem; padding-block: 0.5rem }
+}
+
+/* Last of all, a card's buttons go beside its words, where they may hide the family. */
+@media (height < 290px) and (min-width: 480px) {
+  .verdict { grid-template-columns: 1fr auto; width: min(30rem, 100%) }
+  .verdict > * { grid-column: 1 }
+  .verdict .choices { grid-area: 1 / 2 / span 4; flex-direction: column; margin-left: 0.5rem }
 }
 
 @media (prefers-reduced-motion: reduce) {

@@ -97,8 +97,9 @@ def each_screen(browser):
 def windows(drawn):
     """The smallest, those on each side of where style.css changes its layout, and `drawn` more."""
     rng = random.Random(1)
-    sizes = [(320, 568), (479, 568), (640, 561), (641, 561), (700, 561), (1280, 720)]
-    sizes += [(width, height) for width in [568, 641] for height in [232, 319, 320, 480, 481, 560]]
+    sizes = [(320, 568), (360, 568), (640, 561), (641, 561), (700, 561), (1280, 720)]
+    for height in [232, 289, 290, 319, 320, 480, 481, 560]:
+        sizes += [(568, height), (641, height)]
     for _ in range(drawn // 2):
         sizes.append((rng.randint(568, 1100), rng.randint(232, 750)))
         sizes.append((rng.randint(320, 700), rng.randint(568, 1000)))

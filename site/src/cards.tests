@@ -113,7 +113,7 @@ test "in any window from a small phone's up, either card and the family are both
 
 fn expect_buttons_in_reach(viewer: Viewer, width: Int, height: Int) {
   viewer.tab.resize(width, height, pixel_ratio: 0.25)
-  boxes = viewer.tab.bounding_boxes(css(".slip, button"))
+  boxes = viewer.tab.bounding_boxes(css(".slip:not(.verdict), button"))
   for index, box in boxes {
     expect box.x >= 0.0 and box.x + box.width <= F64(width)
     expect box.y >= 0.0 and box.y + box.height <= F64(height)
@@ -148,6 +148,13 @@ test "in the shortest window, a deep map's buttons can be reached, and a remarke
   expect_buttons_in_reach(viewer, 568, 232)
 }
 
+fn expect_card_to_fit_shortest_windows(viewer: Viewer) {
+  for height in [260, 232] {
+    expect_buttons_in_reach(viewer, 568, height)
+    expect_card_in_sight(viewer, 568, height)
+  }
+}
+
 test "in the shortest windows, both buttons of each card after a race can be reached" {
   set_time_limit(120s)
   var viewer = Viewer(1, 568, 260, is_race: true)
@@ -155,13 +162,13 @@ test "in the shortest windows, both buttons of each card after a race can be rea
     (:stay, 30), (:right, 27), (:left, 45), (:shake, 25), (:right, 30), (:left, 30),
   ])
   expect viewer.tab.is_visible("Your sister won by 0.9 s.")
-  for height in [260, 232] { expect_buttons_in_reach(viewer, 568, height) }
+  expect_card_to_fit_shortest_windows(viewer)
   viewer.tab.click("Climb it again")
   wait(3s)
   playing.hold(viewer.tab, "left", 200ms)
   wait(70s)
   expect viewer.tab.is_visible("Dusk got there first")
-  for height in [260, 232] { expect_buttons_in_reach(viewer, 568, height) }
+  expect_card_to_fit_shortest_windows(viewer)
 }
 
 // The mixed way has the longest heading.
