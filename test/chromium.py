@@ -182,6 +182,13 @@ class Browser:
         )
         self.until(f"innerWidth == {width} && innerHeight == {height}")
 
+    def set_font_size(self, pixels):
+        self.send("Page.setFontSizes", fontSizes={"standard": pixels})
+
+    def font_size(self, selector):
+        style = f"getComputedStyle(document.querySelector({json.dumps(selector)}))"
+        return self.run(f"parseFloat({style}.fontSize)")
+
     def wait(self, seconds):
         self.run(f"passTime({round(seconds * 1000, 6)})")
 
