@@ -1,10 +1,21 @@
 #!/usr/bin/env python3
-"""On every screen, and in any window from 568x232 or 320x568 up, every button is wholly in sight."""
+"""On every screen, in any window from 568x232 or 320x568 up, and with any font up to 24, every
+button is wholly in sight. Text is never smaller than it is with the usual font."""
 
 import sys
 
 from chromium import Browser
 from screens import FIND_FAULTS, each_screen, windows
+
+
+def find_faults(browser):
+    for font_size in [16, 20, 24]:
+        browser.set_font_size(font_size)
+        faults = browser.run(FIND_FAULTS)
+        if not 16 <= browser.font_size("html") <= font_size:
+            faults.append("the text is the wrong size")
+        yield from (f"font {font_size}: {fault}" for fault in faults)
+
 
 faults = []
 with Browser() as browser:
@@ -14,7 +25,7 @@ with Browser() as browser:
             browser.send("Emulation.setTouchEmulationEnabled", enabled=is_touch)
             for width, height in windows(drawn=20):
                 browser.resize(width, height)
-                faults += [f"{screen}, {width}x{height}: {it}" for it in browser.run(FIND_FAULTS)]
+                faults += [f"{screen}, {width}x{height}, {it}" for it in find_faults(browser)]
         browser.resize(390, 700)
 
 if faults:

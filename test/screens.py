@@ -60,6 +60,9 @@ def each_screen(browser):
     browser.click("1. Fresh Out")
     land(browser)
     yield "the longest advice"
+    browser.click("Map")
+    yield "the first map"
+    browser.click("Carry on")
     browser.climb(WAY_HOME)
     expect(browser.texts(".result"), ["Your sister won by 0.9 s."])
     yield "a race's card"
