@@ -77,6 +77,9 @@ by their place on a QWERTY keyboard.
 - **The smallest windows** are 568x232 and 320x568. From either up, every button is wholly in sight,
   though the title and the picker's list may have to be scrolled. Under 320 pixels high, that's all
   that's promised, and a closing card may hide the family.
+- **The largest font** is a default size of 24 in the browser. Up to that, all that's promised here
+  about what shows still holds. Where there's no room, text and buttons are smaller than your setting,
+  but never smaller than they are with the usual 16.
 
 ### Racing your sister
 

@@ -13,6 +13,18 @@
   --font-heading: Rockwell, "Roboto Slab", Georgia, "DejaVu Serif", serif;
 }
 
+/* Every size below is a multiple of this one. It's the browser's own font where there's room, and
+   otherwise the largest at which the layout fits, down to the usual 16px. */
+:root { font-size: min(1rem, max(16px, min(100vw / var(--rems-across), 100dvh / var(--rems-down)))) }
+
+/* This is the room that each of the layouts below needs, with the family beside or above a card. */
+:root { --rems-across: 42; --rems-down: 35 }
+@media (min-height: 561px) and (min-aspect-ratio: 3 / 2) { :root { --rems-across: 53; --rems-down: 30 } }
+@media (max-width: 640px) { :root { --rems-across: 22.5; --rems-down: 35.5 } }
+@media (max-width: 640px) and (max-height: 560px) { :root { --rems-across: 35.5 } }
+@media (max-height: 560px) { :root { --rems-down: 30 } }
+@media (max-height: 480px) { :root { --rems-down: 20 } }
+
 body { background: var(--paper) }
 
 main {

@@ -23,7 +23,7 @@ with Browser() as browser:
         # A touch screen gets bigger pads.
         for is_touch in [True, False]:
             browser.send("Emulation.setTouchEmulationEnabled", enabled=is_touch)
-            for width, height in windows(drawn=20):
+            for width, height in windows(drawn=12):
                 browser.resize(width, height)
                 faults += [f"{screen}, {width}x{height}, {it}" for it in find_faults(browser)]
         browser.resize(390, 700)

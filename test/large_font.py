@@ -3,7 +3,7 @@
 
 from chromium import WAY_HOME, Browser, expect
 from screens import FIND_FAULTS, open_thicket
-from sights import THICKET_1, expect_family_in_sight
+from sights import THICKET_1, expect_family_in_sight, in_window
 
 
 def race(browser, font_size, width, height):
@@ -32,3 +32,8 @@ with Browser() as browser:
     browser.set_font_size(24)
     browser.resize(1280, 720)
     expect(browser.font_size("[role=timer]"), 24)
+
+    # Behind the title, the chick starts in the middle of what the card leaves.
+    browser.open_game()
+    edge = browser.run("document.querySelector('.title').getBoundingClientRect().right")
+    expect(round(in_window(browser, 0, 0)[0]), round((edge + 1280) / 2))

@@ -94,13 +94,19 @@ def each_screen(browser):
         "Your sister did it faster, and she was an egg.",
         "Your sister won by 15.0 s.",
     ])
+
+    # The longest name is borrowed, which saves steering up a second deep thicket.
+    browser.run("document.querySelector('h1').textContent = 'Deep 3. The False Floor'")
     yield "a deep race's card"
 
 
 def windows(drawn):
     """The smallest, those on each side of where style.css changes its layout, and `drawn` more."""
     rng = random.Random(1)
-    sizes = [(320, 568), (360, 568), (640, 561), (641, 561), (700, 561), (1280, 720)]
+    sizes = [(320, 568), (360, 568), (640, 561), (641, 561), (1280, 720)]
+
+    # A large font fills these both across and down.
+    sizes += [(450, 710), (640, 361), (640, 540), (756, 630), (780, 561), (991, 561), (1008, 480)]
     for height in [232, 289, 290, 319, 320, 480, 481, 560]:
         sizes += [(568, height), (641, height)]
     for _ in range(drawn // 2):

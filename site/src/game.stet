@@ -221,6 +221,10 @@ fn draw(seconds: F64) {
 // The bars' heights depend on how their text wraps. In a short window, a hint floats free of its
 // bar, and on the map style.css moves both bars to the left.
 fn clearing(screen: Spot) -> Clearing {
+  if page.rect(".title") is some(card) {
+    return Clearing { top: 0.0, bottom: screen.y, left: card.x + card.width }
+  }
+
   if page.rect(".top-bar") is some(bar) and bar.x + bar.width < screen.x / 2.0 {
     return Clearing { top: 0.0, bottom: screen.y, left: bar.x + bar.width }
   }

@@ -14,8 +14,8 @@ pub const half_width = 590.0
 pub data Camera { center: Spot = Spot {}, zoom: F64 = 1.0 }
 
 // The rows of the window that the page's bars leave uncovered, in pixels from its top. A closing
-// card also leaves the columns up to `card_left`. Bars that have moved aside cover those up to
-// `left`.
+// card also leaves the columns up to `card_left`. The title, or bars that have moved aside, cover
+// those up to `left`.
 pub data Clearing { top: F64, bottom: F64, left: F64 = 0.0, card_left: F64 = 0.0 }
 
 // Frames the chick low in the window, with the whole of the next storey above it.
@@ -36,9 +36,9 @@ pub fn Camera.uncovering(self, chick: Spot, screen: Spot, clearing: Clearing) ->
 }
 
 // The title's card takes the left of a wide window, and the bottom of a narrow one.
-pub fn Camera.beside_title(chick: Spot, screen: Spot) -> Camera {
+pub fn Camera.beside_title(chick: Spot, screen: Spot, clearing: Clearing) -> Camera {
   card = if screen.x > narrowest_wide_window {
-    Spot(420.0, 0.0)
+    Spot(clearing.left, 0.0)
   } else {
     Spot(0.0, screen.y * 0.45)
   }

@@ -107,7 +107,7 @@ pub fn Scene.advance(
   home = family.area(climb.thicket.tangle, climb.sister is not none)
   target = match framing {
     :chick => Camera.following(feet, screen).uncovering(feet, screen, clearing)
-    :beside_title => Camera.beside_title(feet, screen)
+    :beside_title => Camera.beside_title(feet, screen, clearing)
     :whole_thicket => Camera.whole_thicket(nest, home, screen, clearing)
     :nest => Camera.on_nest(nest, home, screen, clearing)
   }
