@@ -157,6 +157,7 @@ button svg { width: 1.3rem; height: 1.3rem }
 .picker .series { flex: initial; margin-inline: -0.4rem; padding-inline: 0.4rem; border-block: 2px solid var(--both); overflow-y: auto; scroll-padding-block: 0.4rem }
 .picker small { font-weight: 400; color: inherit }
 .picker .deep button { display: grid; grid-template-columns: repeat(3, minmax(0, 1fr)); gap: 0 0.4rem; padding-block: 0.35rem }
+.picker .riverbank span { line-height: 1.15 }
 .picker .riverbank small { white-space: nowrap }
 .picker .deep span { grid-column: 1 / -1 }
 .picker .deep data { display: block; white-space: nowrap }
