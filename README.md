@@ -75,8 +75,8 @@ by their place on a QWERTY keyboard.
 ### Limits
 
 - **The smallest windows** are 568x232 and 320x568. From either up, every button is wholly in sight,
-  though the title and the picker's list may have to be scrolled. Under 320 pixels high, that's all
-  that's promised, and a closing card may hide the family.
+  though the title and the picker's list may have to be scrolled. Under 320 pixels high, the promises
+  about the chick, the map and the family don't apply, and a closing card may hide the family.
 - **The largest font** is a default size of 24 in the browser. Up to that, all that's promised here
   about what shows still holds. Where there's no room, text and buttons are smaller than your setting,
   but never smaller than they are with the usual 16.
@@ -126,7 +126,7 @@ It's written in Stet, whose pages are experimental, and it has only been tried i
 
     stet run --watch                  # serves the page
     stet prove --thorough
-    stet test --thorough --scripts    # needs Chromium
+    stet test --thorough --scripts    # needs Chromium and Python 3
 
 The code is in site/src. The rules build up from `branch` through `tangle`, `chick` and `thicket` to
 `climb`, and `promises` has most of what's claimed about them. `kinds` tells the kinds of climb apart,
@@ -134,6 +134,11 @@ and `sister` moves her in a race.
 `storeys`, `plan` and `riverbank` grow the thickets, `deep_storeys` and `deeps` grow the deep ones, and
 `address` names one of either series. `scout` finds their routes, and `traps` shows that they have no
 trap. `stage` says whose climb is on show, `game` has the page's state, and print/ draws the canvas.
+
+The scripts in test/ play the built page in Chromium, for what a page test can't do to a browser: restart
+its graphics, go Back and Forward, and change its font. To run one alone:
+
+    stet build && SITE=site/tmp/site test/large_font.py
 
 ## The rules that it keeps
 
@@ -250,14 +255,28 @@ of the river.
 - Only tested: that a ring is starred exactly when its tip doesn't reach the same branch at every
   weight, and that a tall map gets three quarters of a short window.
 
+**Leaving the page, or losing the picture, costs you neither your climb nor any daylight.**
+- Only tested: that losing the focus pauses a climb. Other tests go Back and Forward, and crash
+  Chromium's GPU process, on most screens and in a hidden tab. The game then has to be the same, pixel
+  for pixel, as one that only lost the focus.
+- A reload does lose the climb, as does a browser that doesn't keep the page while you're away.
+
+**Only what you're holding down steers your chick.**
+- Proved: a new press takes over the steering, and a held key's repeats don't.
+- Only tested: that a key or a pad stops steering when it's let go, even on another page, behind the map
+  or the picker, or with the focus on any button.
+
+**Within the limits above, you can reach every button.**
+- Only tested: each screen is measured when it has the most words, in 40 windows, with a mouse and
+  with touch, and with fonts of 16, 20 and 24. The only typeface that was tried is DejaVu Serif.
+
 **The rest.**
 - Proved: a chick can't get home after dusk.
 - Proved: adding a time to your bests never loses one, makes one worse or changes another thicket's.
   That the page then stores them, and reads them back, is only tested.
-- Proved: a new press takes over the steering, and a held key's repeats don't.
-- Only tested: the other controls and hints, the gauges, and pausing when the window loses the focus.
-- Only tested: that the bars and cards leave the chick, the map and the family in sight, and that
-  "Close" stays in view.
+- Only tested: the other controls and hints, and the gauges.
+- Only tested: that the bars and cards leave the chick, the map and the family in sight, with the usual
+  font and the largest, and that the picker's rows fit and "Close" stays in view.
 
 No test can listen to the sound. One checks which sounds the game asks for instead, and that it asks
 for none while it's muted.
