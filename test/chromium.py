@@ -257,5 +257,5 @@ class Browser:
             self.hold(key, seconds)
 
 
-# This climbs the first thicket in 14.2 seconds, as site/src/playing.tests does.
+# This climbs the first thicket in 14.2 seconds, as site/src/testing/playing.tests does.
 WAY_HOME = [("right", 2.7), ("left", 4.5), ("down", 2.5), ("right", 3), ("left", 3)]

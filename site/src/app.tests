@@ -1,5 +1,5 @@
 import test_tabs { BrowserTab, css, role, wait }
-import ./playing { climb_home, clock, drop_in, hold, open_game, wetness }
+import ./testing/playing { climb_home, clock, drop_in, hold, open_game, wetness }
 
 with test_tabs
 

@@ -3,12 +3,12 @@ import random
 import test_tabs { css, wait }
 import ./address { Series }
 import ./chick { Steer }
-import ./pilot { Pilot }
-import ./playing
 import ./point { Point }
-import ./print/scene { Viewer }
 import ./print/spot { Spot }
 import ./route { Move, Route }
+import ./testing/pilot { Pilot }
+import ./testing/playing
+import ./testing/viewer { Viewer }
 
 with test_tabs
 

@@ -1,4 +1,4 @@
-import ./samples { cane, fork, low_bough, root, twig }
+import ./testing/samples { cane, fork, low_bough, root, twig }
 
 fn perched(branch: Size, along: Along, water: Water) -> Chick {
   Chick { place: :perch(Grip { branch, along }, 0), water }

@@ -1,7 +1,7 @@
 import random { Rng }
 import ./deeps
 import ./riverbank
-import ./samples { fork }
+import ./testing/samples { fork }
 
 fn steer_for(edit climb: Climb, steer: Steer, ticks: Int) -> List<Happening> {
   var happenings = List<Happening>()

@@ -3,11 +3,11 @@ import json
 import test_tabs { BrowserTab, css, wait }
 import ./chick { Chick, Steer, start }
 import ./climb { Climb }
-import ./kinds { Kind }
-import ./pilot { Pilot, go_deeper, saved_ticks }
-import ./playing { open_game }
-import ./records { DeepRecords }
 import ./deeps
+import ./kinds { Kind }
+import ./records { DeepRecords }
+import ./testing/pilot { Pilot, go_deeper, saved_ticks }
+import ./testing/playing { open_game }
 import ./words
 
 with test_tabs

@@ -1,6 +1,6 @@
 import random
 import test_tabs { BrowserTab, css, wait }
-import ./playing { climb_home, clock, drop_in, wetness }
+import ./testing/playing { climb_home, clock, drop_in, wetness }
 
 with test_tabs
 

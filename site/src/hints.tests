@@ -1,9 +1,9 @@
 import test_tabs { role, wait }
 import ./branch { Along }
 import ./chick { start }
-import ./playing { drop_into, hold }
 import ./riverbank { ThicketNumber }
-import ./samples { cane, fork, low_bough, root, twig }
+import ./testing/playing { drop_into, hold }
+import ./testing/samples { cane, fork, low_bough, root, twig }
 
 fn hint(branch: Size, along: Along, water: Water, tangle: Tangle = fork()) -> Hint? {
   hint_for(tangle, Chick { place: :perch(Grip { branch, along }, 0), water })

@@ -1,5 +1,5 @@
 import test_tabs { css }
-import ./playing { drop_in }
+import ./testing/playing { drop_in }
 
 test "the gauges, the advice and the pads fit a small phone, either way up" with test_tabs {
   set_time_limit(120s)

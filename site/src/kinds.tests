@@ -1,6 +1,6 @@
 import ./chick { Steer, start }
 import ./climb { Climb }
-import ./samples { cane, fork, root }
+import ./testing/samples { cane, fork, root }
 import ./thicket { Thicket }
 
 fn afloat(take tangle: Tangle) -> Climb {

@@ -2,8 +2,8 @@ import json
 import test_tabs { BoundingBox, BrowserTab, css, wait }
 import ./chick { ticks_per_second }
 import ./kinds { Kind }
-import ./playing { climb_home, clock, drop_in, hold, open_game }
 import ./records { DeepRecords, Records }
+import ./testing/playing { climb_home, clock, drop_in, hold, open_game }
 
 with test_tabs
 

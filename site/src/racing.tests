@@ -2,11 +2,11 @@
 import json
 import test_tabs { BrowserTab, css, wait }
 import ./deeps
-import ./pilot { Pilot, saved_ticks }
-import ./playing { climb_home, clock, drop_in, hold, open_game }
 import ./records { DeepRecords }
 import ./riverbank
 import ./scout
+import ./testing/pilot { Pilot, saved_ticks }
+import ./testing/playing { climb_home, clock, drop_in, hold, open_game }
 
 with test_tabs
 

@@ -1,7 +1,7 @@
 import test_tabs { BrowserTab, wait }
 import ./chick { ticks_per_second }
-import ./playing { drop_in, drop_into, hold, open_game }
 import ./riverbank
+import ./testing/playing { drop_in, drop_into, hold, open_game }
 
 test "muting is remembered" with test_tabs {
   set_time_limit(120s)

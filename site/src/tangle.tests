@@ -1,5 +1,5 @@
 import ./address { Address }
-import ./samples { cane, fork, low_bough, root, straight, twig }
+import ./testing/samples { cane, fork, low_bough, root, straight, twig }
 
 test "a cane meets a different neighbor as the chick dries" (water: Water) {
   expected: Grip? = if water >= 1400 {

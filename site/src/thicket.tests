@@ -1,7 +1,7 @@
 import ./chick { Steer, start }
 import ./plan { Plan }
 import ./route { Move }
-import ./samples { cane, fork, twig }
+import ./testing/samples { cane, fork, twig }
 
 test "the way through the fork has to shake dry, and only gets home with its last move" {
   thicket = Thicket.from_tangle(fork()) else panic("no route")

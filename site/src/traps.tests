@@ -1,5 +1,5 @@
-import ./samples { fork, low_bough, straight }
 import ./scout { find_route }
+import ./testing/samples { fork, low_bough, straight }
 import ./thicket { Thicket }
 
 test "a tangle whose rings lead round in a circle is refused, though it has a way home" {

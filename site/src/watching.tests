@@ -1,8 +1,8 @@
 // Asks to be shown a way up, at all stages of a climb.
 import test_tabs { BrowserTab, css, wait }
 import ./deeps
-import ./pilot { go_deeper, saved_ticks }
-import ./playing { clock, drop_in, hold, open_game, wetness }
+import ./testing/pilot { go_deeper, saved_ticks }
+import ./testing/playing { clock, drop_in, hold, open_game, wetness }
 
 with test_tabs
 

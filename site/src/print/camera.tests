@@ -4,7 +4,7 @@ import test_tabs { BrowserTab, css, open_blank_tab, wait }
 import ../branch { sodden, whole }
 import ../plan { Plan }
 import ../storeys { Storey }
-import ./inks { ink_in_window }
+import ../testing/inks { ink_in_window }
 
 fn open_on_phone(width: Int, height: Int, thicket: Str) -> BrowserTab {
   tab = open_blank_tab()

@@ -4,8 +4,8 @@ import random
 import test_tabs { css, wait }
 import ../address { Series }
 import ../branch { whole }
-import ./inks { Seen, ink_in_window }
-import ./scene { Viewer }
+import ../testing/inks { Seen, ink_in_window }
+import ../testing/viewer { Viewer }
 import ./spot { Spot }
 
 with test_tabs

@@ -1,5 +1,5 @@
-import ../samples { cane, fork }
 import ../tangle { Grip }
+import ../testing/samples { cane, fork }
 
 test "the printed chick swings across from the tip that it left, and is then exactly on the pink" {
   before = Chick { place: :perch(Grip { branch: cane, along: whole }, 0), water: 1450 }

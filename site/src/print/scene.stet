@@ -27,7 +27,7 @@ const tick_time = 1.0 / F64(ticks_per_second)
 pub type Framing = chick | beside_title | whole_thicket | nest
 
 pub type Scene {
-  camera: Camera? = none,
+  pub readonly camera: Camera? = none,
   is_map: Bool = false,
   motion: Motion = Motion(),
   sisters_motion: Motion = Motion(),
@@ -81,7 +81,7 @@ fn Scene.shed_water(
   }
 }
 
-fn Scene.brood(self, climb: Climb) -> Brood {
+pub fn Scene.brood(self, climb: Climb) -> Brood {
   Brood {
     player: Bird { chick: climb.chick, motion: @motion },
     sister: climb.sister.map(sister => Bird { chick: sister.chick, motion: @sisters_motion }),

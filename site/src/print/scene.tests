@@ -1,147 +1,19 @@
 // Reads the view that's played in back off the canvas.
-import json
 import math { tau }
-import test_tabs { BoundingBox, BrowserTab, css, wait }
+import test_tabs
 import ../address { Address, Series }
 import ../branch { whole }
 import ../chick { stroke }
-import ../pilot { Pilot }
 import ../plan { Plan }
-import ../playing { open_game }
 import ../point { Point, pixel }
-import ../records { DeepRecords, Records }
-import ../riverbank { ThicketNumber }
 import ../route { Move, Route }
 import ../scout
 import ../storeys { Storey }
-import ./inks { Seen, ink_in_window }
+import ../testing/inks { Seen, ink_in_window }
+import ../testing/playing
+import ../testing/viewer { Viewer, tick }
 
 with test_tabs
-
-// Frames that nobody reads get few pixels, which makes them quick.
-const coarse = 0.25
-
-// The camera never rests in this view. So a test keeps a climb and a scene of its own in step with
-// the page's, to know where in the window to look.
-pub type Viewer {
-  pub readonly tab: BrowserTab,
-  screen: Spot,
-  pub readonly climb: Climb,
-  scene: Scene = Scene(),
-  pixel_ratio: F64 = coarse,
-}
-
-// Of the deep thickets, this can open the first four.
-pub fn Viewer.new(
-  number: ThicketNumber,
-  width: Int,
-  height: Int,
-  series: Series = :riverbank,
-  is_race: Bool = false,
-) -> Viewer {
-  address = Address { series, number }
-  var records = Records {}
-  for earlier in 1..number { records.note(earlier, 9000) }
-  tab = open_game()
-  tab.resize(width, height, pixel_ratio: coarse)
-  if is_race and series == :riverbank { records.note(number, 1704) }
-  if is_race and series == :deep {
-    wet_best = DeepRecords { best_ticks: Map.of([number], it => ((it, :wet), 9000)) }
-    tab.store(:local, "deep_records", json.encode(wet_best))
-  }
-
-  tab.store(:local, "records", json.encode(records))
-  wait(500ms)
-  tab.click("Thickets")
-  tab.click(css(".picker li span", text: address.title()))
-  climb = Climb(address.grow(), is_race: is_race)
-  Viewer { tab, screen: Spot(F64(width), F64(height)), climb }
-}
-
-fn tick(edit climb: Climb, edit scene: Scene, steer: Steer) {
-  (before, sister_before) = (copy climb.chick, copy climb.sister)
-  happening = climb.tick(steer)
-  scene.follow_sister(climb, sister_before)
-  scene.follow(climb, before, steer, happening)
-}
-
-// Lets a tenth of a second pass. With no `steer`, the chick follows the thicket's route.
-pub fn Viewer.pass_frame(edit self, steer: Steer?, pixel_ratio: F64 = coarse) {
-  if pixel_ratio != @pixel_ratio {
-    @tab.resize(@screen.x.to_int_clamped(), @screen.y.to_int_clamped(), pixel_ratio: pixel_ratio)
-    @pixel_ratio = pixel_ratio
-  }
-
-  wait(100ms)
-  ticks = if @scene.has_hawk_come() { ticks_per_second / 10 } else { 0 }
-  for _ in 0..ticks {
-    tick(edit @climb, edit @scene, steer else @climb.guided_steer())
-  }
-
-  // These windows are tall enough that the bars don't move the camera.
-  @scene.advance(@climb, :chick, @screen, Clearing { top: 0.0, bottom: @screen.y }, 0.1)
-}
-
-pub fn Viewer.hold(edit self, steer: Steer, frames: Int) {
-  key = if steer == :shake { "down" } else { steer.name }
-  if steer != :stay { @tab.key_down(key) }
-  for _ in 1..frames { @pass_frame(steer) }
-  @pass_frame(steer, pixel_ratio: 1.0)
-  if steer != :stay { @tab.key_up(key) }
-}
-
-// Call this on a new Viewer. It steers to the very tick, and only `settle` finds the camera again.
-pub fn Viewer.follow(edit self, route: Route) {
-  var pilot = Pilot(@tab)
-  pilot.follow(route)
-  while @climb.ticks < route.ticks() {
-    tick(edit @climb, edit @scene, route.steer_at(@climb.ticks))
-  }
-}
-
-// Resizes the window while the climb stands still, and waits for the camera to come to rest.
-pub fn Viewer.settle(edit self, framing: Framing, width: Int, height: Int) {
-  @screen = Spot(F64(width), F64(height))
-  @tab.resize(width, height, pixel_ratio: coarse)
-  wait(2500ms)
-  @pixel_ratio = 2.0
-  @tab.resize(width, height, pixel_ratio: @pixel_ratio)
-  wait(100ms)
-  (header, footer) = (@tab.bounding_box(css("header")), @tab.bounding_box(css("footer")))
-  card_left = if framing == :nest { @tab.bounding_box(css(".verdict")).x } else { 0.0 }
-  clearing = if framing == :whole_thicket and height <= 480 {
-    Clearing { top: 0.0, bottom: @screen.y, left: header.x + header.width }
-  } else {
-    Clearing { top: header.y + header.height, bottom: footer.y, card_left }
-  }
-
-  @scene.advance(@climb, framing, @screen, clearing, 2.6)
-}
-
-// Whether these places in the window are all inside it, with nothing over them or between them.
-pub fn Viewer.is_uncovered(self, places: [Spot]) -> Bool {
-  (xs, ys) = (places.map(it => it.x).sorted(), places.map(it => it.y).sorted())
-  box = BoundingBox {
-    x: xs[0],
-    y: ys[0],
-    width: xs[xs.size - 1] - xs[0],
-    height: ys[ys.size - 1] - ys[0],
-  }
-
-  places.all(it => 0.0 <= it.x <= @screen.x and 0.0 <= it.y <= @screen.y)
-    and not @tab.bounding_boxes(css(".slip, button")).any(cover => cover.overlaps(box))
-}
-
-pub fn Viewer.in_window(self, spot: Spot) -> Spot {
-  (@scene.camera else panic("there's been no frame yet")).on_screen(spot, @screen)
-}
-
-pub fn Viewer.zoom(self) -> F64 { (@scene.camera else panic("there's been no frame yet")).zoom }
-
-pub fn Viewer.ink_at(self, spot: Spot) -> Seen {
-  seen = @in_window(spot)
-  ink_in_window(@tab, seen.x, seen.y)
-}
 
 // The places are worked out by hand from storeys.stet, for a chick with 1545 of its 2000 water.
 test "in a mirrored thicket, a chick that's steered up a cane stands on it where it's bent" {
@@ -166,18 +38,18 @@ test "in a mirrored thicket, a chick that's steered up a cane stands on it where
 }
 
 // Whether a place is well inside the window, and clear of the chick and its drips.
-fn Viewer.can_see(self, point: Point, margin: F64) -> Bool {
-  seen = @in_window(Spot.from_point(point))
-  from_feet = Spot.from_point(point.minus(@climb.chick.feet(@climb.thicket.tangle)))
-  margin < seen.x < @screen.x - margin
-    and margin < seen.y < @screen.y - margin
+fn can_see(viewer: Viewer, point: Point, margin: F64) -> Bool {
+  seen = viewer.in_window(Spot.from_point(point))
+  from_feet = Spot.from_point(point.minus(viewer.climb.chick.feet(viewer.climb.thicket.tangle)))
+  margin < seen.x < viewer.screen.x - margin
+    and margin < seen.y < viewer.screen.y - margin
     and (from_feet.x.abs() > 60.0 + margin or from_feet.y < -90.0 - margin)
 }
 
 // Reads three places on each branch's teal and pink, apart from any that a ring or a cross covers.
-fn Viewer.expect_branches(self) {
-  chick = @climb.chick
-  branches = @climb.thicket.tangle.branches
+fn expect_branches(viewer: Viewer) {
+  chick = viewer.climb.chick
+  branches = viewer.climb.thicket.tangle.branches
   var places = List<(Point, Seen)>()
   for index, branch in branches {
     for along in [2500, 5000, 7500] {
@@ -190,43 +62,34 @@ fn Viewer.expect_branches(self) {
 
   marks = branches.map(branch => branch.pink(branch.limit(chick.water), chick.water))
   places.retain(
-    ((point, _)) => @can_see(point, 1.0) and marks.all(mark => mark.distance(point) > 25 * pixel)
+    ((point, _)) => can_see(viewer, point, 1.0)
+      and marks.all(mark => mark.distance(point) > 25 * pixel)
   )
   expect places.size >= 20
   for (point, ink) in places {
     // The inks are dark where they overprint, so that counts as either.
-    seen = @ink_at(Spot.from_point(point))
+    seen = viewer.ink_at(Spot.from_point(point))
     expect seen == ink or seen == :dark
   }
 }
 
-fn Viewer.expect_rings(self) {
-  tangle = @climb.thicket.tangle
+fn expect_rings(viewer: Viewer) {
+  tangle = viewer.climb.thicket.tangle
   for index, branch in tangle.branches {
-    tip = branch.pink(whole, @climb.chick.water)
-    if not @can_see(tip, 15.0) { continue }
+    tip = branch.pink(whole, viewer.climb.chick.water)
+    if not can_see(viewer, tip, 15.0) { continue }
     rim = [1.0, 3.0, 5.0, 7.0].map(
       eighths => Spot.from_point(tip) + Spot.polar(eighths * tau / 8.0, 13.0)
     )
-    expect rim.all(spot => @ink_at(spot) == :dark)
-      == (tangle.way_on(index, @climb.chick.water) is not none)
+    expect rim.all(spot => viewer.ink_at(spot) == :dark)
+      == (tangle.way_on(index, viewer.climb.chick.water) is not none)
     points = List.filled_by(
       8,
       eighths => Spot.from_point(tip) + Spot.polar(F64(eighths) * tau / 8.0, 19.0),
     )
-    expect points.all(spot => @ink_at(spot) == :dark)
-      == (tangle.way_on(index, @climb.chick.water) is not none and not tangle.is_steady(index))
-  }
-}
-
-// Looks for the middles of the chick's neck and beak, where they'd be if its feet were at this
-// point. They bob by two pixels as it walks.
-pub fn Viewer.expect_chick_at(self, feet: Point) {
-  motion = @scene.motion
-  droop = Spot(0.0, 5.0 * @climb.wetness())
-  for part in [Spot(16.0, -47.0) + droop, Spot(31.0, -52.0) + droop] {
-    tilted = Spot.polar(part.angle() + motion.tilt, part.length())
-    expect @ink_at(Spot.from_point(feet) + Spot(tilted.x * motion.facing, tilted.y)) == :dark
+    expect points.all(spot => viewer.ink_at(spot) == :dark)
+      == (tangle.way_on(index, viewer.climb.chick.water) is not none
+        and not tangle.is_steady(index))
   }
 }
 
@@ -249,41 +112,21 @@ test "on each branch of the way up, the inks, the rings and the chick are where 
     if grip.along < whole * 3 / 4 or visited.has(grip.branch) { continue }
     visited.add(grip.branch)
     viewer.pass_frame(none, pixel_ratio: pixel_ratio)
-    viewer.expect_branches()
-    viewer.expect_rings()
+    expect_branches(viewer)
+    expect_rings(viewer)
     viewer.expect_chick_at(viewer.climb.chick.feet(viewer.climb.thicket.tangle))
   }
 
   expect visited.size >= 6
 }
 
-pub fn Viewer.sister(self) -> Chick { (@climb.sister else panic("this isn't a race")).chick }
-
-pub fn Viewer.sisters_feet(self) -> Spot {
-  @scene.brood(@climb).sisters_feet(@climb.thicket.tangle) else panic("this isn't a race")
-}
-
-// Reads a part of the sister, which is given as if she faced right with her feet at the origin.
-fn Viewer.ink_on_sister(self, feet: Spot, part: Spot) -> Seen {
-  motion = @scene.sisters_motion
-  tilted = Spot.polar(part.angle() + motion.tilt, part.length())
-  @ink_at(feet + Spot(tilted.x * motion.facing, tilted.y))
-}
-
-// Looks for both loops of her bow, and its knot.
-pub fn Viewer.has_sister_at(self, feet: Spot) -> Bool {
-  droop = Spot(0.0, 5.0 * F64(@sister().water) / 2000.0)
-  [Spot(0.0, -74.0), Spot(17.0, -71.0), Spot(31.0, -81.0)].map(
-    part => @ink_on_sister(feet, part + droop)
-  ) == [:teal, :dark, :teal]
-}
-
 // Reads across the first cane in two places beyond `chick`, who's on it. Only the middle is dark.
-fn Viewer.is_first_cane_bent_by(self, chick: Chick) -> Bool {
+fn is_first_cane_bent_by(viewer: Viewer, chick: Chick) -> Bool {
   grip = chick.grip() else return false
   grip.branch == 1 and [8000, 9000].all(along => {
-    bent = Spot.from_point(@climb.thicket.tangle.branches[1].bent(along, grip.along, chick.water))
-    [-9.0, 0.0, 9.0].map(y => @ink_at(bent + Spot(0.0, y)) == :dark) == [false, true, false]
+    bent =
+      Spot.from_point(viewer.climb.thicket.tangle.branches[1].bent(along, grip.along, chick.water))
+    [-9.0, 0.0, 9.0].map(y => viewer.ink_at(bent + Spot(0.0, y)) == :dark) == [false, true, false]
   })
 }
 
@@ -299,8 +142,8 @@ test "she stands on the root at 1.5 s, and at 5.5 s bends the first cane as a sh
   race.hold(:stay, 40)
   expect race.climb.ticks == 660
   expect race.has_sister_at(Spot.from_point(race.sister().feet(tangle)))
-  race.expect_rings()
-  expect race.is_first_cane_bent_by(race.sister())
+  expect_rings(race)
+  expect is_first_cane_bent_by(race, race.sister())
   race.tab.close()
 
   var showing = Viewer(1, 1280, 800)
@@ -308,7 +151,7 @@ test "she stands on the root at 1.5 s, and at 5.5 s bends the first cane as a sh
   showing.tab.click("Show me a way")
   while showing.climb.ticks < 660 - 18 { showing.pass_frame(none) }
   showing.pass_frame(none, pixel_ratio: 1.0)
-  expect showing.is_first_cane_bent_by(race.sister())
+  expect is_first_cane_bent_by(showing, race.sister())
 }
 
 test "on a cane that they share, the player is on the pink and she rides on that same wood" {
@@ -386,9 +229,9 @@ test "however near behind or ahead the player is, both stand on the wood, and sh
 }
 
 // Looks for both loops of the sister's bow, on the left of the middle. They bob by two pixels.
-fn Viewer.has_bow_in_river(self) -> Bool {
+fn has_bow_in_river(viewer: Viewer) -> Bool {
   [-54.0, -51.0, -48.0].any(
-    y => @ink_at(Spot(-62.0, y)) == :teal and @ink_at(Spot(-31.0, y - 7.0)) == :teal
+    y => viewer.ink_at(Spot(-62.0, y)) == :teal and viewer.ink_at(Spot(-31.0, y - 7.0)) == :teal
   )
 }
 
@@ -397,10 +240,10 @@ test "she waits beside the player in the river, but only in a race" {
   (number, is_race) = each((1, false), (1, true), (2, false))
   var viewer = Viewer(number, 1280, 860, is_race: is_race)
   viewer.hold(:stay, 40)
-  expect viewer.has_bow_in_river() == is_race
+  expect has_bow_in_river(viewer) == is_race
   if is_race {
     viewer.hold(:stay, 200)
-    expect viewer.has_bow_in_river() and playing.clock(viewer.tab) == "Dusk in 1:10"
+    expect has_bow_in_river(viewer) and playing.clock(viewer.tab) == "Dusk in 1:10"
   }
 }
 
@@ -419,7 +262,7 @@ test "if the player is home first, she climbs on behind the card and takes her s
   var viewer = Viewer(1, 1280, 800, is_race: true)
   viewer.follow(scout.find_route(viewer.climb.thicket.tangle, 0) else panic("no route"))
   expect viewer.tab.is_visible("You won by 1.3 s.") and viewer.sister().place != :nest
-  while not viewer.climb.is_at_rest() { tick(edit viewer.climb, edit viewer.scene, :stay) }
+  viewer.let_sister_finish()
   viewer.settle(:nest, 1280, 800)
   expect viewer.has_sister_at(Spot.from_point(viewer.climb.thicket.tangle.nest()) - Spot(31.0, 0.0))
 }

@@ -2,9 +2,9 @@
 import test_tabs { BrowserTab, wait }
 import ../branch { sodden }
 import ../plan { Plan }
-import ../playing { drop_in, hold, open_game }
 import ../storeys { Storey }
-import ./inks { Seen, ink_in_window }
+import ../testing/inks { Seen, ink_in_window }
+import ../testing/playing { drop_in, hold, open_game }
 
 with test_tabs
 

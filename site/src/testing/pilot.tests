@@ -1,10 +1,10 @@
 // Steers the page's chick by a route, to the very tick, and reads back the times that it earns.
 import json
 import test_tabs { BrowserTab, wait }
-import ./chick { Steer }
-import ./kinds { Kind }
-import ./records { DeepRecords }
-import ./route { Route }
+import ../chick { Steer }
+import ../kinds { Kind }
+import ../records { DeepRecords }
+import ../route { Route }
 
 // `owed` is the part of a tick that the page's frames have left over, in hundredths.
 pub type Pilot { pub readonly tab: BrowserTab, owed: Int = 0 }

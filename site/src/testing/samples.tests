@@ -1,7 +1,7 @@
 // Small tangles of straight branches, whose crossings are easy to work out by hand.
-import ./branch { Bow, Branch, Wood }
-import ./point { Point }
-import ./tangle { Tangle }
+import ../branch { Bow, Branch, Wood }
+import ../point { Point }
+import ../tangle { Tangle }
 
 // The ends are in pixels, and so is `sag`, which is how far a sodden chick lowers the tip.
 pub fn straight(wood: Wood, from: (Int, Int), to: (Int, Int), sag: Size = 0) -> Branch {

@@ -1,6 +1,6 @@
 // Helpers for the tests that play the page.
 import test_tabs { BrowserTab, css, open_blank_tab, role, wait }
-import ./riverbank { ThicketNumber }
+import ../riverbank { ThicketNumber }
 
 // Ten frames a second is the fewest at which the game keeps full speed. That and a small window
 // make the tests quick.
