@@ -6,6 +6,7 @@ import ./chick { Steer }
 import ./point { Point }
 import ./print/spot { Spot }
 import ./route { Move, Route }
+import ./testing/boxes { expect_to_fit, window_box }
 import ./testing/pilot { Pilot }
 import ./testing/playing
 import ./testing/viewer { Viewer }
@@ -37,14 +38,9 @@ fn expect_family_in_sight(viewer: Viewer) {
 fn expect_card_in_sight(viewer: Viewer, width: Int, height: Int) {
   tab = viewer.tab
   (card, bar) = (tab.bounding_box(css(".verdict")), tab.bounding_box(css("header")))
-  expect card.x >= 0.0 and card.x + card.width <= F64(width)
-  expect card.y >= bar.y + bar.height and card.y + card.height <= F64(height)
-  parts = tab.bounding_boxes(css(".verdict :is(h2, q, dt, dd, p, button)"))
-  for index, part in parts {
-    expect part.x >= card.x and part.x + part.width <= card.x + card.width
-    expect part.y >= card.y and part.y + part.height <= card.y + card.height
-    expect not parts[..index].any(other => other.overlaps(part))
-  }
+  expect_to_fit([card], window_box(width, height))
+  expect card.y >= bar.y + bar.height
+  expect_to_fit(tab.bounding_boxes(css(".verdict :is(h2, q, dt, dd, p, button)")), card)
 }
 
 fn expect_ending_in_sight(edit viewer: Viewer, width: Int, height: Int) {
@@ -114,11 +110,7 @@ test "in any window from a small phone's up, either card and the family are both
 fn expect_buttons_in_reach(viewer: Viewer, width: Int, height: Int) {
   viewer.tab.resize(width, height, pixel_ratio: 0.25)
   boxes = viewer.tab.bounding_boxes(css(".slip:not(.verdict), button"))
-  for index, box in boxes {
-    expect box.x >= 0.0 and box.x + box.width <= F64(width)
-    expect box.y >= 0.0 and box.y + box.height <= F64(height)
-    expect not boxes[..index].any(other => other.overlaps(box))
-  }
+  expect_to_fit(boxes, window_box(width, height))
 }
 
 test "on a small phone either way up, every button of a deep showing can be reached" {

@@ -1,8 +1,9 @@
 import json
-import test_tabs { BoundingBox, BrowserTab, css, wait }
+import test_tabs { BrowserTab, css, wait }
 import ./chick { ticks_per_second }
 import ./kinds { Kind }
 import ./records { DeepRecords, Records }
+import ./testing/boxes { is_level_with, is_within_sides }
 import ./testing/playing { climb_home, clock, drop_in, hold, open_game }
 
 with test_tabs
@@ -91,10 +92,6 @@ test "the list waits for the player, whenever it's opened and whatever is behind
   }
 }
 
-fn is_level_with(inner: BoundingBox, outer: BoundingBox) -> Bool {
-  outer.y <= inner.y and inner.y + inner.height <= outer.y + outer.height
-}
-
 test "Close is in sight at once, and still is at the end of the list, which it doesn't cover" {
   set_time_limit(120s)
   (width, height) = each((1280, 800), (390, 700), (568, 320))
@@ -112,10 +109,6 @@ test "Close is in sight at once, and still is at the end of the list, which it d
   expect tab.bounding_box("Close") == close and not close.overlaps(deep_4)
   tab.click("Close")
   expect tab.count(css(".picker")) == 0
-}
-
-fn is_within_sides(inner: BoundingBox, outer: BoundingBox) -> Bool {
-  outer.x <= inner.x and inner.x + inner.width <= outer.x + outer.width
 }
 
 fn expect_rows_to_fit(tab: BrowserTab) {

@@ -4,6 +4,7 @@ import random
 import test_tabs { css, wait }
 import ../address { Series }
 import ../branch { whole }
+import ../testing/boxes { expect_to_fit, window_box }
 import ../testing/inks { Seen, ink_in_window }
 import ../testing/viewer { Viewer }
 import ./spot { Spot }
@@ -198,11 +199,7 @@ fn expect_branches_uncovered(viewer: Viewer) {
 fn expect_bars_in_sight(viewer: Viewer, width: Int, height: Int) {
   boxes = viewer.tab.bounding_boxes(css(".slip, button"))
   expect boxes.size == 2 + 4 + 2
-  for index, box in boxes {
-    expect box.x >= 0.0 and box.x + box.width <= F64(width) and box.y + box.height <= F64(height)
-    expect not boxes[..index].any(other => other.overlaps(box))
-  }
-
+  expect_to_fit(boxes, window_box(width, height))
   expect not viewer.tab.overflows_horizontally(css(".gauges"))
 }
 
