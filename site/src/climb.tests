@@ -1,23 +1,8 @@
 import random { Rng }
 import ./deeps
 import ./riverbank
+import ./testing/climbing { afloat, steer_for, swim_to_start, thicket_of }
 import ./testing/samples { fork }
-
-fn steer_for(edit climb: Climb, steer: Steer, ticks: Int) -> List<Happening> {
-  var happenings = List<Happening>()
-  for _ in 0..ticks {
-    if climb.tick(steer) is some(happening) { happenings.push(happening) }
-  }
-
-  happenings
-}
-
-// Lets the chick land, and swims it to the middle of the river.
-fn swim_to_start(edit climb: Climb) {
-  while climb.chick != start {
-    _ = climb.tick(if climb.chick.feet(climb.thicket.tangle).x > 0 { :left } else { :right })
-  }
-}
 
 fn follow_route(edit climb: Climb) {
   for move in copy climb.thicket.route.moves { _ = steer_for(edit climb, move.steer, move.ticks) }
@@ -55,8 +40,7 @@ test "dusk ends a climb, once" {
 }
 
 test "after a wrong turn and a fall, the route still gets home" {
-  var climb = Climb(Thicket.from_tangle(fork()) else panic("no route"))
-  swim_to_start(edit climb)
+  var climb = afloat(thicket_of(fork()))
   expect steer_for(edit climb, :right, 1200)
     == [:grabbed, :grabbed, :doused, :grabbed, :teetered, :slipped, :splashed]
   swim_to_start(edit climb)
@@ -65,8 +49,7 @@ test "after a wrong turn and a fall, the route still gets home" {
 }
 
 test "the route gets home when only a third of the daylight is left" {
-  var climb = Climb(riverbank.grow(1))
-  swim_to_start(edit climb)
+  var climb = afloat(riverbank.grow(1))
   _ = steer_for(edit climb, :left, 1)
   swim_to_start(edit climb)
   _ = steer_for(edit climb, :stay, 5598)
@@ -76,8 +59,7 @@ test "the route gets home when only a third of the daylight is left" {
 }
 
 test "after a leaf and a swim, each way up a deep thicket gets home as its own kind of climb" {
-  var climb = Climb(deeps.grow(1))
-  swim_to_start(edit climb)
+  var climb = afloat(deeps.grow(1))
   expect steer_for(edit climb, :right, 220) == [:grabbed, :doused]
   swim_to_start(edit climb)
   kind = Kind.all[each(0..3)]

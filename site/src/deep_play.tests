@@ -6,6 +6,7 @@ import ./climb { Climb }
 import ./deeps
 import ./kinds { Kind }
 import ./records { DeepRecords }
+import ./testing/climbing { afloat }
 import ./testing/pilot { Pilot, go_deeper, saved_ticks }
 import ./testing/playing { open_game }
 import ./words
@@ -132,9 +133,8 @@ test "after a leaf and then the river, the dry way is a dry climb, timed from th
     ),
   }
 
-  var pilot = go_deeper(tab), climb = Climb(deeps.grow(1))
+  var pilot = go_deeper(tab), climb = afloat(deeps.grow(1))
   tab.store(:local, "deep_records", json.encode(records))
-  while climb.chick != start { _ = climb.tick(:stay) }
   tangle = copy climb.thicket.tangle
   steer_until(edit pilot, edit climb, :right, chick => chick.is_under_leaf(tangle))
   expect climb.kind() == :wet

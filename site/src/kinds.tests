@@ -1,20 +1,8 @@
 import ./chick { Steer, start }
 import ./climb { Climb }
+import ./testing/climbing { afloat, steer_until, thicket_of }
 import ./testing/samples { cane, fork, root }
 import ./thicket { Thicket }
-
-fn afloat(take tangle: Tangle) -> Climb {
-  var climb = Climb(Thicket.from_tangle(tangle) else panic("no route"))
-  while climb.chick != start { _ = climb.tick(:left) }
-  climb
-}
-
-fn steer_until(edit climb: Climb, steer: Steer, is_done: fn(Chick) -> Bool) {
-  while not is_done(climb.chick) {
-    expect climb.outcome() == :climbing
-    _ = climb.tick(steer)
-  }
-}
 
 // Stops one stride short of the leaf, and lets the chick drip until it has this much water.
 fn dry_by_leaf(edit climb: Climb, water: Water) {
@@ -32,7 +20,7 @@ fn soak(edit climb: Climb) {
 }
 
 test "a climb is still wet after the last moment of Damp, and another leaf" {
-  var climb = afloat(fork())
+  var climb = afloat(thicket_of(fork()))
   soak(edit climb)
   expect climb.kind() == :wet
   dry_by_leaf(edit climb, 501)
@@ -42,7 +30,7 @@ test "a climb is still wet after the last moment of Damp, and another leaf" {
 }
 
 test "one moment of Fluffy, before the first leaf or after it, makes a climb mixed for good" {
-  var climb = afloat(fork())
+  var climb = afloat(thicket_of(fork()))
   is_soaked_first = each(true, false)
   if is_soaked_first { soak(edit climb) }
   dry_by_leaf(edit climb, 500)
@@ -58,10 +46,8 @@ test "one moment of Fluffy, before the first leaf or after it, makes a climb mix
 }
 
 test "a chick that meets no leaf has made a dry climb, whatever the gauge reads at the nest" {
-  var climb = afloat(Tangle {
-    branches: [fork().branches[root], samples.straight(:bough, (300, 100), (500, 100))],
-  })
-
+  bough = samples.straight(:bough, (300, 100), (500, 100))
+  var climb = afloat(thicket_of(Tangle { branches: [fork().branches[root], bough] }))
   (water, reading) = each((1900, "Sodden"), (0, "Bone dry"))
   steer_until(edit climb, :right, chick => chick.grip() is not none)
   steer_until(edit climb, :shake, chick => chick.water <= water + 100)
@@ -70,7 +56,7 @@ test "a chick that meets no leaf has made a dry climb, whatever the gauge reads 
 }
 
 test "a fall wipes the slate, and so does backing down a root, while the clock runs on" {
-  var climb = afloat(fork())
+  var climb = afloat(thicket_of(fork()))
   soak(edit climb)
   dry_by_leaf(edit climb, 400)
   expect climb.kind() == :mixed

@@ -1,17 +1,17 @@
 import ./chick { Steer, start }
 import ./plan { Plan }
 import ./route { Move }
+import ./testing/climbing { thicket_of }
 import ./testing/samples { cane, fork, twig }
 
 test "the way through the fork has to shake dry, and only gets home with its last move" {
-  thicket = Thicket.from_tangle(fork()) else panic("no route")
-  moves = thicket.route.moves
+  moves = thicket_of(fork()).route.moves
   expect moves.any(move => move.steer == :shake)
   expect not Route { moves: moves[..moves.size - 1] }.leads_home(fork())
 }
 
 test "a route that goes on after it's home doesn't end on arrival" {
-  moves = (Thicket.from_tangle(fork()) else panic("no route")).route.moves
+  moves = thicket_of(fork()).route.moves
   expect Route { moves }.ends_on_arrival(fork())
   expect not Route { moves: moves + [Move { steer: :stay, ticks: 1 }] }.ends_on_arrival(fork())
 }

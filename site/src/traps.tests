@@ -1,4 +1,5 @@
 import ./scout { find_route }
+import ./testing/climbing { afloat, steer_until, thicket_of }
 import ./testing/samples { fork, low_bough, straight }
 import ./thicket { Thicket }
 
@@ -21,9 +22,8 @@ test "a tip that leads back only when it's bowed is noticed" {
 }
 
 test "from a bough that leads nowhere, the way out is by the river" {
-  var climb = Climb(Thicket.from_tangle(fork()) else panic("no route"))
-  while climb.chick != start { _ = climb.tick(:left) }
-  while climb.chick.grip()?.branch != low_bough { _ = climb.tick(:right) }
+  var climb = afloat(thicket_of(fork()))
+  steer_until(edit climb, :right, chick => chick.grip()?.branch == low_bough)
   expect escape(climb) == start
 }
 
