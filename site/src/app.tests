@@ -1,5 +1,6 @@
 import test_tabs { BrowserTab, css, role, wait }
 import ./testing/playing { climb_home, clock, drop_in, hold, open_game, wetness }
+import ./testing/stored { store_times }
 
 with test_tabs
 
@@ -120,7 +121,7 @@ test "clicking about at random breaks nothing" {
 test "a slower climb leaves the best time standing" {
   set_time_limit(120s)
   tab = drop_in()
-  tab.store(:local, "records", `{"best_ticks":[[1,1500]]}`)
+  store_times(tab, [(1, 1500)])
   climb_home(tab)
   expect tab.texts(css("dl div"))[..2] == ["Your time 14.2 s", "Your best 12.5 s"]
 }

@@ -1,24 +1,20 @@
 // Plays the deep thickets on the page.
-import json
-import test_tabs { BrowserTab, css, wait }
+import test_tabs { BrowserTab, css }
 import ./chick { Chick, Steer, start }
 import ./climb { Climb }
 import ./deeps
 import ./kinds { Kind }
-import ./records { DeepRecords }
 import ./testing/climbing { afloat }
-import ./testing/pilot { Pilot, go_deeper, saved_ticks }
+import ./testing/pilot { Pilot, go_deeper }
 import ./testing/playing { open_game }
+import ./testing/stored {
+  deep_1_bests, riverbank_sample, store_deep_times, store_text, store_times, stored_text,
+}
 import ./words
 
 with test_tabs
 
 const unclimbed = "Wet – Dry – Mixed –"
-
-fn store_finishes(tab: BrowserTab, finishes: [(Int, Kind)]) {
-  records = DeepRecords { best_ticks: Map.of(finishes, finish => (finish, 6000)) }
-  tab.store(:local, "deep_records", json.encode(records))
-}
 
 fn listed(tab: BrowserTab) -> (List<Text>, List<Text>) {
   (tab.texts(css(".picker .riverbank li")), tab.texts(css(".picker .deep li")))
@@ -42,11 +38,11 @@ test "finishing a wild thicket by any kind lists the next of its own series, and
   set_time_limit(120s)
   tab = open_game()
   tab.click("Thickets")
-  tab.store(:local, "records", `{"best_ticks":[[8,6000]]}`)
+  store_times(tab, [(8, 6000)])
   expect (listed(tab).0.size, listed(tab).1.size) == (9, 4)
-  tab.store(:local, "records", `{"best_ticks":[]}`)
+  store_times(tab, [])
   for kind in Kind.all {
-    store_finishes(tab, [(4, kind)])
+    store_deep_times(tab, [(4, kind, 6000)])
     expect listed(tab).0.size == 8 and listed(tab).1[4..] == ["Deep 5. Wild Tangle {unclimbed}"]
   }
 
@@ -58,8 +54,7 @@ test "a deep thicket's three times fit the picker on a small phone" {
   set_time_limit(120s)
   tab = open_game()
   tab.resize(320, 568)
-  times = Map.of(Kind.all, kind => ((3, kind), 19_000))
-  tab.store(:local, "deep_records", json.encode(DeepRecords { best_ticks: times }))
+  store_deep_times(tab, Kind.all.map(kind => (3, kind, 19_000)))
   tab.click("Thickets")
   expect listed(tab).1[2] == "Deep 3. The False Floor Wet 158.3 s Dry 158.3 s Mixed 158.3 s"
   expect not tab.overflows_horizontally(css(".picker, .picker .series"))
@@ -68,7 +63,7 @@ test "a deep thicket's three times fit the picker on a small phone" {
 test "going deeper opens the first deep thicket that isn't finished" {
   set_time_limit(120s)
   tab = open_game()
-  store_finishes(tab, [(1, :dry), (2, :wet), (4, :mixed)])
+  store_deep_times(tab, [(1, :dry, 6000), (2, :wet, 6000), (4, :mixed, 6000)])
   tab.click("Go deeper")
   expect tab.texts(css("h1")) == ["Deep 3. The False Floor"]
 }
@@ -76,7 +71,7 @@ test "going deeper opens the first deep thicket that isn't finished" {
 test "a time that was saved before there were deep thickets is still there, and only there" {
   set_time_limit(120s)
   tab = open_game()
-  tab.store(:local, "records", `{"best_ticks":[[1,1704]]}`)
+  store_text(tab, :riverbank, riverbank_sample)
   tab.reload()
   tab.click("Thickets")
   expect listed(tab).0[0] == "1. Fresh Out 14.2 s"
@@ -96,7 +91,7 @@ test "each way up Deep 1 earns a best of its own kind, which outlasts a reload" 
     expect tab.texts(css("dl div"))
       == ["Your time {time}", "Your best {time}", "Your sister's {sisters}", "Falls 0"]
     earned[index] = thicket.way(kind).ticks()
-    expect saved_ticks(tab) == earned
+    expect deep_1_bests(tab) == earned
     if kind == :mixed { break }
     tab.click("Climb it again")
     pilot = Pilot(tab)
@@ -104,7 +99,7 @@ test "each way up Deep 1 earns a best of its own kind, which outlasts a reload" 
 
   tab.click("Next thicket")
   expect tab.texts(css("h1")) == ["Deep 2. One Step Back"]
-  expect tab.stored(:local, "records") is none
+  expect stored_text(tab, :riverbank) is none
   tab.reload()
   tab.click("Thickets")
   expect listed(tab).1[0] == "Deep 1. The Parting Wet 34.1 s Dry 27.6 s Mixed 23.7 s"
@@ -126,15 +121,8 @@ test "after a leaf and then the river, the dry way is a dry climb, timed from th
   set_time_limit(600s)
   tab = open_game()
   (falls, dry_best) = each((1, 9000), (0, 3000))
-  records = DeepRecords {
-    best_ticks: Map.of(
-      [(Kind.wet, 9001), (Kind.dry, dry_best), (Kind.mixed, 9002)],
-      ((kind, ticks)) => ((1, kind), ticks),
-    ),
-  }
-
   var pilot = go_deeper(tab), climb = afloat(deeps.grow(1))
-  tab.store(:local, "deep_records", json.encode(records))
+  store_deep_times(tab, [(1, :wet, 9001), (1, :dry, dry_best), (1, :mixed, 9002)])
   tangle = copy climb.thicket.tangle
   steer_until(edit pilot, edit climb, :right, chick => chick.is_under_leaf(tangle))
   expect climb.kind() == :wet
@@ -151,5 +139,5 @@ test "after a leaf and then the river, the dry way is a dry climb, timed from th
   expect tab.texts(css("dd"))
     == [ticks, min(ticks, dry_best), climb.thicket.route.ticks()].map(it => words.duration(it))
       + ["{falls}"]
-  expect saved_ticks(tab) == [9001, min(ticks, dry_best), 9002]
+  expect deep_1_bests(tab) == [9001, min(ticks, dry_best), 9002]
 }

@@ -2,7 +2,6 @@ import ./chick { Steer, start }
 import ./climb { Climb }
 import ./testing/climbing { afloat, steer_until, thicket_of }
 import ./testing/samples { cane, fork, root }
-import ./thicket { Thicket }
 
 // Stops one stride short of the leaf, and lets the chick drip until it has this much water.
 fn dry_by_leaf(edit climb: Climb, water: Water) {

@@ -1,10 +1,9 @@
-import json
 import test_tabs { BrowserTab, css, wait }
 import ./chick { ticks_per_second }
 import ./kinds { Kind }
-import ./records { DeepRecords, Records }
 import ./testing/boxes { is_level_with, is_within_sides }
 import ./testing/playing { climb_home, clock, drop_in, hold, open_game }
+import ./testing/stored { store_deep_times, store_times }
 
 with test_tabs
 
@@ -37,7 +36,7 @@ test "each wild thicket that's climbed opens the next" {
   tab = open_game()
   tab.click("Thickets")
   expect tab.texts(css(".picker .riverbank li"))[7..] == ["8. Wild Thicket"]
-  tab.store(:local, "records", `{"best_ticks":[[8,6000]]}`)
+  store_times(tab, [(8, 6000)])
   expect tab.texts(css(".picker .riverbank li"))[7..]
     == ["8. Wild Thicket 50.0 s", "9. Wild Thicket"]
   tab.click("9. Wild Thicket")
@@ -120,13 +119,12 @@ fn expect_rows_to_fit(tab: BrowserTab) {
 
 test "on a small phone, the longest name and its time fit in their row" {
   set_time_limit(120s)
-  (times, second_time) = each(
-    ("[1,1704],[2,1800]", "15.0 s"),
-    (List.filled_by(12, index => "[{index + 1},12348]").join(","), "102.9 s"),
-  )
+  short_times: List<(Int, Int)> = [(1, 1704), (2, 1800)]
+  long_times = List.filled_by(12, index => (index + 1, 12_348))
+  (times, second_time) = each((short_times, "15.0 s"), (long_times, "102.9 s"))
   tab = open_game()
   tab.resize(320, 568, pixel_ratio: 0.25)
-  tab.store(:local, "records", "\{\"best_ticks\":[{times}]}")
+  store_times(tab, times)
   tab.click("Thickets")
   wait(500ms)
   expect tab.texts(css(".riverbank li:nth-child(2) :is(span, small)"))
@@ -137,15 +135,10 @@ test "on a small phone, the longest name and its time fit in their row" {
 test "every row of both series fits at any width, however long its number and its times" {
   set_time_limit(120s)
   ticks = each(1000, 30_000)
-  var records = Records {}, deep_records = DeepRecords {}
-  for number in 1..=100 {
-    records.note(number, ticks)
-    for kind in Kind.all { deep_records.best_ticks[(number, kind)] = ticks }
-  }
-
+  numbers = List.filled_by(100, index => index + 1)
   tab = open_game()
-  tab.store(:local, "records", json.encode(records))
-  tab.store(:local, "deep_records", json.encode(deep_records))
+  store_times(tab, numbers.map(number => (number, ticks)))
+  store_deep_times(tab, numbers.flat_map(number => Kind.all.map(kind => (number, kind, ticks))))
   tab.click("Thickets")
   wait(500ms)
   expect tab.count(css(".picker li")) == 2 * 101

@@ -1,17 +1,13 @@
 // Races the sister on the page, and reads the cards and the saved times.
-import json
 import test_tabs { BrowserTab, css, wait }
 import ./deeps
-import ./records { DeepRecords }
 import ./riverbank
 import ./scout
-import ./testing/pilot { Pilot, saved_ticks }
-import ./testing/playing { climb_home, clock, drop_in, hold, open_game }
+import ./testing/pilot { Pilot }
+import ./testing/playing { climb_home, clock, drop_in, open_game }
+import ./testing/stored { deep_1_bests, store_deep_times, store_times, stored_text, text_of }
 
 with test_tabs
-
-// This is 14.2 seconds in thicket 1, as the game saved it before there were races.
-const old_best = `{"best_ticks":[[1,1704]]}`
 
 fn pick(tab: BrowserTab, title: Str) -> Pilot {
   tab.click("Thickets")
@@ -21,7 +17,7 @@ fn pick(tab: BrowserTab, title: Str) -> Pilot {
 
 fn race_thicket_1() -> Pilot {
   tab = open_game()
-  tab.store(:local, "records", old_best)
+  store_times(tab, [(1, 1704)])
   pick(tab, "1. Fresh Out")
 }
 
@@ -50,7 +46,7 @@ test "the first climb is no race, the second is, and the next thicket's first is
 test "a time that another tab saves during a climb doesn't make it a race" {
   set_time_limit(120s)
   tab = drop_in()
-  tab.store(:local, "records", old_best)
+  store_times(tab, [(1, 1704)])
   climb_home(tab)
   expect tab.is_visible("Home before dusk") and result(tab) == []
 }
@@ -63,7 +59,7 @@ test "her homecoming brings no card, stops no clock and saves no time, and she w
   pilot.hold(:right, 1)
   pilot.hold(:stay, 1798)
   expect tab.count(css(".verdict")) == 0 and clock(tab) == "Dusk in 0:55"
-  expect tab.stored(:local, "records") == old_best
+  expect stored_text(tab, :riverbank) == text_of([(1, 1704)])
 
   pilot.follow(riverbank.grow(1).route)
   expect tab.texts(css("dl div"))
@@ -79,7 +75,7 @@ test "a player who doesn't pause wins, and keeps that time after she has come ho
   for _ in 0..2 {
     expect pilot.tab.texts(css("dd")) == ["12.0 s", "12.0 s", "13.3 s", "0"]
     expect result(pilot.tab) == ["You won by 1.3 s."]
-    expect pilot.tab.stored(:local, "records") == "\{\"best_ticks\":[[1,{quick.ticks()}]]}"
+    expect stored_text(pilot.tab, :riverbank) == text_of([(1, quick.ticks())])
     wait(3s)
   }
 }
@@ -99,11 +95,10 @@ test "a tick behind her is a dead heat, and the parents don't say that she was f
 test "a wet best makes Deep 1 a race and not Deep 2, and only the player's time is saved" {
   set_time_limit(300s)
   tab = open_game()
-  records = DeepRecords { best_ticks: Map.of([1], number => ((number, :wet), 6000)) }
-  tab.store(:local, "deep_records", json.encode(records))
+  store_deep_times(tab, [(1, :wet, 6000)])
 
   // A time in the other series doesn't count.
-  tab.store(:local, "records", `{"best_ticks":[[2,6000]]}`)
+  store_times(tab, [(2, 6000)])
   var pilot = pick(tab, "Deep 1. The Parting")
   dry_way = deeps.grow(1).way(:dry)
   pilot.follow(dry_way)
@@ -111,7 +106,7 @@ test "a wet best makes Deep 1 a race and not Deep 2, and only the player's time 
   expect tab.texts(css("dl div"))
     == ["Your time 27.6 s", "Your best 27.6 s", "Your sister's 23.7 s", "Falls 0"]
   expect result(tab) == ["Your sister won by 3.9 s."]
-  expect saved_ticks(tab) == [6000, dry_way.ticks(), none]
+  expect deep_1_bests(tab) == [6000, dry_way.ticks(), none]
 
   tab.click("Next thicket")
   pilot = Pilot(tab)

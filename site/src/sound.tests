@@ -2,6 +2,7 @@ import test_tabs { BrowserTab, wait }
 import ./chick { ticks_per_second }
 import ./riverbank
 import ./testing/playing { drop_in, drop_into, hold, open_game }
+import ./testing/stored { store_times }
 
 test "muting is remembered" with test_tabs {
   set_time_limit(120s)
@@ -47,7 +48,7 @@ test "the sister climbs the whole thicket without a sound" with test_tabs, Audio
   set_time_limit(120s)
   tab = open_game()
   tab.resize(390, 700, pixel_ratio: 0.25)
-  tab.store(:local, "records", `{"best_ticks":[[3,9000]]}`)
+  store_times(tab, [(3, 9000)])
   tab.click("Thickets")
   tab.click("3. A Second Bath 75.0 s")
   wait(3s)

@@ -1,8 +1,9 @@
 // Asks to be shown a way up, at all stages of a climb.
 import test_tabs { BrowserTab, css, wait }
 import ./deeps
-import ./testing/pilot { go_deeper, saved_ticks }
+import ./testing/pilot { go_deeper }
 import ./testing/playing { clock, drop_in, hold, open_game, wetness }
+import ./testing/stored { deep_1_bests, stored_text }
 
 with test_tabs
 
@@ -37,7 +38,7 @@ test "a climb waits for as long as its player watches, and can still set a best 
 
   // The sister is still climbing after the first of these, and home after the second.
   wait(each(5s, 25s))
-  expect tab.stored(:local, "records") is none
+  expect stored_text(tab, :riverbank) is none
   tab.click("Back to my climb")
   wait(1s)
   expect_map_halfway_up(tab)
@@ -154,7 +155,7 @@ test "a deep showing starts with the sister's way, and each button starts it aga
   expect tab.is_visible("This is the wet way.")
   tab.click("Map")
   tab.click("Show me a way")
-  expect ways_that_are_on(tab) == ["Mixed way"] and saved_ticks(tab) == [none, none, none]
+  expect ways_that_are_on(tab) == ["Mixed way"] and deep_1_bests(tab) == [none, none, none]
 }
 
 test "a kept climb remembers its leaves, and the way that was watched doesn't rub off on it" {
@@ -170,10 +171,10 @@ test "a kept climb remembers its leaves, and the way that was watched doesn't ru
   tab.click("Dry way")
   wait(35s)
   expect clock(tab) == "Dusk in 1:53" and wetness(tab) == "Bone dry"
-  expect tab.stored(:local, "deep_records") is none
+  expect stored_text(tab, :deep) is none
   tab.click("Back to my climb")
   tab.click("Carry on")
   pilot.follow(wet_way, from: 500)
   expect tab.texts(css("h2")) == ["Home by the wet way"]
-  expect saved_ticks(tab) == [wet_way.ticks(), none, none]
+  expect deep_1_bests(tab) == [wet_way.ticks(), none, none]
 }

@@ -9,7 +9,7 @@ import ../point { Point, pixel }
 import ../route { Move, Route }
 import ../scout
 import ../storeys { Storey }
-import ../testing/inks { Seen, ink_in_window }
+import ../testing/inks { Seen }
 import ../testing/playing
 import ../testing/viewer { Viewer, tick }
 

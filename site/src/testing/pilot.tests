@@ -1,9 +1,6 @@
-// Steers the page's chick by a route, to the very tick, and reads back the times that it earns.
-import json
+// Steers the page's chick by a route, to the very tick.
 import test_tabs { BrowserTab, wait }
 import ../chick { Steer }
-import ../kinds { Kind }
-import ../records { DeepRecords }
 import ../route { Route }
 
 // `owed` is the part of a tick that the page's frames have left over, in hundredths.
@@ -56,11 +53,4 @@ pub fn Pilot.follow(edit self, route: Route, from: Int = 0, until: Int? = none) 
 pub fn go_deeper(tab: BrowserTab) -> Pilot {
   tab.click("Go deeper")
   Pilot(tab)
-}
-
-// The wet, dry and mixed bests that are saved for Deep 1.
-pub fn saved_ticks(tab: BrowserTab) -> List<Int?> {
-  saved = tab.stored(:local, "deep_records")
-    .map(text => json.decode<DeepRecords>(text) catch _ { panic("unreadable") })
-  Kind.all.map(kind => (saved else DeepRecords {}).best_ticks.get((1, kind)))
 }

@@ -1,5 +1,4 @@
 // Plays the page, and finds places on the print in its window.
-import json
 import test_tabs { BoundingBox, BrowserTab, css, wait }
 import ../address { Address, Series }
 import ../chick { Chick, Steer, ticks_per_second }
@@ -8,12 +7,12 @@ import ../point { Point }
 import ../print/camera { Clearing }
 import ../print/scene { Framing, Scene }
 import ../print/spot { Spot }
-import ../records { DeepRecords, Records }
 import ../riverbank { ThicketNumber }
 import ../route { Route }
 import ./inks { Seen, ink_in_window }
 import ./pilot { Pilot }
 import ./playing { open_game }
+import ./stored { store_deep_times, store_times }
 
 // Frames that nobody reads get few pixels, which makes them quick.
 const coarse = 0.25
@@ -37,17 +36,12 @@ pub fn Viewer.new(
   is_race: Bool = false,
 ) -> Viewer {
   address = Address { series, number }
-  var records = Records {}
-  for earlier in 1..number { records.note(earlier, 9000) }
+  var times = List.filled_by(number - 1, index => (index + 1, 9000))
   tab = open_game()
   tab.resize(width, height, pixel_ratio: coarse)
-  if is_race and series == :riverbank { records.note(number, 1704) }
-  if is_race and series == :deep {
-    wet_best = DeepRecords { best_ticks: Map.of([number], it => ((it, :wet), 9000)) }
-    tab.store(:local, "deep_records", json.encode(wet_best))
-  }
-
-  tab.store(:local, "records", json.encode(records))
+  if is_race and series == :riverbank { times.push((number, 1704)) }
+  if is_race and series == :deep { store_deep_times(tab, [(number, :wet, 9000)]) }
+  store_times(tab, times)
   wait(500ms)
   tab.click("Thickets")
   tab.click(css(".picker li span", text: address.title()))
