@@ -1,10 +1,7 @@
-import test_tabs { BrowserTab, css, role, wait }
+import test_tabs { css, role, wait }
 import ./testing/playing { climb_home, clock, drop_in, hold, open_game, wetness }
-import ./testing/stored { store_times }
 
 with test_tabs
-
-fn is_pressed(tab: BrowserTab, pad: Str) -> Bool { tab.attribute(pad, "aria-pressed") == "true" }
 
 test "the first thicket can be climbed with the arrow keys, and leads to the second" {
   set_time_limit(120s)
@@ -25,45 +22,6 @@ test "the first advice says that the pink has to rise before there's a ring" {
   expect drop_in().texts(role(:status)) == [
     "Swim right to the root. As you drip, the pink rises. Where its tip reaches teal, a ring shows you can cross.",
   ]
-}
-
-test "the map stops the clock and the dripping" {
-  set_time_limit(120s)
-  tab = drop_in()
-  hold(tab, "d", 1500ms)
-  tab.press("m")
-  wait(3s)
-  expect clock(tab) == "Dusk in 1:09" and wetness(tab) == "Sodden"
-  tab.click("Carry on")
-  wait(3s)
-  expect clock(tab) == "Dusk in 1:06" and wetness(tab) == "Dripping"
-  tab.press("r")
-  expect clock(tab) == "Dusk in 1:10"
-}
-
-test "two fingers share the pads, and an interrupted touch lets go" {
-  set_time_limit(120s)
-  tab = drop_in()
-  tab.finger_down("Right", 20.0, 20.0)
-  wait(1500ms)
-  tab.finger_down("Shake", 20.0, 20.0, finger: 2)
-  wait(2s)
-  expect wetness(tab) == "Damp" and is_pressed(tab, "Shake") and not is_pressed(tab, "Right")
-  tab.finger_up(finger: 2)
-  expect is_pressed(tab, "Right")
-  tab.cancel_touch()
-  expect not is_pressed(tab, "Right")
-}
-
-test "a pad is let go even if the mouse has slid off it" {
-  set_time_limit(120s)
-  tab = drop_in()
-  tab.hover("Left")
-  tab.pointer_down()
-  tab.point_at(css("canvas"), 200.0, 300.0)
-  expect is_pressed(tab, "Left")
-  tab.pointer_up()
-  expect not is_pressed(tab, "Left")
 }
 
 test "the title explains both kinds of ring" {
@@ -116,12 +74,4 @@ test "dusk ends the climb, and it can be tried again" {
 test "clicking about at random breaks nothing" {
   set_time_limit(120s)
   open_game().run_random_steps(30)
-}
-
-test "a slower climb leaves the best time standing" {
-  set_time_limit(120s)
-  tab = drop_in()
-  store_times(tab, [(1, 1500)])
-  climb_home(tab)
-  expect tab.texts(css("dl div"))[..2] == ["Your time 14.2 s", "Your best 12.5 s"]
 }

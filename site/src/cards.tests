@@ -1,4 +1,5 @@
-// Checks that a closing card and the family that it speaks for are both in sight.
+// Checks that the cards' buttons can be reached, and that a closing card and the family that it
+// speaks for are both in sight.
 import random
 import test_tabs { css, wait }
 import ./address { Series }

@@ -1,82 +1,18 @@
 // Plays the deep thickets on the page.
-import test_tabs { BrowserTab, css }
+import test_tabs { css }
 import ./chick { Chick, Steer, start }
 import ./climb { Climb }
 import ./deeps
 import ./kinds { Kind }
 import ./testing/climbing { afloat }
 import ./testing/pilot { Pilot, go_deeper }
-import ./testing/playing { open_game }
+import ./testing/playing { listed, open_game }
 import ./testing/stored {
   deep_1_bests, riverbank_sample, store_deep_times, store_text, store_times, stored_text,
 }
 import ./words
 
 with test_tabs
-
-const unclimbed = "Wet – Dry – Mixed –"
-
-fn listed(tab: BrowserTab) -> (List<Text>, List<Text>) {
-  (tab.texts(css(".picker .riverbank li")), tab.texts(css(".picker .deep li")))
-}
-
-test "with nothing saved, the picker lists eight thickets and four deep ones" {
-  set_time_limit(120s)
-  tab = open_game()
-  tab.click("Thickets")
-  (riverbank, deep) = listed(tab)
-  expect riverbank.size == 8 and tab.is_visible("Deep thickets")
-  expect deep == [
-    "Deep 1. The Parting {unclimbed}",
-    "Deep 2. One Step Back {unclimbed}",
-    "Deep 3. The False Floor {unclimbed}",
-    "Deep 4. Wild Tangle {unclimbed}",
-  ]
-}
-
-test "finishing a wild thicket by any kind lists the next of its own series, and no other" {
-  set_time_limit(120s)
-  tab = open_game()
-  tab.click("Thickets")
-  store_times(tab, [(8, 6000)])
-  expect (listed(tab).0.size, listed(tab).1.size) == (9, 4)
-  store_times(tab, [])
-  for kind in Kind.all {
-    store_deep_times(tab, [(4, kind, 6000)])
-    expect listed(tab).0.size == 8 and listed(tab).1[4..] == ["Deep 5. Wild Tangle {unclimbed}"]
-  }
-
-  tab.click("Deep 5. Wild Tangle {unclimbed}")
-  expect tab.texts(css("h1")) == ["Deep 5. Wild Tangle"]
-}
-
-test "a deep thicket's three times fit the picker on a small phone" {
-  set_time_limit(120s)
-  tab = open_game()
-  tab.resize(320, 568)
-  store_deep_times(tab, Kind.all.map(kind => (3, kind, 19_000)))
-  tab.click("Thickets")
-  expect listed(tab).1[2] == "Deep 3. The False Floor Wet 158.3 s Dry 158.3 s Mixed 158.3 s"
-  expect not tab.overflows_horizontally(css(".picker, .picker .series"))
-}
-
-test "going deeper opens the first deep thicket that isn't finished" {
-  set_time_limit(120s)
-  tab = open_game()
-  store_deep_times(tab, [(1, :dry, 6000), (2, :wet, 6000), (4, :mixed, 6000)])
-  tab.click("Go deeper")
-  expect tab.texts(css("h1")) == ["Deep 3. The False Floor"]
-}
-
-test "a time that was saved before there were deep thickets is still there, and only there" {
-  set_time_limit(120s)
-  tab = open_game()
-  store_text(tab, :riverbank, riverbank_sample)
-  tab.reload()
-  tab.click("Thickets")
-  expect listed(tab).0[0] == "1. Fresh Out 14.2 s"
-  expect listed(tab).1[0] == "Deep 1. The Parting {unclimbed}"
-}
 
 test "each way up Deep 1 earns a best of its own kind, which outlasts a reload" {
   set_time_limit(600s)

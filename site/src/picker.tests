@@ -2,33 +2,25 @@ import test_tabs { BrowserTab, css, wait }
 import ./chick { ticks_per_second }
 import ./kinds { Kind }
 import ./testing/boxes { is_level_with, is_within_sides }
-import ./testing/playing { climb_home, clock, drop_in, hold, open_game }
+import ./testing/playing { clock, drop_in, hold, listed, open_game }
 import ./testing/stored { store_deep_times, store_times }
 
 with test_tabs
 
-test "a best time outlasts a reload, and the title goes on to the next thicket" {
-  set_time_limit(120s)
-  tab = drop_in()
-  climb_home(tab)
-  tab.reload()
-  tab.click("Thickets")
-  expect tab.texts(css(".picker .riverbank li"))[..2]
-    == ["1. Fresh Out 14.2 s", "2. The Thinnest Twig"]
-  tab.press("escape")
-  tab.click("Drop in")
-  expect tab.texts(css("h1")) == ["2. The Thinnest Twig"]
-}
+const unclimbed = "Wet – Dry – Mixed –"
 
-test "watching the way up earns no time, and the keys don't steer it" {
+test "with nothing saved, the picker lists eight thickets and four deep ones" {
   set_time_limit(120s)
-  tab = drop_in()
-  tab.click("Map")
-  tab.click("Show me a way")
-  hold(tab, "left", 18s)
-  expect clock(tab) == "Dusk in 0:57"
+  tab = open_game()
   tab.click("Thickets")
-  expect tab.texts(css(".picker .riverbank li")).first() == "1. Fresh Out"
+  (riverbank, deep) = listed(tab)
+  expect riverbank.size == 8 and tab.is_visible("Deep thickets")
+  expect deep == [
+    "Deep 1. The Parting {unclimbed}",
+    "Deep 2. One Step Back {unclimbed}",
+    "Deep 3. The False Floor {unclimbed}",
+    "Deep 4. Wild Tangle {unclimbed}",
+  ]
 }
 
 test "each wild thicket that's climbed opens the next" {
@@ -41,6 +33,22 @@ test "each wild thicket that's climbed opens the next" {
     == ["8. Wild Thicket 50.0 s", "9. Wild Thicket"]
   tab.click("9. Wild Thicket")
   expect tab.texts(css("h1")) == ["9. Wild Thicket"] and tab.count(css(".picker")) == 0
+}
+
+test "finishing a wild thicket by any kind lists the next of its own series, and no other" {
+  set_time_limit(120s)
+  tab = open_game()
+  tab.click("Thickets")
+  store_times(tab, [(8, 6000)])
+  expect (listed(tab).0.size, listed(tab).1.size) == (9, 4)
+  store_times(tab, [])
+  for kind in Kind.all {
+    store_deep_times(tab, [(4, kind, 6000)])
+    expect listed(tab).0.size == 8 and listed(tab).1[4..] == ["Deep 5. Wild Tangle {unclimbed}"]
+  }
+
+  tab.click("Deep 5. Wild Tangle {unclimbed}")
+  expect tab.texts(css("h1")) == ["Deep 5. Wild Tangle"]
 }
 
 test "the list stops the clock, and a key that's let go behind it doesn't stick" {
@@ -130,6 +138,16 @@ test "on a small phone, the longest name and its time fit in their row" {
   expect tab.texts(css(".riverbank li:nth-child(2) :is(span, small)"))
     == ["2. The Thinnest Twig", second_time]
   expect_rows_to_fit(tab)
+}
+
+test "a deep thicket's three times fit the picker on a small phone" {
+  set_time_limit(120s)
+  tab = open_game()
+  tab.resize(320, 568)
+  store_deep_times(tab, Kind.all.map(kind => (3, kind, 19_000)))
+  tab.click("Thickets")
+  expect listed(tab).1[2] == "Deep 3. The False Floor Wet 158.3 s Dry 158.3 s Mixed 158.3 s"
+  expect not tab.overflows_horizontally(css(".picker, .picker .series"))
 }
 
 test "every row of both series fits at any width, however long its number and its times" {

@@ -45,6 +45,17 @@ test "a climb waits for as long as its player watches, and can still set a best 
   expect_usual_finish(tab)
 }
 
+test "watching the way up earns no time, and the keys don't steer it" {
+  set_time_limit(120s)
+  tab = drop_in()
+  tab.click("Map")
+  tab.click("Show me a way")
+  hold(tab, "left", 18s)
+  expect clock(tab) == "Dusk in 0:57"
+  tab.click("Thickets")
+  expect tab.texts(css(".picker .riverbank li")).first() == "1. Fresh Out"
+}
+
 test "watching twice keeps the same climb" {
   set_time_limit(120s)
   tab = open_map_halfway_up()

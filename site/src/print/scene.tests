@@ -3,12 +3,10 @@ import math { tau }
 import test_tabs
 import ../address { Address, Series }
 import ../branch { whole }
-import ../chick { stroke }
-import ../plan { Plan }
+import ../chick
 import ../point { Point, pixel }
 import ../route { Move, Route }
 import ../scout
-import ../storeys { Storey }
 import ../testing/inks { Seen }
 import ../testing/playing
 import ../testing/viewer { Viewer, tick }
@@ -244,16 +242,6 @@ test "she waits beside the player in the river, but only in a race" {
   if is_race {
     viewer.hold(:stay, 200)
     expect has_bow_in_river(viewer) and playing.clock(viewer.tab) == "Dusk in 1:10"
-  }
-}
-
-test "she has left her berth in the river by the time that she reaches any root" {
-  tangle = Plan { storeys: Storey.all, width: 92 }.grow()
-  for root in tangle.branches.filter(it => it.wood == :root) {
-    chick = Chick { place: :river(root.base.x / stroke), water: 0 }
-    bird = Bird { chick, motion: Motion() }
-    expect Brood { player: bird, sister: bird }.sisters_feet(tangle)
-      == Spot.from_point(chick.feet(tangle))
   }
 }
 

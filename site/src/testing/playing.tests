@@ -47,3 +47,8 @@ pub fn climb_home(tab: BrowserTab) {
 pub fn clock(tab: BrowserTab) -> Text { tab.texts(role(:timer)).join("") }
 
 pub fn wetness(tab: BrowserTab) -> Text { tab.texts(css(".wetness")).join("") }
+
+// The picker's rows: the riverbank's, and the deep ones.
+pub fn listed(tab: BrowserTab) -> (List<Text>, List<Text>) {
+  (tab.texts(css(".picker .riverbank li")), tab.texts(css(".picker .deep li")))
+}
