@@ -58,6 +58,42 @@ test "a chick that dries too soon is warned, falls, is soaked and can still get 
   expect tab.is_visible("One swim is usually considered enough.")
 }
 
+test "the parents have a new remark for each of three falls, and a verdict on so many" {
+  set_time_limit(120s)
+  tab = drop_in()
+  tab.resize(390, 700, pixel_ratio: 0.25)
+  remarks = [
+    "We heard that.",
+    "The nest is the other way, dear.",
+    "Three. Not that anyone's counting.",
+  ]
+  for remark in remarks {
+    hold(tab, "right", 2700ms)
+    hold(tab, "down", 4s)
+    hold(tab, "left", 3s)
+    wait(1s)
+    expect tab.texts(css(".remark")) == [remark]
+    hold(tab, "left", 500ms)
+  }
+
+  climb_home(tab)
+  expect tab.texts(css("dl div"))
+    == ["Your time 47.7 s", "Your best 47.7 s", "Your sister's 13.3 s", "Falls 3"]
+  expect tab.texts(css(".verdict q")) == ["The river has asked us to speak to you."]
+}
+
+test "the map opens behind a closing card, and Carry on brings the same card back" {
+  set_time_limit(120s)
+  tab = drop_in()
+  climb_home(tab)
+  expect tab.texts(css("dd")) == ["14.2 s", "14.2 s", "13.3 s", "0"]
+  tab.click("Map")
+  wait(1s)
+  expect tab.texts(css("footer button")) == ["Carry on", "Show me a way"]
+  tab.click("Carry on")
+  expect tab.texts(css("dd")) == ["14.2 s", "14.2 s", "13.3 s", "0"]
+}
+
 test "dusk ends the climb, and it can be tried again" {
   set_time_limit(120s)
   tab = drop_in()

@@ -23,6 +23,24 @@ test "with nothing saved, the picker lists eight thickets and four deep ones" {
   ]
 }
 
+test "times halfway between two tenths show as they always have, and Drop in opens the first gap" {
+  set_time_limit(120s)
+  tab = open_game()
+  store_times(tab, [(1, 1590), (2, 1602), (3, 1614), (5, 1626)])
+  tab.click("Thickets")
+  expect listed(tab).0[..5] == [
+    "1. Fresh Out 13.3 s",
+    "2. The Thinnest Twig 13.3 s",
+    "3. A Second Bath 13.4 s",
+    "4. Going Up",
+    "5. Damp, Exactly 13.6 s",
+  ]
+
+  tab.click("Close")
+  tab.click("Drop in")
+  expect tab.texts(css("h1")) == ["4. Going Up"]
+}
+
 test "each wild thicket that's climbed opens the next" {
   set_time_limit(120s)
   tab = open_game()

@@ -1,7 +1,9 @@
 // Checks what the page saves, and what it makes of the times that it finds saved.
-import test_tabs { css }
+import test_tabs { css, wait }
 import ./testing/playing { climb_home, drop_in, listed, open_game }
-import ./testing/stored { riverbank_sample, store_deep_times, store_text, store_times }
+import ./testing/stored {
+  deep_sample, riverbank_sample, store_deep_times, store_text, store_times, stored_text, text_of,
+}
 
 with test_tabs
 
@@ -42,4 +44,22 @@ test "a time that was saved before there were deep thickets is still there, and 
   tab.click("Thickets")
   expect listed(tab).0[0] == "1. Fresh Out 14.2 s"
   expect listed(tab).1[0] == "Deep 1. The Parting Wet – Dry – Mixed –"
+}
+
+test "a slot that can't be read counts as empty, and does the other no harm" {
+  set_time_limit(120s)
+  tab = open_game()
+  store_text(tab, :riverbank, "nonsense")
+  store_text(tab, :deep, deep_sample)
+  tab.reload()
+  tab.set_frame_rate(10)
+  tab.click("Thickets")
+  expect tab.count(css(".picker .riverbank small")) == 0
+  expect listed(tab).1[0] == "Deep 1. The Parting Wet – Dry 27.6 s Mixed –"
+  tab.click("1. Fresh Out")
+  wait(3s)
+  climb_home(tab)
+  expect tab.is_visible("Home before dusk") and tab.count(css(".verdict .result")) == 0
+  expect stored_text(tab, :riverbank) == text_of([(1, 1700)])
+  expect stored_text(tab, :deep) == deep_sample
 }

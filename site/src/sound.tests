@@ -2,7 +2,7 @@ import test_tabs { BrowserTab, wait }
 import ./chick { ticks_per_second }
 import ./riverbank
 import ./testing/playing { drop_in, drop_into, hold, open_game }
-import ./testing/stored { store_times }
+import ./testing/stored { store_times, stored_text }
 
 test "muting is remembered" with test_tabs {
   set_time_limit(120s)
@@ -55,4 +55,14 @@ test "the sister climbs the whole thicket without a sound" with test_tabs, Audio
   hold(tab, "left", 100ms)
   wait(1s * riverbank.grow(3).route.ticks() / ticks_per_second + 1s)
   expect Audio.heard == [:splash]
+}
+
+test "the chick behind the title gets home with no sound, and saves no time"
+    with test_tabs, Audio = Listener {} {
+  set_time_limit(120s)
+  tab = open_game()
+  tab.resize(390, 700, pixel_ratio: 0.25)
+  wait(45s)
+  expect Audio.heard == []
+  expect stored_text(tab, :riverbank) is none and stored_text(tab, :deep) is none
 }

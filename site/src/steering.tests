@@ -111,3 +111,22 @@ test "a key's repeats don't take the steering from a pad that was pressed after 
   tab.key_repeat("right")
   expect tab.attribute("Shake", "aria-pressed") == "true"
 }
+
+test "with Ctrl, Alt or Meta a key is left to the browser, but with Shift it steers" {
+  set_time_limit(120s)
+  tab = drop_in()
+  for (modifier, steers) in [("ctrl", false), ("alt", false), ("meta", false), ("shift", true)] {
+    tab.key_down(modifier)
+    tab.key_down("d")
+    wait(1500ms)
+    expect ["Left", "Shake", "Right"].map(pad => is_pressed(tab, pad)) == [false, false, steers]
+    expect clock(tab) == if steers { "Dusk in 1:09" } else { "Dusk in 1:10" }
+    tab.key_up("d")
+    tab.key_up(modifier)
+  }
+
+  tab.press("alt+m")
+  expect not tab.is_visible("Carry on")
+  tab.press("m")
+  expect tab.is_visible("Carry on")
+}
