@@ -127,7 +127,7 @@ pub fn Climb.follow_route(edit self) {
   route = copy @thicket.route
   for tick in 0..route.ticks() {
     invariant identical(@thicket, old @thicket) and @ticks <= old @ticks + tick
-    invariant @chick == Route.leads_home.given(route, @thicket.tangle).after(tick).chick
+    invariant @chick == route.chick_after(@thicket.tangle, tick)
 
     _ = @tick(route.steer_at(tick))
   }
@@ -142,10 +142,10 @@ pub fn Climb.follow_way(edit self, kind: Kind) {
   way = copy @thicket.way(kind)
   for tick in 0..way.ticks() {
     invariant identical(@thicket, old @thicket) and @ticks <= old @ticks + tick
-    invariant @chick == Route.is_way_home.given(way, @thicket.tangle, kind).after(tick).chick
-    invariant @slate == Route.is_way_home.given(way, @thicket.tangle, kind).after(tick).slate
+    invariant @chick == Route.replay.given(way, @thicket.tangle).after(tick).chick
+    invariant @slate == Route.replay.given(way, @thicket.tangle).after(tick).slate
     invariant @falls == old @falls
-      or Route.is_way_home.given(way, @thicket.tangle, kind).after(tick).has_fallen
+      or Route.replay.given(way, @thicket.tangle).after(tick).has_fallen
 
     _ = @tick(way.steer_at(tick))
   }

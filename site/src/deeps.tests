@@ -118,7 +118,8 @@ test "someone who takes a second over every turn can climb each hand-drawn one b
   set_time_limit(120s)
   (thicket, kind) = (grow(each(1..=3)), Kind.all[each(0..3)])
   route = find_route(thicket.tangle, 120, kind: kind) else panic("no route")
-  expect route.is_way_home(thicket.tangle, kind) and route.ticks() < thicket.dusk / 2
+  expect route.replay(thicket.tangle).is_home_without_fall(kind)
+    and route.ticks() < thicket.dusk / 2
 }
 
 // Whether a chick gets home that only heads for each tip, and shakes while it would teeter there.

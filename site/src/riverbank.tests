@@ -5,7 +5,7 @@ import ./scout { find_route }
 test "someone who takes a second over every turn can climb each lesson before dusk" {
   thicket = grow(each(1..=7))
   route = find_route(thicket.tangle, 120) else panic("no route")
-  expect route.leads_home(thicket.tangle) and route.ticks() < thicket.dusk / 2
+  expect route.replay(thicket.tangle).is_home and route.ticks() < thicket.dusk / 2
 }
 
 test "the first wild thickets all grow, and no two are alike" {
@@ -20,7 +20,7 @@ test "the nest is over the middle of the river, where the chick drops in" {
 test "a newcomer who never shakes gets up the first thicket by turning when each branch ends" {
   holds = [(Steer.right, 360), (Steer.left, 600), (Steer.right, 600), (Steer.left, 480)]
   route = Route { moves: holds.map(((steer, ticks)) => Move { steer, ticks }) }
-  expect route.leads_home(grow(1).tangle)
+  expect route.replay(grow(1).tangle).is_home
 }
 
 test "wild thickets far down the river have a way home too" {
@@ -28,7 +28,8 @@ test "wild thickets far down the river have a way home too" {
   for index in 1..=200 {
     number = index * index * index + lesson_count
     thicket = grow(number)
-    expect thicket.tangle == plan_for(number).grow() and thicket.route.leads_home(thicket.tangle)
+    expect thicket.tangle == plan_for(number).grow()
+      and thicket.route.replay(thicket.tangle).is_home
   }
 }
 

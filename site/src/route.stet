@@ -20,47 +20,42 @@ pub fn Route.steer_at(self, tick: Int) -> Steer {
   :stay
 }
 
-// Plays the route from the middle of the river, by the same steps as a player's.
-pub fn Route.leads_home(self, tangle: Tangle) -> Bool {
-  var chick = start
-  for tick in 0..@ticks() { chick = chick.step(tangle, @steer_at(tick)) }
-  chick.place == :nest
-}
-
 // A chick that has followed the route from the middle of the river for this many ticks.
 pub spec fn Route.chick_after(self, tangle: Tangle, ticks: Int) -> Chick {
   if ticks <= 0 { return start }
   @chick_after(tangle, ticks - 1).step(tangle, @steer_at(ticks - 1))
 }
 
-// Whether it gets home on its very last tick, so that its length can be given as the sister's time.
-pub fn Route.ends_on_arrival(self, tangle: Tangle) -> Bool {
-  claim if result {
-    every tick in 0..=@ticks() {
-      (@chick_after(tangle, tick).place == :nest) == (tick == @ticks())
-    }
+// The sister's route has to do this, so that its length can be given as her time.
+pub spec fn Route.gets_home_on_last_tick(self, tangle: Tangle) -> Bool {
+  every tick in 0..=@ticks() {
+    (@chick_after(tangle, tick).place == :nest) == (tick == @ticks())
   }
-
-  var chick = start, was_early = false
-  for tick in 0..@ticks() {
-    invariant chick == @chick_after(tangle, tick)
-    invariant was_early or every earlier in 0..tick { @chick_after(tangle, earlier).place != :nest }
-
-    was_early = was_early or chick.place == :nest
-    chick = chick.step(tangle, @steer_at(tick))
-  }
-
-  chick.place == :nest and not was_early
 }
 
-// Whether the route, played in the same way, gets home with no fall by a climb of this kind.
-pub fn Route.is_way_home(self, tangle: Tangle, kind: Kind) -> Bool {
-  var chick = start, slate = Slate {}, has_fallen = false
+// What came of following a route to its end.
+pub data Replay { is_home: Bool, was_home_early: Bool, has_fallen: Bool, kind: Kind }
+
+// Plays the route from the middle of the river, by the same steps as a player's.
+pub fn Route.replay(self, tangle: Tangle) -> Replay {
+  claim if result.is_home and not result.was_home_early { @gets_home_on_last_tick(tangle) }
+
+  var chick = start, slate = Slate {}, was_home_early = false, has_fallen = false
   for tick in 0..@ticks() {
+    invariant chick == @chick_after(tangle, tick)
+    invariant was_home_early
+      or every earlier in 0..tick { @chick_after(tangle, earlier).place != :nest }
+
+    was_home_early = was_home_early or chick.place == :nest
     chick = chick.step(tangle, @steer_at(tick))
     slate = slate.after(tangle, chick)
     has_fallen = has_fallen or chick.place is :air(_, _, _)
   }
 
-  chick.place == :nest and slate.kind() == kind and not has_fallen
+  Replay { is_home: chick.place == :nest, was_home_early, has_fallen, kind: slate.kind() }
+}
+
+// Each way up a deep thicket has to be, as its own kind of climb.
+pub fn Replay.is_home_without_fall(self, kind: Kind) -> Bool {
+  @is_home and not @has_fallen and @kind == kind
 }

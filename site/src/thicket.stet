@@ -22,15 +22,14 @@ pub type Thicket {
   // `Tangle.is_steady` for each branch, since that's too slow to ask in every frame.
   pub readonly steady_tips: List<Bool>,
 }
-  claim @route.leads_home(@tangle)
-  claim @route.ends_on_arrival(@tangle)
+  claim @route.gets_home_on_last_tick(@tangle)
   claim 3 * @route.ticks() < @dusk
   claim traps.leads_onward(@tangle)
   claim traps.has_roots_in_river(@tangle)
   claim if @other_ways is some(ways) {
-    ways.wet.is_way_home(@tangle, :wet)
-      and ways.dry.is_way_home(@tangle, :dry)
-      and @route.is_way_home(@tangle, :mixed)
+    ways.wet.replay(@tangle).is_home_without_fall(:wet)
+      and ways.dry.replay(@tangle).is_home_without_fall(:dry)
+      and @route.replay(@tangle).is_home_without_fall(:mixed)
   }
   claim if @other_ways is some(ways) {
     10 * @route.ticks() <= 9 * min(ways.wet.ticks(), ways.dry.ticks())
@@ -42,7 +41,8 @@ pub type Thicket {
 pub fn Thicket.from_tangle(take tangle: Tangle) -> Thicket? {
   if not traps.leads_onward(tangle) or not traps.has_roots_in_river(tangle) { return none }
   route = try scout.find_route(tangle, hesitation)
-  if not route.leads_home(tangle) or not route.ends_on_arrival(tangle) { return none }
+  replay = route.replay(tangle)
+  if not replay.is_home or replay.was_home_early { return none }
   steady_tips = List.filled_by(tangle.branches.size, branch => tangle.is_steady(branch))
   Thicket { dusk: daylight_for(route.ticks()), tangle, route, steady_tips }
 }
@@ -55,8 +55,9 @@ pub fn Thicket.deep_from_tangle(take tangle: Tangle) -> Thicket? {
   mixed = thicket.route
   wet = try scout.find_route(tangle, hesitation, kind: :wet)
   dry = try scout.find_route(tangle, hesitation, kind: :dry)
-  if not wet.is_way_home(tangle, :wet) or not dry.is_way_home(tangle, :dry) { return none }
-  if not mixed.is_way_home(tangle, :mixed) { return none }
+  if not wet.replay(tangle).is_home_without_fall(:wet) { return none }
+  if not dry.replay(tangle).is_home_without_fall(:dry) { return none }
+  if not mixed.replay(tangle).is_home_without_fall(:mixed) { return none }
   if 10 * mixed.ticks() > 9 * min(wet.ticks(), dry.ticks()) { return none }
   dusk = daylight_for(max(wet.ticks(), dry.ticks()))
   Thicket { ..thicket, other_ways: OtherWays { wet, dry }, dusk }

@@ -8,7 +8,7 @@ test "a tangle whose rings lead round in a circle is refused, though it has a wa
   tangle.branches.insert(low_bough + 1, straight(:bough, (920, 214), (700, 214)))
   expect tangle.way_on(low_bough, 0)?.branch == low_bough + 1
   expect tangle.way_on(low_bough + 1, 0)?.branch == low_bough
-  expect find_route(tangle, 30)?.leads_home(tangle) == true
+  expect find_route(tangle, 30)?.replay(tangle).is_home == true
   expect Thicket.from_tangle(tangle) is none
 }
 
@@ -30,7 +30,7 @@ test "from a bough that leads nowhere, the way out is by the river" {
 test "a tangle with a root that starts at the bank is refused, though it has a way home" {
   var tangle = fork()
   tangle.branches.insert(0, straight(:root, (-560, 0), (-700, 100)))
-  expect leads_onward(tangle) and find_route(tangle, 30)?.leads_home(tangle) == true
+  expect leads_onward(tangle) and find_route(tangle, 30)?.replay(tangle).is_home == true
   expect Thicket.from_tangle(tangle) is none
   tangle.branches[0] = straight(:root, (-559, 0), (-700, 100))
   expect Thicket.from_tangle(tangle) is not none
