@@ -1,6 +1,6 @@
 import random { Rng }
-import ./deeps
-import ./riverbank
+import ./address { Address }
+import ./course { ThicketNumber }
 import ./testing/climbing { afloat, steer_for, swim_to_start, thicket_of }
 import ./testing/samples { fork }
 
@@ -9,7 +9,7 @@ fn follow_route(edit climb: Climb) {
 }
 
 test "the drop from the nest isn't a fall, and the clock waits for the first stroke" {
-  var climb = Climb(riverbank.grow(1))
+  var climb = Climb(Address.on_riverbank(1).grow())
   expect steer_for(edit climb, :right, 20).is_empty()
   expect steer_for(edit climb, :shake, 1000) == [:splashed]
   expect (climb.chick, climb.ticks, climb.falls) == (start, 0, 0)
@@ -19,22 +19,22 @@ test "the drop from the nest isn't a fall, and the clock waits for the first str
 }
 
 test "a guided climb gets home in exactly its route's time, without a fall" {
-  var climb = Climb(riverbank.grow(each(1..=9)))
+  var climb = Climb(Address.on_riverbank(each(1..=9)).grow())
   while climb.outcome() == :climbing { _ = climb.tick(climb.guided_steer()) }
   expect (climb.outcome(), climb.ticks, climb.falls) == (:home, climb.thicket.route.ticks(), 0)
 }
 
 test "the way up that's shown gets home in any thicket, however far down the river" (
-  number: riverbank.ThicketNumber,
+  number: ThicketNumber,
 ) {
   set_time_limit(120s)
-  var climb = Climb(riverbank.grow(number))
+  var climb = Climb(Address.on_riverbank(number).grow())
   for _ in 0..climb.thicket.dusk { _ = climb.tick(climb.guided_steer()) }
   expect (climb.outcome(), climb.ticks, climb.falls) == (:home, climb.thicket.route.ticks(), 0)
 }
 
 test "dusk ends a climb, once" {
-  var climb = Climb(riverbank.grow(1))
+  var climb = Climb(Address.on_riverbank(1).grow())
   expect steer_for(edit climb, :left, 20_000) == [:splashed, :dusk_fell]
   expect climb.outcome() == :benighted and climb.seconds_to_dusk() == 0
 }
@@ -49,7 +49,7 @@ test "after a wrong turn and a fall, the route still gets home" {
 }
 
 test "the route gets home when only a third of the daylight is left" {
-  var climb = afloat(riverbank.grow(1))
+  var climb = afloat(Address.on_riverbank(1).grow())
   _ = steer_for(edit climb, :left, 1)
   swim_to_start(edit climb)
   _ = steer_for(edit climb, :stay, 5598)
@@ -59,7 +59,7 @@ test "the route gets home when only a third of the daylight is left" {
 }
 
 test "after a leaf and a swim, each way up a deep thicket gets home as its own kind of climb" {
-  var climb = afloat(deeps.grow(1))
+  var climb = afloat(Address.deep(1).grow())
   expect steer_for(edit climb, :right, 220) == [:grabbed, :doused]
   swim_to_start(edit climb)
   kind = Kind.all[each(0..3)]
@@ -84,7 +84,7 @@ fn blunder(thicket: Thicket, edit rng: Rng) -> Chick {
 
 test "nowhere is a trap, since heading for each tip ends in the nest or back at the start" {
   number = each(1..=12)
-  thicket = riverbank.grow(number)
+  thicket = Address.on_riverbank(number).grow()
   tangle = thicket.tangle
   var rng = random.new(number)
   for _ in 0..60 {

@@ -1,22 +1,20 @@
 // Plays the deep thickets on the page.
 import test_tabs { css }
+import ./address { Address }
 import ./chick { Chick, Steer, start }
 import ./climb { Climb }
-import ./deeps
 import ./kinds { Kind }
 import ./testing/climbing { afloat }
 import ./testing/pilot { Pilot, go_deeper }
 import ./testing/playing { listed, open_game }
-import ./testing/stored {
-  deep_1_bests, riverbank_sample, store_deep_times, store_text, store_times, stored_text,
-}
+import ./testing/stored { deep_1_bests, store_deep_times, stored_text }
 import ./words
 
 with test_tabs
 
 test "each way up Deep 1 earns a best of its own kind, which outlasts a reload" {
   set_time_limit(600s)
-  thicket = deeps.grow(1)
+  thicket = Address.deep(1).grow()
   tab = open_game()
   var pilot = go_deeper(tab), earned: List<Int?> = [none, none, none]
   sisters = words.duration(thicket.route.ticks())
@@ -57,7 +55,7 @@ test "after a leaf and then the river, the dry way is a dry climb, timed from th
   set_time_limit(600s)
   tab = open_game()
   (falls, dry_best) = each((1, 9000), (0, 3000))
-  var pilot = go_deeper(tab), climb = afloat(deeps.grow(1))
+  var pilot = go_deeper(tab), climb = afloat(Address.deep(1).grow())
   store_deep_times(tab, [(1, :wet, 9001), (1, :dry, dry_best), (1, :mixed, 9002)])
   tangle = copy climb.thicket.tangle
   steer_until(edit pilot, edit climb, :right, chick => chick.is_under_leaf(tangle))

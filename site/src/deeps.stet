@@ -1,10 +1,16 @@
-// The deep thickets, by number. The first few are laid out by hand, and the rest grow wild.
+// The second series of thickets, which each have a wet, a dry and a mixed way home.
 import random
+import ./course { Course, Lesson }
 import ./plan { Plan }
-import ./riverbank { Lesson, ThicketNumber }
 import ./storeys { Storey, dry_middles, wet_middles }
-import ./tangle { Tangle }
-import ./thicket { Thicket }
+
+pub const thickets = Course {
+  lessons,
+  wild_name: "Wild Tangle",
+  wild_advice: "This one grew by itself. There are three ways up, as always.",
+  wild_plan,
+  spare: Plan { storeys: [:split_bank, :waterspout, :swag, :backtrack, :dry_top] },
+}
 
 const lessons: List<Lesson> = [
   Lesson {
@@ -23,32 +29,6 @@ const lessons: List<Lesson> = [
     plan: Plan { storeys: [:split_bank, :swag, :false_floor, :stairs, :wet_top] },
   },
 ]
-
-pub const lesson_count = lessons.size
-
-pub fn name(number: ThicketNumber) -> Text { lessons.get(number - 1)?.name else "Wild Tangle" }
-
-pub fn advice(number: ThicketNumber) -> Text {
-  lessons.get(number - 1)?.advice
-    else "This one grew by itself. There are three ways up, as always."
-}
-
-// The same number always gives the same thicket.
-pub fn grow(number: ThicketNumber) -> Thicket {
-  claim result.is_deep()
-
-  or_spare(plan_for(number).grow())
-}
-
-const spare = Plan { storeys: [:split_bank, :waterspout, :swag, :backtrack, :dry_top] }
-
-// As on the riverbank, a thicket that wouldn't open would end its series for good.
-fn or_spare(take tangle: Tangle) -> Thicket {
-  if Thicket.deep_from_tangle(tangle) is some(thicket) { return thicket }
-  Thicket.deep_from_tangle(spare.grow()) else panic("the spare deep thicket lacks a way home")
-}
-
-fn plan_for(number: ThicketNumber) -> Plan { lessons.get(number - 1)?.plan else wild_plan(number) }
 
 type Arm = wet | dry
 

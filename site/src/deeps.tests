@@ -1,9 +1,15 @@
+import ./address { Address, Series }
 import ./branch { sodden }
 import ./chick { Steer, start }
 import ./climb { Climb }
+import ./course { ThicketNumber }
 import ./kinds { Kind }
 import ./point { Point, pixel }
 import ./scout { find_route }
+import ./tangle { Tangle }
+import ./thicket { Thicket }
+
+fn grow(number: ThicketNumber) -> Thicket { Address.deep(number).grow() }
 
 // A way, as it turns out when it's climbed: each branch that it's on, and every tenth footfall.
 data Way { ticks: Int, branches: Set<Int>, path: List<Point> }
@@ -38,7 +44,7 @@ const well_apart = 115 * pixel
 fn expect_deep(thicket: Thicket) {
   tangle = thicket.tangle
   (wet, dry, mixed) = (climbed(thicket, :wet), climbed(thicket, :dry), climbed(thicket, :mixed))
-  expect tangle.nest().y >= riverbank.grow(4).tangle.nest().y
+  expect tangle.nest().y >= Address.on_riverbank(4).grow().tangle.nest().y
   expect mixed.ticks == thicket.route.ticks()
   for (way, other) in [(wet, dry), (dry, wet)] {
     expect 10 * mixed.ticks <= 9 * way.ticks and thicket.dusk > 3 * way.ticks
@@ -63,14 +69,14 @@ test "Deep 1 to Deep 53 each have all that a deep thicket must, and none needs t
   set_time_limit(120s)
   number = each(1..=53)
   thicket = grow(number)
-  expect thicket.tangle == plan_for(number).grow()
+  expect thicket.tangle == thickets.plan(number).grow()
   expect_deep(thicket)
 }
 
 test "so does a deep thicket however far down the river" (number: ThicketNumber) {
   set_time_limit(120s)
   thicket = grow(number)
-  expect thicket.tangle == plan_for(number).grow()
+  expect thicket.tangle == thickets.plan(number).grow()
   expect_deep(thicket)
 }
 
@@ -93,14 +99,14 @@ test "so does each of the 90 wild layouts, at the least and the most stretched" 
 }
 
 test "a plan that isn't deep opens as the spare deep thicket" {
-  thicket = or_spare(riverbank.grow(1).tangle)
-  expect thicket.tangle == spare.grow()
+  thicket = Series.deep.thicket_or_spare(Address.on_riverbank(1).grow().tangle)
+  expect thicket.tangle == thickets.spare.grow()
   expect_deep(thicket)
 }
 
 test "the first 50 wild ones have 25 layouts or more, and the wet way and the dry each win in 10" {
   set_time_limit(120s)
-  layouts = Set.of(List.filled_by(50, index => plan_for(index + 4).storeys))
+  layouts = Set.of(List.filled_by(50, index => thickets.plan(index + 4).storeys))
   leads = List.filled_by(50, index => {
     thicket = grow(index + 4)
     thicket.way(:dry).ticks() - thicket.way(:wet).ticks()
@@ -139,7 +145,7 @@ fn gets_home_heedlessly(thicket: Thicket, first_stroke: Steer) -> Bool {
 
 test "just heading for each tip gets a chick up the first thicket, but up no deep one" {
   set_time_limit(120s)
-  expect gets_home_heedlessly(riverbank.grow(1), :right)
+  expect gets_home_heedlessly(Address.on_riverbank(1).grow(), :right)
   thicket = grow(each(1..=53))
   expect [Steer.left, Steer.right].all(stroke => not gets_home_heedlessly(thicket, stroke))
 }

@@ -1,7 +1,8 @@
 import test_tabs { role, wait }
+import ./address { Address }
 import ./branch { Along }
 import ./chick { start }
-import ./riverbank { ThicketNumber }
+import ./course { ThicketNumber }
 import ./testing/playing { drop_into, hold }
 import ./testing/samples { cane, fork, low_bough, root, twig }
 
@@ -43,7 +44,7 @@ test "after a fall, the hint at the far bank leads back across the river" with t
   set_time_limit(120s)
   tab = drop_into(2)
   hold(tab, "left", 1s)
-  expect tab.texts(role(:status)) == [riverbank.advice(2)]
+  expect tab.texts(role(:status)) == [Address.on_riverbank(2).advice()]
   hold(tab, "right", 4s)
   hold(tab, "left", 9s)
   expect tab.texts(role(:status)) == ["Swim right to the root."]
@@ -51,7 +52,8 @@ test "after a fall, the hint at the far bank leads back across the river" with t
 
 fn river_hint(number: ThicketNumber, strokes: Int) -> Text {
   chick = Chick { place: :river(strokes), water: sodden }
-  hint_for(riverbank.grow(number).tangle, chick)?.text else panic("a swimmer has no hint")
+  hint_for(Address.on_riverbank(number).grow().tangle, chick)?.text
+    else panic("a swimmer has no hint")
 }
 
 // A root's foot is 85 strokes from the middle. Thicket 2 has one on the right, thicket 3 has one on

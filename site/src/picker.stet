@@ -2,15 +2,16 @@
 // got.
 import widgets/dialog
 import ./address { Address }
+import ./course { ThicketNumber }
 import ./deeps
 import ./game
 import ./kinds { Kind }
-import ./riverbank { ThicketNumber, lesson_count }
+import ./riverbank
 import ./words
 
 pub view Picker() {
-  live last = game.bests.next_unclimbed(lesson_count + 1)
-  live last_deep = game.deep_bests.next_unclimbed(deeps.lesson_count + 1)
+  live last = game.bests.next_unclimbed(riverbank.thickets.first_wild())
+  live last_deep = game.deep_bests.next_unclimbed(deeps.thickets.first_wild())
 
   <dialog.Dialog class="slip picker" aria-label="Thickets" on.close={game.set_picking(false)}>
     <h2>"Pick a thicket"</h2>

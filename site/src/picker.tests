@@ -1,4 +1,5 @@
 import test_tabs { BrowserTab, css, wait }
+import ./address { Address }
 import ./chick { ticks_per_second }
 import ./kinds { Kind }
 import ./testing/boxes { is_level_with, is_within_sides }
@@ -86,7 +87,7 @@ test "the list stays open when the chick behind the title has just got home" {
   tab = open_game()
 
   // The hawk and the drop take two seconds, and the title waits for three before it starts again.
-  wait(1s * riverbank.grow(3).route.ticks() / ticks_per_second + 3500ms)
+  wait(1s * Address.on_riverbank(3).grow().route.ticks() / ticks_per_second + 3500ms)
   tab.click("Thickets")
   wait(4s)
   expect tab.is_visible("Pick a thicket")

@@ -1,7 +1,6 @@
 // Races the sister on the page, and reads the cards and the saved times.
 import test_tabs { BrowserTab, css, wait }
-import ./deeps
-import ./riverbank
+import ./address { Address }
 import ./scout
 import ./testing/pilot { Pilot }
 import ./testing/playing { climb_home, clock, drop_in, open_game }
@@ -39,7 +38,7 @@ test "the first climb is no race, the second is, and the next thicket's first is
 
   tab.click("Next thicket")
   var pilot = Pilot(tab)
-  pilot.follow(riverbank.grow(2).route)
+  pilot.follow(Address.on_riverbank(2).grow().route)
   expect tab.is_visible("Home before dusk") and result(tab) == []
 }
 
@@ -61,7 +60,7 @@ test "her homecoming brings no card, stops no clock and saves no time, and she w
   expect tab.count(css(".verdict")) == 0 and clock(tab) == "Dusk in 0:55"
   expect stored_text(tab, :riverbank) == text_of([(1, 1704)])
 
-  pilot.follow(riverbank.grow(1).route)
+  pilot.follow(Address.on_riverbank(1).grow().route)
   expect tab.texts(css("dl div"))
     == ["Your time 28.3 s", "Your best 14.2 s", "Your sister's 13.3 s", "Falls 0"]
   expect result(tab) == ["Your sister won by 15.0 s."]
@@ -70,7 +69,7 @@ test "her homecoming brings no card, stops no clock and saves no time, and she w
 test "a player who doesn't pause wins, and keeps that time after she has come home" {
   set_time_limit(120s)
   var pilot = race_thicket_1()
-  quick = scout.find_route(riverbank.grow(1).tangle, 0) else panic("no route")
+  quick = scout.find_route(Address.on_riverbank(1).grow().tangle, 0) else panic("no route")
   pilot.follow(quick)
   for _ in 0..2 {
     expect pilot.tab.texts(css("dd")) == ["12.0 s", "12.0 s", "13.3 s", "0"]
@@ -83,7 +82,7 @@ test "a player who doesn't pause wins, and keeps that time after she has come ho
 test "a tick behind her is a dead heat, and the parents don't say that she was faster" {
   set_time_limit(120s)
   var pilot = race_thicket_1()
-  route = riverbank.grow(1).route
+  route = Address.on_riverbank(1).grow().route
   pilot.follow(route, until: 1)
   pilot.hold(:stay, 1)
   pilot.follow(route, from: 1)
@@ -100,7 +99,7 @@ test "a wet best makes Deep 1 a race and not Deep 2, and only the player's time 
   // A time in the other series doesn't count.
   store_times(tab, [(2, 6000)])
   var pilot = pick(tab, "Deep 1. The Parting")
-  dry_way = deeps.grow(1).way(:dry)
+  dry_way = Address.deep(1).grow().way(:dry)
   pilot.follow(dry_way)
   expect tab.texts(css("h2")) == ["Home by the dry way"]
   expect tab.texts(css("dl div"))
@@ -110,7 +109,7 @@ test "a wet best makes Deep 1 a race and not Deep 2, and only the player's time 
 
   tab.click("Next thicket")
   pilot = Pilot(tab)
-  pilot.follow(deeps.grow(2).route)
+  pilot.follow(Address.deep(2).grow().route)
   expect tab.is_visible("Home by the mixed way") and result(tab) == []
   tab.click("Thickets")
   expect tab.texts(css(".picker .deep li"))[0]

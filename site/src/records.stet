@@ -1,8 +1,8 @@
 // The player's best time in each thicket, and for each kind of climb in a deep one.
 import json { Json }
 import ./climb { Climb }
+import ./course { ThicketNumber }
 import ./kinds { Kind }
-import ./riverbank { ThicketNumber }
 
 pub data Records { best_ticks: Map<Int, Int> = Map() }
 pub Records is Json

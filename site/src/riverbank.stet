@@ -1,14 +1,16 @@
-// The thickets along the river, by number. The first few each teach something, and the rest grow
-// wild.
+// The first series of thickets, whose lessons each teach something.
 import random
+import ./course { Course, Lesson }
 import ./plan { Plan }
 import ./storeys { Storey, middles }
-import ./tangle { Tangle }
-import ./thicket { Thicket }
 
-pub type ThicketNumber = Int where it >= 1
-
-pub data Lesson { name: Text, advice: Text, plan: Plan }
+pub const thickets = Course {
+  lessons,
+  wild_name: "Wild Thicket",
+  wild_advice: "This one grew by itself. There is a way up, as always.",
+  wild_plan,
+  spare: Plan { storeys: [:both_banks, :lift, :relay, :two_ways] },
+}
 
 const lessons: List<Lesson> = [
   Lesson {
@@ -47,29 +49,6 @@ const lessons: List<Lesson> = [
     plan: Plan { storeys: [:both_banks, :second_bath, :relay, :halfway, :lift] },
   },
 ]
-
-pub const lesson_count = lessons.size
-
-pub fn name(number: ThicketNumber) -> Text { lessons.get(number - 1)?.name else "Wild Thicket" }
-
-pub fn advice(number: ThicketNumber) -> Text {
-  lessons.get(number - 1)?.advice else "This one grew by itself. There is a way up, as always."
-}
-
-// The same number always gives the same thicket.
-pub fn grow(number: ThicketNumber) -> Thicket { or_spare(plan_for(number).grow()) }
-
-const spare = Plan { storeys: [:both_banks, :lift, :relay, :two_ways] }
-
-// There are too many wild plans for a test to try. Each thicket opens the next, so one that
-// wouldn't open would end the game for good. The spare is always the same, so one test shows that
-// it grows.
-fn or_spare(take tangle: Tangle) -> Thicket {
-  if Thicket.from_tangle(tangle) is some(thicket) { return thicket }
-  Thicket.from_tangle(spare.grow()) else panic("the spare thicket has no way home")
-}
-
-fn plan_for(number: ThicketNumber) -> Plan { lessons.get(number - 1)?.plan else wild_plan(number) }
 
 fn wild_plan(seed: Int) -> Plan {
   var rng = random.new(seed)

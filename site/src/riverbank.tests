@@ -1,6 +1,11 @@
+import ./address { Address, Series }
 import ./chick { Steer }
+import ./course { ThicketNumber }
 import ./route { Move, Route }
 import ./scout { find_route }
+import ./thicket { Thicket }
+
+fn grow(number: ThicketNumber) -> Thicket { Address.on_riverbank(number).grow() }
 
 test "someone who takes a second over every turn can climb each lesson before dusk" {
   thicket = grow(each(1..=7))
@@ -9,7 +14,7 @@ test "someone who takes a second over every turn can climb each lesson before du
 }
 
 test "the first wild thickets all grow, and no two are alike" {
-  tangles = List.filled_by(20, index => grow(lesson_count + 1 + index).tangle)
+  tangles = List.filled_by(20, index => grow(thickets.first_wild() + index).tangle)
   for tangle in tangles { expect tangles.count(other => other == tangle) == 1 }
 }
 
@@ -26,22 +31,22 @@ test "a newcomer who never shakes gets up the first thicket by turning when each
 test "wild thickets far down the river have a way home too" {
   set_time_limit(120s)
   for index in 1..=200 {
-    number = index * index * index + lesson_count
+    number = index * index * index + thickets.lessons.size
     thicket = grow(number)
-    expect thicket.tangle == plan_for(number).grow()
+    expect thicket.tangle == thickets.plan(number).grow()
       and thicket.route.replay(thicket.tangle).is_home
   }
 }
 
 test "no lesson or early wild thicket needs the spare" {
   number = each(1..=27)
-  expect grow(number).tangle == plan_for(number).grow()
+  expect grow(number).tangle == thickets.plan(number).grow()
 }
 
 test "a plan with no way home opens as the spare thicket" {
   rootless = Plan { storeys: [:two_ways] }.grow()
   expect Thicket.from_tangle(rootless) is none
-  expect or_spare(rootless).tangle == spare.grow()
+  expect Series.riverbank.thicket_or_spare(rootless).tangle == thickets.spare.grow()
 }
 
 // A saved time means something only while its thicket stays the same. These are from before there

@@ -1,6 +1,6 @@
 import test_tabs { BrowserTab, wait }
+import ./address { Address }
 import ./chick { ticks_per_second }
-import ./riverbank
 import ./testing/playing { drop_in, drop_into, hold, open_game }
 import ./testing/stored { store_times, stored_text }
 
@@ -53,7 +53,7 @@ test "the sister climbs the whole thicket without a sound" with test_tabs, Audio
   tab.click("3. A Second Bath 75.0 s")
   wait(3s)
   hold(tab, "left", 100ms)
-  wait(1s * riverbank.grow(3).route.ticks() / ticks_per_second + 1s)
+  wait(1s * Address.on_riverbank(3).grow().route.ticks() / ticks_per_second + 1s)
   expect Audio.heard == [:splash]
 }
 

@@ -1,5 +1,4 @@
 import ./plan { Plan }
-import ./route
 import ./testing/samples { cane, fork, twig }
 
 test "a tangle with a gap in it is refused" {

@@ -1,6 +1,6 @@
 // Asks to be shown a way up, at all stages of a climb.
 import test_tabs { BrowserTab, css, wait }
-import ./deeps
+import ./address { Address }
 import ./testing/pilot { go_deeper }
 import ./testing/playing { clock, drop_in, hold, open_game, wetness }
 import ./testing/stored { deep_1_bests, stored_text }
@@ -172,7 +172,7 @@ test "a deep showing starts with the sister's way, and each button starts it aga
 test "a kept climb remembers its leaves, and the way that was watched doesn't rub off on it" {
   set_time_limit(300s)
   tab = open_game()
-  wet_way = deeps.grow(1).way(:wet)
+  wet_way = Address.deep(1).grow().way(:wet)
   var pilot = go_deeper(tab)
 
   // By now the chick has been under the root's leaf, and is on the first cane.

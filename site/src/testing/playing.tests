@@ -1,6 +1,7 @@
 // Helpers for the tests that play the page.
 import test_tabs { BrowserTab, css, open_blank_tab, role, wait }
-import ../riverbank { ThicketNumber }
+import ../address { Address }
+import ../course { ThicketNumber }
 
 // Ten frames a second is the fewest at which the game keeps full speed. That and a small window
 // make the tests quick.
@@ -23,7 +24,7 @@ pub fn drop_in() -> BrowserTab {
 pub fn drop_into(number: ThicketNumber) -> BrowserTab {
   tab = open_game()
   tab.click("Thickets")
-  tab.click("{number}. {riverbank.name(number)}")
+  tab.click(Address.on_riverbank(number).title())
   wait(3s)
   tab
 }

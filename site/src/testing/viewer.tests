@@ -3,11 +3,11 @@ import test_tabs { BoundingBox, BrowserTab, css, wait }
 import ../address { Address, Series }
 import ../chick { Chick, Steer, ticks_per_second }
 import ../climb { Climb }
+import ../course { ThicketNumber }
 import ../point { Point }
 import ../print/camera { Clearing }
 import ../print/scene { Framing, Scene }
 import ../print/spot { Spot }
-import ../riverbank { ThicketNumber }
 import ../route { Route }
 import ./inks { Seen, ink_in_window }
 import ./pilot { Pilot }
