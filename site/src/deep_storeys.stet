@@ -11,7 +11,7 @@
 //
 // Where the wet arm is listed last, the next storey is mirrored, so the ways swap sides.
 import ./branch { Along, Bow, Branch }
-import ./storeys { Pixels, bough, cane, root, twig }
+import ./sketch { Pixels, bough, cane, root, twig }
 
 pub const split_bank: List<Branch> = [
   root((120, -8), (240, 70), (390, 110), leaf: 4400),

@@ -18,7 +18,7 @@ table as_drawn(storey: Storey) -> List<List<Landing>> {
   :cloudburst  => [[:own(1)], [:own(2)], [:own(3)], fork, [:own(5)], [:own(6)], fork]
   :wet_top     => [[:own(1)], [:own(2)], [:crown], [:own(4)], [:crown]]
   :dry_top     => [[:own(1)], [:crown], [:own(3)], [:crown]]
-  else         => panic("plan.tests has the others")
+  else         => panic("riverbank_storeys.tests has the others")
 }
 
 const fork: List<Landing> = [:wet_arm, :dry_arm]

@@ -13,7 +13,8 @@ import ../testing/viewer { Viewer, tick }
 
 with test_tabs
 
-// The places are worked out by hand from storeys.stet, for a chick with 1545 of its 2000 water.
+// The places are worked out by hand from riverbank_storeys.stet, for a chick with 1545 of its 2000
+// water.
 test "in a mirrored thicket, a chick that's steered up a cane stands on it where it's bent" {
   set_time_limit(120s)
   var viewer = Viewer(4, 1280, 860)

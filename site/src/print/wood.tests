@@ -1,4 +1,5 @@
-// Reads the branches back off the canvas. The places are worked out by hand from storeys.stet.
+// Reads the branches back off the canvas. The places are worked out by hand from
+// riverbank_storeys.stet.
 import test_tabs { BrowserTab, wait }
 import ../branch { sodden }
 import ../plan { Plan }
