@@ -7,12 +7,13 @@ import ./controls { steer_for_key }
 import ./game
 import ./hud
 import ./picker
+import ./saves
 import ./sound
 
 with sound.Audio = sound.WebAudio {}
 
 // Nothing else can write a best time.
-claim never uses Storage.set except [game.save_time, sound.toggle]
+claim never uses Storage.set except [saves.save_time, sound.toggle]
 
 // No sound can go round the check for Mute.
 claim never uses sound.synthesize except [sound.play]

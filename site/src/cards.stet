@@ -3,6 +3,7 @@ import ./address { Address }
 import ./game
 import ./kinds { Kind }
 import ./parents
+import ./saves
 import ./words
 
 pub view Title() {
@@ -29,13 +30,11 @@ pub view Title() {
       <button
         class="primary"
         autofocus
-        on.click={game.play(Address.on_riverbank(game.bests.next_unclimbed(1)))}
+        on.click={game.play(saves.bests.next_unclimbed(Address.on_riverbank(1)))}
       >
         "Drop in"
       </button>
-      <button on.click={game.play(Address.deep(game.deep_bests.next_unclimbed(1)))}>
-        "Go deeper"
-      </button>
+      <button on.click={game.play(saves.bests.next_unclimbed(Address.deep(1)))}>"Go deeper"</button>
       <button on.click={game.set_picking(true)}>"Thickets"</button>
     </div>
     <small>"Steer with ← and →. Hold ↓ to shake dry."</small>
@@ -91,7 +90,7 @@ pub view Home() {
     <q>{parents.verdict(game.attempt)}</q>
     <dl>
       <div><dt>"Your time"</dt><dd>{words.duration(game.attempt.ticks)}</dd></div>
-      if game.best_here is some(best) {
+      if saves.bests.ticks(game.address, kind: game.attempt.kind()) is some(best) {
         <div><dt>"Your best"</dt><dd>{words.duration(best)}</dd></div>
       }
       <div><dt>"Your sister's"</dt><dd>{words.duration(@sisters_ticks)}</dd></div>

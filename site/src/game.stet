@@ -1,7 +1,6 @@
 // The state of the page, and the loop that moves it on.
 import browser
 import page
-import storage
 import ./address { Address }
 import ./chick { Steer, ticks_per_second }
 import ./controls { Controls, Source }
@@ -12,7 +11,7 @@ import ./print/greenery { Greenery }
 import ./print/press { Press }
 import ./print/scene { Framing, Scene }
 import ./print/spot { Spot }
-import ./records { DeepRecords, Records }
+import ./saves
 import ./sound
 import ./stage { Mode, Stage }
 
@@ -33,17 +32,6 @@ pub var is_picking = false
 pub var remark: Text? = none
 pub live outcome = @attempt.outcome()
 pub live steer = if @mode == :playing { @held.steer() } else { @attempt.guided_steer(way: @way) }
-
-live saved = storage.slot("records", Records {})
-pub live bests = @saved.value
-live deep_saved = storage.slot("deep_records", DeepRecords {})
-pub live deep_bests = @deep_saved.value
-
-// In a deep thicket, this is the best for the kind of climb that's on show.
-pub live best_here = match @address.series {
-  :riverbank => @bests.best_ticks.get(@address.number)
-  :deep => @deep_bests.best_ticks.get((@address.number, @attempt.kind()))
-}
 
 // There's no press while the browser can't draw, and then the whole game stands still.
 var inked_press: Press? = none
@@ -77,16 +65,9 @@ pub fn go_back_to_climb() {
 
 fn begin(thicket: Address, mode: Mode) {
   grown = if thicket == @address { @attempt.thicket } else { thicket.grow() }
-  @stage = Stage(grown, mode, has_saved_time: has_saved_time(thicket))
+  @stage = Stage(grown, mode, has_saved_time: saves.bests.has_time(thicket))
   @address = thicket
   change_scene()
-}
-
-fn has_saved_time(thicket: Address) -> Bool {
-  match thicket.series {
-    :riverbank => @bests.best_ticks.has(thicket.number)
-    :deep => @deep_bests.has_time(thicket.number)
-  }
 }
 
 fn change_scene() {
@@ -182,20 +163,10 @@ fn tick() {
   happening = @stage.tick(steering)
   @picture.follow_sister(@attempt, sister_before)
   if before.place == :nest { return }
-  if happening == :arrived and @stage.mode == :playing { save_time(@address, @stage) }
+  if happening == :arrived and @stage.mode == :playing { saves.save_time(@address, @stage) }
   @picture.follow(@attempt, before, steering, happening)
   if @mode != :title { sound.follow(@attempt, before, steering, happening) }
   if happening is some(news) and parents.remark(@attempt, news) is some(line) { call_down(line) }
-}
-
-fn save_time(thicket: Address, finished: Stage) {
-  // The sister's time is never saved as the player's, and nor is that of an unfinished climb.
-  proved require finished.mode == :playing and finished.shown.outcome() == :home
-
-  match thicket.series {
-    :riverbank => @saved.change(it => it.note(thicket.number, finished.shown.ticks))
-    :deep => @deep_saved.change(it => it.note(thicket.number, finished.shown))
-  }
 }
 
 action call_down(line: Text) {

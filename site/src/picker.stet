@@ -1,45 +1,48 @@
 // The lists of thickets. Each series has every lesson, and the wild ones as far as the player has
 // got.
 import widgets/dialog
-import ./address { Address }
+import ./address { Address, Series }
 import ./course { ThicketNumber }
-import ./deeps
 import ./game
 import ./kinds { Kind }
-import ./riverbank
+import ./saves
 import ./words
 
+fn last_listed(series: Series) -> ThicketNumber {
+  saves.bests.next_unclimbed(Address { series, number: series.course().first_wild() }).number
+}
+
 pub view Picker() {
-  live last = game.bests.next_unclimbed(riverbank.thickets.first_wild())
-  live last_deep = game.deep_bests.next_unclimbed(deeps.thickets.first_wild())
+  live last = last_listed(:riverbank)
+  live last_deep = last_listed(:deep)
 
   <dialog.Dialog class="slip picker" aria-label="Thickets" on.close={game.set_picking(false)}>
     <h2>"Pick a thicket"</h2>
     <div class="series">
       <ol class="riverbank">
-        for number in 1..=@last { <li><Choice number={number}/></li> }
+        for number in 1..=@last { <li><Choice thicket={Address.on_riverbank(number)}/></li> }
       </ol>
       <h3>"Deep thickets"</h3>
       <ol class="deep">
-        for number in 1..=@last_deep { <li><DeepChoice number={number}/></li> }
+        for number in 1..=@last_deep { <li><DeepChoice thicket={Address.deep(number)}/></li> }
       </ol>
     </div>
     <button class="primary" on.click={game.set_picking(false)}>"Close"</button>
   </dialog.Dialog>
 }
 
-view Choice(number: ThicketNumber) {
-  <button on.click={game.play(Address.on_riverbank(number))}>
-    <span>{Address.on_riverbank(number).title()}</span>
-    if game.bests.best_ticks.get(number) is some(ticks) { <small>{words.duration(ticks)}</small> }
+view Choice(thicket: Address) {
+  <button on.click={game.play(thicket)}>
+    <span>{thicket.title()}</span>
+    if saves.bests.ticks(thicket) is some(ticks) { <small>{words.duration(ticks)}</small> }
   </button>
 }
 
-view DeepChoice(number: ThicketNumber) {
-  <button on.click={game.play(Address.deep(number))}>
-    <span>{Address.deep(number).title()}</span>
+view DeepChoice(thicket: Address) {
+  <button on.click={game.play(thicket)}>
+    <span>{thicket.title()}</span>
     for kind in Kind.all {
-      best = game.deep_bests.best_ticks.get((number, kind))
+      best = saves.bests.ticks(thicket, kind: kind)
       <small>
         "{kind.label} " <data>{best.map(ticks => words.duration(ticks)) else "–"}</data>
       </small>
