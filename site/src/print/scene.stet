@@ -4,12 +4,13 @@ import ../chick { Chick, Steer, ticks_per_second }
 import ../climb { Climb, Happening }
 import ../sister { Sister }
 import ../tangle { Tangle }
-import ../thicket { Thicket }
-import ./arrows
+import ../thicket
 import ./brood { Bird, Brood }
 import ./camera { Camera, Clearing }
 import ./family
 import ./greenery { Greenery }
+import ./map
+import ./marks
 import ./motion { Motion }
 import ./nestling
 import ./press { Press }
@@ -119,21 +120,25 @@ pub fn Scene.advance(
 pub fn Scene.draw(self, edit press: Press, climb: Climb, backdrop: Greenery, screen: Spot) {
   camera = @camera else return
   press.load_sheet(camera, screen, min(window.device_pixel_ratio, 2.0))
+  (thicket, brood) = (climb.thicket, @brood(climb))
+  @draw_background(press, climb, backdrop, brood)
+
+  // On a small map the chick or the river could hide a ring, so there the marks go on top.
+  if @is_map {
+    @draw_foreground(press, thicket.tangle, brood)
+    map.draw(press, thicket, brood, camera.zoom)
+  } else {
+    marks.draw(press, thicket, climb.chick.water)
+    @draw_foreground(press, thicket.tangle, brood)
+  }
+}
+
+// The marks are the player's, so the sister goes here, where she can't hide them.
+fn Scene.draw_background(self, press: Press, climb: Climb, backdrop: Greenery, brood: Brood) {
   backdrop.draw(press)
   scenery.draw_sky(press, climb.lateness())
-  brood = @brood(climb)
   @draw_branches(press, climb.thicket.tangle, brood)
-
-  // The marks are the player's, so the sister mustn't hide them.
   @draw_sister(press, climb.thicket.tangle, brood)
-  if not @is_map {
-    wood.draw_marks(press, climb.thicket, climb.chick.water, none, Path2D())
-  }
-
-  @draw_birds(press, climb.thicket.tangle, brood)
-  scenery.draw_river(press, @time)
-  @spray.draw(press)
-  if @is_map { draw_map_marks(press, climb.thicket, brood, camera.zoom) }
 }
 
 fn Scene.draw_branches(self, press: Press, tangle: Tangle, brood: Brood) {
@@ -150,26 +155,12 @@ fn Scene.draw_sister(self, press: Press, tangle: Tangle, brood: Brood) {
   nestling.draw(press, feet, sister, :sister, @time + 1.0)
 }
 
-fn Scene.draw_birds(self, press: Press, tangle: Tangle, brood: Brood) {
+fn Scene.draw_foreground(self, press: Press, tangle: Tangle, brood: Brood) {
   feet = brood.players_feet(tangle)
   family.draw_parents(press, tangle, feet, @time)
   nestling.draw(press, feet, brood.player, :player, @time)
   family.draw_nest(press, tangle, brood.sister is not none)
   family.draw_hawk(press, tangle, @time)
-}
-
-// These go over everything else, since on a small map the chick or the river could hide a ring.
-fn draw_map_marks(press: Press, thicket: Thicket, brood: Brood, zoom: F64) {
-  tangle = thicket.tangle
-  nest = Spot.from_point(tangle.nest())
-  pink = arrows.at_player(brood.players_feet(tangle), nest, zoom)
-  both_arrows = pink.shape()
-  if brood.sisters_feet(tangle) is some(feet) {
-    teal = arrows.at_sister(feet, nest, zoom, pink)
-    arrows.draw_sisters(press, teal)
-    both_arrows.add_path(teal.shape())
-  }
-
-  wood.draw_marks(press, thicket, brood.player.chick.water, zoom, both_arrows)
-  arrows.draw_players(press, pink)
+  scenery.draw_river(press, @time)
+  @spray.draw(press)
 }

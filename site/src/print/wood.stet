@@ -3,10 +3,9 @@ import browser
 import math { pi }
 import ../branch { Along, Branch, Water, Wood, whole }
 import ../tangle { Tangle }
-import ../thicket { Thicket }
 import ./brood { Brood }
 import ./press { Ink, Press }
-import ./shapes { add_leaf, circle, enlarged, line, tapered }
+import ./shapes { add_leaf, circle, line, tapered }
 import ./spot { Spot, scatter }
 
 const segments = 24
@@ -66,74 +65,6 @@ pub fn draw_twangs(press: Press, tangle: Tangle, brood: Brood) {
       teal(branch, along).toward(bent, share)
     })
   }
-}
-
-// A ring is the mark that a printer uses to line up two inks. A mark is `across` of the print's
-// pixels wide, and on the map it's never under `least` of the window's.
-table Mark | across: F64 | least: F64 | outline: Str {
-  ring     | 26.0        | 15.0       | "M-13 0a13 13 0 1 0 26 0a13 13 0 1 0 -26 0M0 -19v9M0 19v-9M-19 0h9M19 0h-9"
-  cross    | 14.0        | 11.0       | "M-7 -7L7 7M7 -7L-7 7"
-}
-
-// A ring that depends on the chick's weight has a solid star round it, with this many points.
-const star_points = 8
-
-// Puts a ring on each pink tip that leads on, and a cross where each twig would give way.
-// `map_zoom` is none except on the map. A star is only outlined where the map's `arrows` go,
-// since they wouldn't show on solid ink.
-pub fn draw_marks(press: Press, thicket: Thicket, water: Water, map_zoom: F64?, arrows: Path2D) {
-  tangle = thicket.tangle
-  var marks = List<(Mark, Spot)>(), starred = List<Spot>()
-  for index, branch in tangle.branches {
-    limit = branch.limit(water)
-    end = pink(branch, limit, water)
-    if not press.shows(end, 40.0) { continue }
-    if limit < whole {
-      marks.push((:cross, end))
-    } else if tangle.way_on(index, water) is some(hold) {
-      press.stroke(:both, 2.6, line([end, teal(tangle.branches[hold.branch], hold.along)]))
-      marks.push((:ring, end))
-      if not thicket.steady_tips[index] { starred.push(end) }
-    }
-  }
-
-  // Marks can overlap on the map, so all of their rims of paper go down before any ink.
-  for (ink, width) in [(Ink.paper, 6.0), (Ink.both, 2.6)] {
-    for (mark, at) in marks {
-      scale = mark.scale(map_zoom)
-      press.placed(
-        at,
-        1.0,
-        0.0,
-        () => press.stroke(ink, width * scale, enlarged(mark.outline, scale)),
-      )
-    }
-  }
-
-  for at in starred { draw_star(press, at, map_zoom, arrows) }
-}
-
-fn Mark.scale(self, map_zoom: F64?) -> F64 {
-  map_zoom.map(zoom => max(@least / (@across * zoom), 1.0)) else 1.0
-}
-
-// Its points are shorter on the map, where they'd run into the next ring.
-fn draw_star(press: Press, at: Spot, map_zoom: F64?, arrows: Path2D) {
-  scale = Mark.ring.scale(map_zoom)
-  points = if map_zoom is none { 27.0 } else { 20.0 }
-  star = line(List.filled_by(2 * star_points, corner => {
-    radius = if corner % 2 == 0 { points } else { 14.0 }
-    at + Spot.polar(pi * F64(corner) / F64(star_points), radius * scale)
-  }))
-
-  star.close_path()
-  press.stroke(:both, 2.0 * scale, star)
-
-  // The inside of the ring is left clear too, so that the tip still shows through.
-  press.sparing(
-    arrows,
-    () => press.sparing(circle(at, 10.0 * scale), () => press.fill(:both, star)),
-  )
 }
 
 fn teal(branch: Branch, along: Along) -> Spot { Spot.from_point(branch.teal(along)) }
