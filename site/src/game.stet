@@ -1,15 +1,15 @@
 // The state of the page, and the loop that moves it on.
 import browser
-import page
 import ./address { Address }
 import ./chick { Steer, ticks_per_second }
 import ./controls { Controls, Source }
 import ./kinds { Kind }
+import ./layout
 import ./parents
-import ./print/camera { Clearing }
+import ./print/camera { Framing }
 import ./print/greenery { Greenery }
 import ./print/press { Press }
-import ./print/scene { Framing, Scene }
+import ./print/scene { Scene }
 import ./print/spot { Spot }
 import ./saves
 import ./sound
@@ -179,37 +179,17 @@ action call_down(line: Text) {
 
 fn draw(seconds: F64) {
   edit press = @inked_press else return
-  (width, height) = Window.size()
-  screen = Spot(F64(max(width, 1)), F64(max(height, 1)))
+  screen = layout.window_size()
   if @backdrop?.suits(screen) != true {
     @backdrop = Greenery.around(@attempt.thicket.tangle, press, screen)
   }
 
-  @picture.advance(@attempt, framing(), screen, clearing(screen), seconds)
+  @picture.advance(@attempt, framing(screen), screen, seconds)
   if @backdrop is some(backdrop) { @picture.draw(edit press, @attempt, backdrop, screen) }
 }
 
-// The bars' heights depend on how their text wraps. In a short window, a hint floats free of its
-// bar, and on the map style.css moves both bars to the left.
-fn clearing(screen: Spot) -> Clearing {
-  if page.rect(".title") is some(card) {
-    return Clearing { top: 0.0, bottom: screen.y, left: card.x + card.width }
-  }
-
-  if page.rect(".top-bar") is some(bar) and bar.x + bar.width < screen.x / 2.0 {
-    return Clearing { top: 0.0, bottom: screen.y, left: bar.x + bar.width }
-  }
-
-  below = [".bottom-bar", ".bottom-bar .slip"].filter_map(selector => page.rect(selector)?.y)
-  Clearing {
-    top: page.rect(".top-bar").map(bar => bar.y + bar.height) else 0.0,
-    bottom: below.min() else screen.y,
-    card_left: page.rect(".verdict")?.x else 0.0,
-  }
-}
-
-fn framing() -> Framing {
-  if @mode == :title { return :beside_title }
-  if @shows_map { return :whole_thicket }
-  if @outcome == :climbing { :chick } else { :nest }
+fn framing(screen: Spot) -> Framing {
+  if @mode == :title { return layout.for_title(screen) }
+  if @shows_map { return layout.for_map(screen) }
+  if @outcome == :climbing { layout.for_climb(screen) } else { layout.for_ending(screen) }
 }

@@ -1,9 +1,6 @@
 // Which part of the print the window shows.
 import ./spot { Area, Spot }
 
-// style.css changes its layout at the same width.
-const narrowest_wide_window = 640.0
-
 // What's framed keeps this far from the window's sides, and from the bars with their shadows.
 const margin = 6.0
 
@@ -13,10 +10,29 @@ pub const half_width = 590.0
 // `zoom` is how many of the window's pixels there are to one of the print's.
 pub data Camera { center: Spot = Spot {}, zoom: F64 = 1.0 }
 
-// The rows of the window that the page's bars leave uncovered, in pixels from its top. A closing
-// card also leaves the columns up to `card_left`. The title, or bars that have moved aside, cover
-// those up to `left`.
-pub data Clearing { top: F64, bottom: F64, left: F64 = 0.0, card_left: F64 = 0.0 }
+// The rows of the window that the page's bars leave uncovered, in pixels from its top.
+pub data Rows { top: F64, bottom: F64 }
+
+// What the camera shows, and where the page leaves room for it. An edge is in the window's pixels.
+pub type Framing =
+  | chick(between: Rows)
+  | chick_beside_title(right_edge: F64)
+  | chick_above_title
+  | map(between: Rows)
+  | map_beside_bars(right_edge: F64)
+  | nest(between: Rows, card_left_edge: F64)
+
+// `chick` is where the player's feet are, and `family` is the nest and those who are round it.
+pub fn Framing.camera(self, chick: Spot, nest: Spot, family: Area, screen: Spot) -> Camera {
+  match self {
+    :chick(between) => Camera.following(chick, screen).uncovering(chick, screen, between.bottom)
+    :chick_beside_title(edge) => Camera.clear_of_title(chick, screen, Spot(edge, 0.0))
+    :chick_above_title => Camera.clear_of_title(chick, screen, Spot(0.0, screen.y * 0.45))
+    :map(between) => Camera.map_between_bars(nest, family, screen, between)
+    :map_beside_bars(edge) => Camera.map_beside_bars(nest, family, screen, edge)
+    :nest(between, card_edge) => Camera.on_nest(nest, family, screen, between, card_edge)
+  }
+}
 
 // Frames the chick low in the window, with the whole of the next storey above it.
 pub fn Camera.following(chick: Spot, screen: Spot) -> Camera {
@@ -30,53 +46,45 @@ pub fn Camera.following(chick: Spot, screen: Spot) -> Camera {
 }
 
 // Looks lower if the bottom bar would hide the chick, or what it's standing on.
-pub fn Camera.uncovering(self, chick: Spot, screen: Spot, clearing: Clearing) -> Camera {
-  hidden = @on_screen(chick + Spot(0.0, 30.0), screen).y - clearing.bottom
+fn Camera.uncovering(self, chick: Spot, screen: Spot, bar_top: F64) -> Camera {
+  hidden = @on_screen(chick + Spot(0.0, 30.0), screen).y - bar_top
   Camera { ..self, center: @center + Spot(0.0, max(hidden, 0.0) / @zoom) }
 }
 
-// The title's card takes the left of a wide window, and the bottom of a narrow one.
-pub fn Camera.beside_title(chick: Spot, screen: Spot, clearing: Clearing) -> Camera {
-  card = if screen.x > narrowest_wide_window {
-    Spot(clearing.left, 0.0)
-  } else {
-    Spot(0.0, screen.y * 0.45)
-  }
-
+// The title's card takes `card.x` from the left of the window, and `card.y` from its bottom.
+fn Camera.clear_of_title(chick: Spot, screen: Spot, card: Spot) -> Camera {
   camera = Camera.following(chick, screen - card)
   Camera { ..camera, center: camera.center + Spot(-card.x, card.y) / (2.0 * camera.zoom) }
 }
 
-// This leaves room for the bar at the top of the window, and the buttons at the bottom. If they
-// have moved aside, the thicket fills the rest of the window.
-pub fn Camera.whole_thicket(nest: Spot, family: Area, screen: Spot, clearing: Clearing) -> Camera {
-  height = 170.0 - nest.y
-  if clearing.left > 0.0 {
-    thicket = Area {
-      top_left: Spot(-half_width, family.top_left.y),
-      bottom_right: Spot(half_width, height * 0.03),
-    }
-
-    return Camera { center: Spot(0.0, -height * 0.5) }.showing(
-      thicket,
-      clearing.between_bars(screen),
-      screen,
-    )
-  }
-
+// This leaves room for the bar at the top of the window, and the buttons at the bottom.
+fn Camera.map_between_bars(nest: Spot, family: Area, screen: Spot, between: Rows) -> Camera {
+  height = map_height(nest)
   zoom = min(screen.x / 1200.0, screen.y * 0.76 / height)
   down_to_river = Area { ..family, bottom_right: Spot(family.bottom_right.x, height * 0.03) }
-  Camera { center: Spot(0.0, -height * 0.47), zoom }.showing(
-    down_to_river,
-    clearing.between_bars(screen),
-    screen,
-  )
+  room = between.right_of(0.0, screen)
+  Camera { center: Spot(0.0, -height * 0.47), zoom }.showing(down_to_river, room, screen)
 }
 
+// The thicket fills the rest of the window.
+fn Camera.map_beside_bars(nest: Spot, family: Area, screen: Spot, edge: F64) -> Camera {
+  height = map_height(nest)
+  thicket = Area {
+    top_left: Spot(-half_width, family.top_left.y),
+    bottom_right: Spot(half_width, height * 0.03),
+  }
+
+  room = Rows { top: 0.0, bottom: screen.y }.right_of(edge, screen)
+  Camera { center: Spot(0.0, -height * 0.5) }.showing(thicket, room, screen)
+}
+
+// From the river up to the parents' crests.
+fn map_height(nest: Spot) -> F64 { 170.0 - nest.y }
+
 // The family goes above their verdict, or beside it if they'd be bigger there.
-pub fn Camera.on_nest(nest: Spot, family: Area, screen: Spot, clearing: Clearing) -> Camera {
-  above = clearing.between_bars(screen)
-  beside = Area { ..above, bottom_right: Spot(clearing.card_left - margin, screen.y) }
+fn Camera.on_nest(nest: Spot, family: Area, screen: Spot, between: Rows, card_edge: F64) -> Camera {
+  above = between.right_of(0.0, screen)
+  beside = Area { ..above, bottom_right: Spot(card_edge - margin, screen.y) }
   zoom = min(screen.x / 680.0, screen.y / 520.0)
   room = if min(zoom_to_fit(family, beside), zoom) > zoom_to_fit(family, above) {
     beside
@@ -104,9 +112,10 @@ fn zoom_to_fit(subject: Area, room: Area) -> F64 {
   min(max(room.size().x, 40.0) / subject.size().x, max(room.size().y, 40.0) / subject.size().y)
 }
 
-fn Clearing.between_bars(self, screen: Spot) -> Area {
+// The part of these rows that's right of `edge`, less a margin all round.
+fn Rows.right_of(self, edge: F64, screen: Spot) -> Area {
   Area {
-    top_left: Spot(@left + margin, @top + margin),
+    top_left: Spot(edge + margin, @top + margin),
     bottom_right: Spot(screen.x - margin, @bottom - margin),
   }
 }

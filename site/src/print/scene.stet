@@ -6,7 +6,7 @@ import ../sister { Sister }
 import ../tangle { Tangle }
 import ../thicket
 import ./brood { Bird, Brood }
-import ./camera { Camera, Clearing }
+import ./camera { Camera, Framing }
 import ./family
 import ./greenery { Greenery }
 import ./map
@@ -24,8 +24,6 @@ import ./wood
 const water_per_drop = 16
 
 const tick_time = 1.0 / F64(ticks_per_second)
-
-pub type Framing = chick | beside_title | whole_thicket | nest
 
 pub type Scene {
   pub readonly camera: Camera? = none,
@@ -90,29 +88,16 @@ pub fn Scene.brood(self, climb: Climb) -> Brood {
 }
 
 // Lets a frame's time pass. `screen` is the window's size.
-pub fn Scene.advance(
-  edit self,
-  climb: Climb,
-  framing: Framing,
-  screen: Spot,
-  clearing: Clearing,
-  seconds: F64,
-) {
+pub fn Scene.advance(edit self, climb: Climb, framing: Framing, screen: Spot, seconds: F64) {
   @time += seconds
-  @is_map = framing == :whole_thicket
+  @is_map = framing is :map(_) | :map_beside_bars(_)
   @motion.advance(seconds)
   @sisters_motion.advance(seconds)
   @spray.advance(seconds)
   feet = @motion.feet(climb.thicket.tangle, climb.chick)
   nest = Spot.from_point(climb.thicket.tangle.nest())
   home = family.area(climb.thicket.tangle, climb.sister is not none)
-  target = match framing {
-    :chick => Camera.following(feet, screen).uncovering(feet, screen, clearing)
-    :beside_title => Camera.beside_title(feet, screen, clearing)
-    :whole_thicket => Camera.whole_thicket(nest, home, screen, clearing)
-    :nest => Camera.on_nest(nest, home, screen, clearing)
-  }
-
+  target = framing.camera(feet, nest, home, screen)
   eagerness = if climb.chick.place is :air(_, _, _) { 9.0 } else { 4.0 }
   @camera = (@camera else target).toward(target, 1.0 - (-eagerness * seconds).exp())
 }

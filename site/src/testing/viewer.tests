@@ -5,8 +5,8 @@ import ../chick { Chick, Steer, ticks_per_second }
 import ../climb { Climb }
 import ../course { ThicketNumber }
 import ../point { Point }
-import ../print/camera { Clearing }
-import ../print/scene { Framing, Scene }
+import ../print/camera { Framing, Rows }
+import ../print/scene { Scene }
 import ../print/spot { Spot }
 import ../route { Route }
 import ./inks { Seen, ink_in_window }
@@ -71,7 +71,7 @@ pub fn Viewer.pass_frame(edit self, steer: Steer?, pixel_ratio: F64 = coarse) {
   }
 
   // These windows are tall enough that the bars don't move the camera.
-  @scene.advance(@climb, :chick, @screen, Clearing { top: 0.0, bottom: @screen.y }, 0.1)
+  @scene.advance(@climb, :chick(Rows { top: 0.0, bottom: @screen.y }), @screen, 0.1)
 }
 
 pub fn Viewer.hold(edit self, steer: Steer, frames: Int) {
@@ -96,8 +96,10 @@ pub fn Viewer.let_sister_finish(edit self) {
   while not @climb.is_at_rest() { tick(edit @climb, edit @scene, :stay) }
 }
 
+pub type Subject = whole_thicket | nest
+
 // Resizes the window while the climb stands still, and waits for the camera to come to rest.
-pub fn Viewer.settle(edit self, framing: Framing, width: Int, height: Int) {
+pub fn Viewer.settle(edit self, subject: Subject, width: Int, height: Int) {
   @screen = Spot(F64(width), F64(height))
   @tab.resize(width, height, pixel_ratio: coarse)
   wait(2500ms)
@@ -105,14 +107,14 @@ pub fn Viewer.settle(edit self, framing: Framing, width: Int, height: Int) {
   @tab.resize(width, height, pixel_ratio: @pixel_ratio)
   wait(100ms)
   (header, footer) = (@tab.bounding_box(css("header")), @tab.bounding_box(css("footer")))
-  card_left = if framing == :nest { @tab.bounding_box(css(".verdict")).x } else { 0.0 }
-  clearing = if framing == :whole_thicket and height <= 480 {
-    Clearing { top: 0.0, bottom: @screen.y, left: header.x + header.width }
-  } else {
-    Clearing { top: header.y + header.height, bottom: footer.y, card_left }
+  between = Rows { top: header.y + header.height, bottom: footer.y }
+  framing: Framing = match subject {
+    :whole_thicket if height <= 480 => :map_beside_bars(header.x + header.width)
+    :whole_thicket => :map(between)
+    :nest => :nest(between, @tab.bounding_box(css(".verdict")).x)
   }
 
-  @scene.advance(@climb, framing, @screen, clearing, 2.6)
+  @scene.advance(@climb, framing, @screen, 2.6)
 }
 
 // Whether these places in the window are all inside it, with nothing over them or between them.
