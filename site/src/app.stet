@@ -4,11 +4,14 @@ import widgets/shortcuts
 import widgets/tooltips
 import ./cards
 import ./controls { steer_for_key }
+import ./frames
 import ./game
 import ./hud
+import ./overlays
 import ./picker
 import ./saves
 import ./sound
+import ./steering
 
 with sound.Audio = sound.WebAudio {}
 
@@ -31,26 +34,26 @@ fn press_key(event: KeyEvent) {
   if game.mode == :title or event.ctrl or event.alt or event.meta { return }
   if steer_for_key(event.code) is some(steer) {
     event.prevent_default()
-    game.hold(:key(event.code), steer)
+    steering.hold(:key(event.code), steer)
   } else if not event.repeat and @listener.press(event, commands) is some(shortcut) {
     match shortcut {
-      :map => game.toggle_map()
+      :map => overlays.toggle_map()
       :start_over => game.play(game.address)
     }
   }
 }
 
 // The window hears a key go up even if the focus has left <main>, as for a failed save's notice.
-fn release_keys() { window.on_keyup(event => game.release(:key(event.code))) }
+fn release_keys() { window.on_keyup(event => steering.release(:key(event.code))) }
 
 view Page() {
   <main
     class="light"
-    class.on-map={game.shows_map}
+    class.on-map={overlays.shows_map}
     on.keydown={press_key(event)}
     on.mount={release_keys()}
   >
-    <canvas role="img" aria-label="The thicket" on.mount={await game.run(element)}></canvas>
+    <canvas role="img" aria-label="The thicket" on.mount={await frames.run(element)}></canvas>
     if game.mode == :title {
       <cards.Title/>
     } else {
@@ -58,13 +61,13 @@ view Page() {
       <hud.Remark/>
       <footer class="bottom-bar"><BottomBar/></footer>
     }
-    if game.is_picking { <picker.Picker/> }
+    if overlays.is_picking { <picker.Picker/> }
     <tooltips.Tooltips/>
   </main>
 }
 
 view BottomBar() {
-  if game.shows_map {
+  if overlays.shows_map {
     <cards.Paused/>
   } else if game.mode == :watching {
     <cards.Watching/>

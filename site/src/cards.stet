@@ -2,6 +2,7 @@
 import ./address { Address }
 import ./game
 import ./kinds { Kind }
+import ./overlays
 import ./parents
 import ./saves
 import ./words
@@ -35,7 +36,7 @@ pub view Title() {
         "Drop in"
       </button>
       <button on.click={game.play(saves.bests.next_unclimbed(Address.deep(1)))}>"Go deeper"</button>
-      <button on.click={game.set_picking(true)}>"Thickets"</button>
+      <button on.click={overlays.set_picking(true)}>"Thickets"</button>
     </div>
     <small>"Steer with ← and →. Hold ↓ to shake dry."</small>
   </section>
@@ -43,7 +44,7 @@ pub view Title() {
 
 pub view Paused() {
   <div class="choices">
-    <button class="primary" autofocus on.click={game.toggle_map()}>"Carry on"</button>
+    <button class="primary" autofocus on.click={overlays.toggle_map()}>"Carry on"</button>
     <button on.click={game.watch()}>"Show me a way"</button>
   </div>
 }

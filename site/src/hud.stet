@@ -3,7 +3,9 @@ import icons { Icon }
 import ./chick { Steer }
 import ./game
 import ./hints { hint_for }
+import ./overlays
 import ./sound
+import ./steering
 import ./words
 
 pub view TopBar() {
@@ -31,8 +33,8 @@ view Tools() {
       aria-label="Map"
       data-tip="Map"
       data-tip-keys="M"
-      aria-pressed={game.shows_map}
-      on.click={game.toggle_map()}
+      aria-pressed={overlays.shows_map}
+      on.click={overlays.toggle_map()}
     >
       <Icon name={icons.map}/>
     </button>
@@ -44,7 +46,7 @@ view Tools() {
     >
       <Icon name={icons.rotate_ccw}/>
     </button>
-    <button aria-label="Thickets" data-tip="Thickets" on.click={game.set_picking(true)}>
+    <button aria-label="Thickets" data-tip="Thickets" on.click={overlays.set_picking(true)}>
       <Icon name={icons.trees}/>
     </button>
     <button
@@ -72,7 +74,7 @@ pub view Advice() {
 }
 
 pub view Remark() {
-  if game.outcome == :climbing and not game.shows_map and game.remark is some(line) {
+  if game.outcome == :climbing and not overlays.shows_map and game.remark is some(line) {
     <q class="remark">{line}</q>
   }
 }
@@ -92,10 +94,10 @@ view Pad(steer: Steer, label: Str, children: view()) {
     tabindex="-1"
     aria-label={label}
     aria-pressed={game.steer == steer}
-    on.pointerdown={if event.button == 0 { game.hold(:pointer(event.id), steer) }}
+    on.pointerdown={if event.button == 0 { steering.hold(:pointer(event.id), steer) }}
     on.pointermove={}
-    on.pointerup={game.release(:pointer(event.id))}
-    on.pointercancel={game.release(:pointer(event.id))}
+    on.pointerup={steering.release(:pointer(event.id))}
+    on.pointercancel={steering.release(:pointer(event.id))}
     on.contextmenu.prevent={}
   >
     children()

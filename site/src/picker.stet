@@ -5,6 +5,7 @@ import ./address { Address, Series }
 import ./course { ThicketNumber }
 import ./game
 import ./kinds { Kind }
+import ./overlays
 import ./saves
 import ./words
 
@@ -16,7 +17,7 @@ pub view Picker() {
   live last = last_listed(:riverbank)
   live last_deep = last_listed(:deep)
 
-  <dialog.Dialog class="slip picker" aria-label="Thickets" on.close={game.set_picking(false)}>
+  <dialog.Dialog class="slip picker" aria-label="Thickets" on.close={overlays.set_picking(false)}>
     <h2>"Pick a thicket"</h2>
     <div class="series">
       <ol class="riverbank">
@@ -27,7 +28,7 @@ pub view Picker() {
         for number in 1..=@last_deep { <li><DeepChoice thicket={Address.deep(number)}/></li> }
       </ol>
     </div>
-    <button class="primary" on.click={game.set_picking(false)}>"Close"</button>
+    <button class="primary" on.click={overlays.set_picking(false)}>"Close"</button>
   </dialog.Dialog>
 }
 
