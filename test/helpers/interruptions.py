@@ -3,7 +3,8 @@
 import hashlib
 import time
 
-from chromium import Browser, expect
+from .checks import expect
+from .game import Game
 
 # These give the canvas a GPU, which is drawn in software.
 GPU = [
@@ -32,54 +33,54 @@ READ_CANVAS = """{
 }"""
 
 
-def restart_graphics(browser):
-    browser.run(WATCH_CANVAS)
-    browser.send("Browser.crashGpuProcess")
-    browser.until("restart.was_lost && restart.is_back")
+def restart_graphics(game):
+    game.run(WATCH_CANVAS)
+    game.send("Browser.crashGpuProcess")
+    game.until("restart.was_lost && restart.is_back")
 
 
 # A hidden tab's canvases don't all hear of a restart at the same time.
-def restart_graphics_unseen(browser):
-    browser.run(WATCH_CANVAS)
-    other = browser.send("Target.createTarget", url="about:blank")["targetId"]
-    browser.until("document.hidden")
-    browser.send("Browser.crashGpuProcess")
+def restart_graphics_unseen(game):
+    game.run(WATCH_CANVAS)
+    other = game.send("Target.createTarget", url="about:blank")["targetId"]
+    game.until("document.hidden")
+    game.send("Browser.crashGpuProcess")
     time.sleep(1)
-    browser.send("Target.closeTarget", targetId=other)
-    browser.until("!document.hidden && restart.was_lost && restart.is_back")
+    game.send("Target.closeTarget", targetId=other)
+    game.until("!document.hidden && restart.was_lost && restart.is_back")
 
 
-def go_back_and_forward(browser):
-    browser.go(-1)
-    browser.let_go()
-    browser.go(1)
+def go_back_and_forward(game):
+    game.go(-1)
+    game.let_go()
+    game.go(1)
 
 
-def go_on_and_back(browser):
-    browser.visit_another_page()
-    browser.let_go()
-    browser.go(-1)
+def go_on_and_back(game):
+    game.visit_another_page()
+    game.let_go()
+    game.go(-1)
 
 
-def lose_focus(browser):
-    browser.let_go()
-    browser.run("dispatchEvent(new Event('blur'))")
+def lose_focus(game):
+    game.let_go()
+    game.run("dispatchEvent(new Event('blur'))")
 
 
-def look(browser):
+def look(game):
     """All that the page shows, which has to have both inks in it."""
-    colors = bytes(browser.run(READ_CANVAS))
+    colors = bytes(game.run(READ_CANVAS))
     pixels = list(zip(colors[0::4], colors[1::4], colors[2::4]))
     teal = sum(red < 100 and green > 115 for red, green, _ in pixels)
     pink = sum(red > 200 and green < 170 for red, green, _ in pixels)
     expect({"has teal": teal > 50, "has pink": pink > 10}, {"has teal": True, "has pink": True})
-    return browser.texts("main"), hashlib.sha256(colors).hexdigest()
+    return game.texts("main"), hashlib.sha256(colors).hexdigest()
 
 
 def expect_no_harm(play, *interruptions, flags=()):
-    """`play` takes a browser and an interruption, and yields what it sees."""
-    with Browser(*flags) as browser:
-        unharmed = list(play(browser, lose_focus))
+    """`play` takes a game and an interruption, and yields what it sees."""
+    with Game(*flags) as game:
+        unharmed = list(play(game, lose_focus))
         for interrupt in interruptions:
-            for seen, wanted in zip(play(browser, interrupt), unharmed, strict=True):
+            for seen, wanted in zip(play(game, interrupt), unharmed, strict=True):
                 expect(seen, wanted)

@@ -1,5 +1,4 @@
-"""Plays the built page in Chromium, for what a page test can't do to a browser: restart its
-graphics, keep a page for Back and Forward, and change its default font."""
+"""Serves the built site, and drives a Chromium. It knows nothing of the game."""
 
 import fcntl
 import functools
@@ -13,36 +12,11 @@ import tempfile
 import threading
 import time
 
+from .checks import expect
+
 PATIENCE = 120  # seconds
 
-# The page's frames and timers go by a clock that only `wait` moves, so that a slow machine plays
-# the same game. Ten frames a second is the fewest at which the game keeps full speed.
-CLOCK = """
-let now = 0, lastId = 0, frames = new Map(), timers = new Map()
-performance.now = () => now
-requestAnimationFrame = run => (frames.set(++lastId, run), lastId)
-cancelAnimationFrame = id => frames.delete(id)
-setTimeout = (run, delay = 0) => (timers.set(++lastId, {run, at: now + delay}), lastId)
-clearTimeout = id => timers.delete(id)
-window.passTime = async milliseconds => {
-  for (let left = milliseconds; left > 0; left -= 100) {
-    // This drops the frame before, which nobody will see, and which is slow to rasterize.
-    if (left < milliseconds) document.querySelector('canvas').getContext('2d').reset()
-    now += Math.min(left, 100)
-    for (const [id, timer] of [...timers]) if (timer.at <= now && timers.delete(id)) timer.run()
-    for (const [id, run] of [...frames]) if (frames.delete(id)) run(now)
-    for (let turn = 0; turn < 100; turn++) await null
-  }
-  await scheduler.postTask(() => {})
-}
-"""
-
 KEYS = {"left": ("ArrowLeft", 37), "right": ("ArrowRight", 39), "down": ("ArrowDown", 40)}
-
-
-def expect(found, wanted=True):
-    if found != wanted:
-        raise AssertionError(f"expected {wanted!r}, but found {found!r}")
 
 
 class Site(http.server.SimpleHTTPRequestHandler):
@@ -51,7 +25,7 @@ class Site(http.server.SimpleHTTPRequestHandler):
 
 
 class Browser:
-    """One Chromium with one tab, which has the game open. Use it in a `with`."""
+    """One Chromium with one tab. Use it in a `with`."""
 
     def __init__(self, *flags):
         self.flags = flags
@@ -73,8 +47,6 @@ class Browser:
         self.session = self.send("Target.attachToTarget", targetId=target, flatten=True)["sessionId"]
         self.send("Page.enable")
         self.send("Runtime.enable")
-        self.send("Page.addScriptToEvaluateOnNewDocument", source="{" + CLOCK + "}")
-        self.resize(390, 700)
         return self
 
     # Chromium reads commands from descriptor 3 and answers on 4, and quits if they're closed.
@@ -146,7 +118,7 @@ class Browser:
         return answer["result"].get("value")
 
     def until(self, condition):
-        """Waits in real time, while the page's clock stands still."""
+        """Waits in real time."""
         deadline = time.monotonic() + PATIENCE
         while not self.run(f"Boolean({condition})"):
             if time.monotonic() > deadline:
@@ -156,16 +128,6 @@ class Browser:
     def visit_another_page(self):
         self.send("Page.navigate", url=self.address + "licenses.txt")
         self.until("location.pathname == '/licenses.txt'")
-
-    def open_game(self, **saved):
-        """Comes to the game from another page. Each of `saved` is a slot's list of best times."""
-        self.visit_another_page()
-        self.run("localStorage.clear()")
-        for slot, times in saved.items():
-            self.run(f"localStorage.{slot} = JSON.stringify({json.dumps({'best_ticks': times})})")
-        self.send("Page.navigate", url=self.address)
-        self.until("document.querySelector('.title')")
-        self.wait(0.2)
 
     def go(self, steps):
         """Goes back or forward through the tab's history, as the browser's buttons do."""
@@ -189,9 +151,6 @@ class Browser:
         style = f"getComputedStyle(document.querySelector({json.dumps(selector)}))"
         return self.run(f"parseFloat({style}.fontSize)")
 
-    def wait(self, seconds):
-        self.run(f"passTime({round(seconds * 1000, 6)})")
-
     def key(self, change, key):
         code, number = KEYS[key]
         self.send(
@@ -208,11 +167,6 @@ class Browser:
         if self.mouse_down_at:
             self.mouse("mouseReleased", *self.mouse_down_at)
             self.mouse_down_at = None
-
-    def hold(self, key, seconds):
-        self.key_down(key)
-        self.wait(seconds)
-        self.let_go()
 
     def mouse(self, change, x, y):
         self.send("Input.dispatchMouseEvent", type=change, x=x, y=y, button="left", clickCount=1)
@@ -240,22 +194,3 @@ class Browser:
     def texts(self, selector):
         return self.run(f"""[...document.querySelectorAll({json.dumps(selector)})]
           .map(it => it.innerText.replace(/\\s+/g, ' ').trim())""")
-
-    def clock(self):
-        return self.texts("[role=timer] b")[0]
-
-    def shows_map(self):
-        return "Carry on" in self.texts("button")
-
-    def lit_pads(self):
-        return self.run(
-            "[...document.querySelectorAll('.pads [aria-pressed=true]')].map(it => it.ariaLabel)"
-        )
-
-    def climb(self, holds):
-        for key, seconds in holds:
-            self.hold(key, seconds)
-
-
-# This climbs the first thicket in 14.2 seconds, as site/src/testing/playing.tests does.
-WAY_HOME = [("right", 2.7), ("left", 4.5), ("down", 2.5), ("right", 3), ("left", 3)]

@@ -2,8 +2,8 @@
 """However the player leaves, from whichever screen and with whatever held down, the game is the
 same on their return as if it had only lost the focus, and nothing steers."""
 
-from chromium import expect
-from interruptions import expect_no_harm, go_back_and_forward, go_on_and_back, look
+from helpers.checks import expect
+from helpers.interruptions import expect_no_harm, go_back_and_forward, go_on_and_back, look
 
 # Each screen has the buttons that lead to it from a climb, and those that lead back.
 SCREENS = [
@@ -15,26 +15,26 @@ SCREENS = [
 ]
 
 
-def play(browser, leave):
-    browser.open_game(records=[[1, 1704]])
-    browser.click("Drop in")
+def play(game, leave):
+    game.open_title(records=[[1, 1704]])
+    game.click("Drop in")
     for key in ["left", "right", "down", None]:
-        browser.wait(3)
-        browser.hold("left", 0.2)
+        game.wait(3)
+        game.hold("left", 0.2)
         for there, back in SCREENS:
             if key:
-                browser.key_down(key)
+                game.key_down(key)
             for button in there:
-                browser.click(button)
-            if not key and browser.texts(".pads") and "Thickets" not in there:
-                browser.mouse_down("Right")
-            leave(browser)
-            browser.wait(1)
+                game.click(button)
+            if not key and game.texts(".pads") and "Thickets" not in there:
+                game.mouse_down("Right")
+            leave(game)
+            game.wait(1)
             for button in back:
-                browser.click(button)
-            browser.wait(0.3)
-            expect(browser.lit_pads(), [])
-            yield look(browser)
+                game.click(button)
+            game.wait(0.3)
+            expect(game.lit_pads(), [])
+            yield look(game)
 
 
 expect_no_harm(play, go_back_and_forward, go_on_and_back)

@@ -2,7 +2,8 @@
 
 import random
 
-from chromium import WAY_HOME, expect
+from .checks import expect
+from .game import DEEP_WAY, WAY_HOME
 
 # Lists what's wrong with the buttons and the slips of paper. The title and the picker's list may
 # scroll, so each of their buttons is scrolled to first.
@@ -27,76 +28,56 @@ FIND_FAULTS = """{
   faults
 }"""
 
-# This is the sister's way up Deep 1, in ticks. None is a pause.
-DEEP_WAY = [
-    ("right", 334), (None, 30), ("left", 323), (None, 30), ("right", 224), (None, 30),
-    ("left", 517), (None, 30), ("down", 275), (None, 30), ("left", 412), (None, 30),
-    ("right", 226), (None, 30), ("left", 102), (None, 30), ("right", 192),
-]
-
-
-def open_thicket(browser, title):
-    browser.click("Thickets")
-    browser.click(title)
-
-
-def land(browser):
-    for _ in range(60):
-        if not browser.texts(".remark"):
-            browser.wait(0.1)
-    expect(browser.texts(".remark"), ["Back before dusk, please."])
-
-
-def each_screen(browser):
+def each_screen(game):
     """Stops on each screen when it has the most words, and yields its name."""
-    browser.open_game(
+    game.open_title(
         records=[[number, 12348] for number in range(1, 13)],
         deep_records=[[[1, kind], 12348] for kind in ["wet", "dry", "mixed"]],
     )
     yield "the title"
-    browser.click("Thickets")
-    browser.until("document.querySelector('dialog').getAnimations().length == 0")
+    game.click("Thickets")
+    game.until("document.querySelector('dialog').getAnimations().length == 0")
     yield "the picker"
-    browser.click("1. Fresh Out")
-    land(browser)
+    game.click("1. Fresh Out")
+    game.land()
     yield "the longest advice"
-    browser.click("Map")
+    game.click("Map")
     yield "the first map"
-    browser.click("Carry on")
-    browser.climb(WAY_HOME)
-    expect(browser.texts(".result"), ["Your sister won by 0.9 s."])
+    game.click("Carry on")
+    game.climb(WAY_HOME)
+    expect(game.texts(".result"), ["Your sister won by 0.9 s."])
     yield "a race's card"
 
     # These have the longest names, and the widest word.
     for title in ["2. The Thinnest Twig", "6. No Dawdling", "Deep 3. The False Floor"]:
-        open_thicket(browser, title)
-        land(browser)
+        game.open_thicket(title)
+        game.land()
         yield f"the start of {title}"
-        browser.hold("left", 1)
-        browser.click("Map")
+        game.hold("left", 1)
+        game.click("Map")
         yield f"the map of {title}"
-    browser.click("Show me a way")
-    land(browser)
+    game.click("Show me a way")
+    game.land()
     yield "a deep showing"
-    browser.click("Back to my climb")
-    browser.click("Carry on")
-    browser.wait(160)
-    expect(browser.texts("h2"), ["Dusk got there first"])
+    game.click("Back to my climb")
+    game.click("Carry on")
+    game.wait(160)
+    expect(game.texts("h2"), ["Dusk got there first"])
     yield "the card at dusk"
 
     # The odd millisecond keeps any frame from ending just where a tick does.
-    open_thicket(browser, "Deep 1")
-    browser.wait(6.001)
+    game.open_thicket("Deep 1")
+    game.wait(6.001)
     for key, ticks in [("left", 1), ("right", 1), (None, 1798), *DEEP_WAY]:
-        browser.hold(key, ticks / 120) if key else browser.wait(ticks / 120)
-    expect(browser.texts(".verdict :is(h2, q, .result)"), [
+        game.hold(key, ticks / 120) if key else game.wait(ticks / 120)
+    expect(game.texts(".verdict :is(h2, q, .result)"), [
         "Home by the mixed way",
         "Your sister did it faster, and she was an egg.",
         "Your sister won by 15.0 s.",
     ])
 
     # The longest name is borrowed, which saves steering up a second deep thicket.
-    browser.run("document.querySelector('h1').textContent = 'Deep 3. The False Floor'")
+    game.run("document.querySelector('h1').textContent = 'Deep 3. The False Floor'")
     yield "a deep race's card"
 
 

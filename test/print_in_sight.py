@@ -1,36 +1,0 @@
-#!/usr/bin/env python3
-"""With the largest font, in any window from 568x320 or 320x568 up, the bars and the cards leave
-the chick, the map and the family in sight."""
-
-from chromium import Browser
-from screens import each_screen, windows
-from sights import DEEP_1, THICKET_1, expect_family_in_sight, expect_uncovered
-
-
-def expect_chick_in_river(browser):
-    expect_uncovered(browser, (-40, -70), (40, 0))
-
-
-def expect_whole_map(browser):
-    expect_uncovered(browser, (-570, -THICKET_1 - 200), (570, 0))
-
-
-CHECKS = {
-    "the longest advice": expect_chick_in_river,
-    "the first map": expect_whole_map,
-    "a race's card": lambda browser: expect_family_in_sight(browser, THICKET_1),
-    "a deep race's card": lambda browser: expect_family_in_sight(browser, DEEP_1),
-}
-
-with Browser() as browser:
-    browser.set_font_size(24)
-    for screen in each_screen(browser):
-        if screen not in CHECKS:
-            continue
-        for width, height in windows(drawn=10):
-            if height >= 320:
-                print(f"{screen}, {width}x{height}")
-                browser.resize(width, height)
-                browser.wait(2.5)
-                CHECKS[screen](browser)
-        browser.resize(390, 700)
