@@ -17,6 +17,16 @@ test "the first thicket can be climbed with the arrow keys, and leads to the sec
   expect tab.texts(css("h1")) == ["2. The Thinnest Twig"]
 }
 
+test "the first climb in README.md goes as it says" {
+  set_time_limit(120s)
+  tab = drop_in()
+  for (key, time) in [("right", 3s), ("left", 5s), ("right", 5s), ("left", 4s)] {
+    hold(tab, key, time)
+  }
+
+  expect tab.is_visible("Home before dusk") and tab.texts(css("dd")).first() == "16.1 s"
+}
+
 test "the first advice says that the pink has to rise before there's a ring" {
   set_time_limit(120s)
   expect drop_in().texts(role(:status)) == [

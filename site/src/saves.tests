@@ -36,7 +36,7 @@ test "going deeper opens the first deep thicket that isn't finished" {
   expect tab.texts(css("h1")) == ["Deep 3. The False Floor"]
 }
 
-test "a time that was saved before there were deep thickets is still there, and only there" {
+test "a time in the stored form shows under its own series, and only there" {
   set_time_limit(120s)
   tab = open_game()
   store_text(tab, :riverbank, riverbank_sample)
