@@ -30,7 +30,8 @@ A card says "Home before dusk", and gives your time, which is about 16 seconds.
 | M | The map shows the whole thicket, and the clock stops. From there you can watch a way up. |
 | R | You start over. |
 
-The buttons on the screen do the same.
+The buttons on the screen do the same, and "Thickets" opens the picker, which lists the thickets and
+your best times. Once you have a time for a thicket, your sister races you up it.
 
 ## What is proved, and what is only tested
 
@@ -43,13 +44,14 @@ Three gaps apply to every proof.
 - Nothing on the screen is proved. Tests read back the canvas, the cards and the hints.
 - No proof rules out a panic.
 
-Each rule below says whether it's proved, checked each time that a thicket is grown, or only tested.
+Each rule below lists what's proved, what's checked each time that a thicket is grown, and what's only
+tested. Whatever isn't listed as proved has no proof.
 
 ## The rules
 
 A *hold* is one of 41 evenly spaced places on a branch that a claw can grab. A *stride* is how far the
 chick climbs in a tick, which is proved to be no more than about two pixels. *The start* is the middle
-of the river.
+of the river. In a *showing*, the game steers the chick, so that you can watch a way up.
 
 ### Branches bend exactly where the pink promised
 
