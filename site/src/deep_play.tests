@@ -41,14 +41,9 @@ test "each way up Deep 1 earns a best of its own kind, which outlasts a reload" 
 
 // Steers the page's chick, and a copy of its climb, until the copy's chick is as wanted.
 fn steer_until(edit pilot: Pilot, edit climb: Climb, steer: Steer, is_done: fn(Chick) -> Bool) {
-  var ticks = 0
-  while not is_done(climb.chick) {
-    expect climb.outcome() == :climbing
-    _ = climb.tick(steer)
-    ticks += 1
-  }
-
-  pilot.hold(steer, ticks)
+  before = copy climb.ticks
+  climbing.steer_until(edit climb, steer, is_done)
+  pilot.hold(steer, climb.ticks - before)
 }
 
 test "after a leaf and then the river, the dry way is a dry climb, timed from the first stroke" {
